@@ -1,0 +1,14 @@
+# Notes
+
+## Rules that must always hold
+1. **No request is acted on twice.** A duplicate of a request that's still in the table never
+   reaches the call logic, and a new request reaches it once.
+2. **A phone that resends gets the same answer,** byte for byte, as was last sent for that request.
+3. **A resent request always finds its entry.** Its slot depends only on its branch id, sender and
+   method, through a hash whose key no phone knows.
+4. **A request isn't forgotten early.** It stays until it's finished and its grace period is over,
+   and then it expires.
+5. **The server backs off.** Each retransmit interval is double the previous one or the ceiling,
+   whichever is smaller, and never exceeds the ceiling.
+6. **The server gives up on time.** Nothing is retransmitted after its deadline, and the caller is
+   then told that the request timed out.
