@@ -5,6 +5,7 @@ import net
 import serving
 import tasks
 import ./layer
+import ./state { Shared }
 import ./switchboard
 
 // A call-signaling server on UDP.
@@ -18,6 +19,10 @@ fn main() {
   _serving = serving.begin()
   socket = net.listen_udp(options.listen.host, options.listen.port)
   Console.line("listening on {options.listen}")
+  with Shared = layer.new_state() { serve_until_told_to_stop(socket) }
+}
+
+fn serve_until_told_to_stop(socket: net.Socket) {
   tasks.cancel_when(
     () => {
       layer.serve(socket, switchboard.handle)

@@ -16,7 +16,6 @@ pub const max_datagram_size = "RESPONSE 200\n".size + 3 * (1 + max_word_size) + 
 pub type Word = Text where 1 <= it.size <= max_word_size and it.bytes.all(b => '!' <= b <= '~')
 pub type Body = List<u8> where it.size <= max_body_size
 
-// A status below 200 is provisional, and any other is final.
 pub type Status = Int where 100 <= it <= 699
 
 // The identity of a transaction.
@@ -25,6 +24,12 @@ pub data Id { branch: Word, sender: Word, method: Word }
 pub data Request { id: Id, body: Body = [] }
 pub data Response { status: Status, body: Body = [] }
 pub type Message = request(Request) | response(Id, Response)
+
+// A request may get any number of provisional responses, and then gets one final response.
+pub fn Response.is_final(self) -> Bool { @status >= 200 }
+
+pub type Provisional = Response where not it.is_final()
+pub type Final = Response where it.is_final()
 
 // Words have no spaces, so different ids have different texts.
 pub fn Id.joined(self) -> Text { "{@branch} {@sender} {@method}" }

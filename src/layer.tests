@@ -1,0 +1,113 @@
+// These tests run the layer on a simulated network and clock, under call logic of their own.
+import fake_net
+import sim
+
+const server_port: net.Port = 5060
+
+// Every request that has reached the call logic.
+shared port Handled = Journal { add, times }
+type Journal { ids: List<Id> = [] }
+
+fn Journal.add(edit self, id: Id) { @ids.push(id) }
+fn Journal.times(self, id: Id) -> Int { @ids.count(each => each == id) }
+
+with fake_net.Network = fake_net.new_fake_network(fake_net.no_faults),
+  Udp = fake_net.FakeUdp {},
+  Handled = Journal {}
+
+fn text_response(status: message.Status, text: Str) -> Response {
+  Response { status, body: copy text.bytes }
+}
+
+// No two runs of this give the same response, so a second run can't pass for a replay.
+fn logic(exchange: Exchange) -> Final {
+  id = exchange.request.id
+  Handled.add(id)
+  if id.method == "CRASH" { panic("a bug in the call logic") }
+  if id.method == "SLOW" {
+    for status in [100, 180] {
+      _ = tasks.sleep(1s)
+      exchange.report_progress(text_response(status, ""))
+    }
+
+    _ = tasks.sleep(1s)
+  }
+
+  text_response(200, "run {Handled.times(id)}")
+}
+
+fn with_layer(scenario: fn()) {
+  socket = net.listen_udp("127.0.0.1", server_port)
+  with Shared = new_state() { tasks.cancel_when(scenario, () => serve(socket, logic)) }
+}
+
+type Phone { socket: net.Socket }
+
+fn Phone.new() -> Phone {
+  :ok(socket) = Udp.connect("127.0.0.1", server_port) else panic("a test has sockets to spare")
+  Phone { socket }
+}
+
+fn Phone.send(self, datagram: [u8]) { _ = Udp.write(@socket, datagram) }
+
+// Returns the next datagram, or "" if none arrives within the time limit.
+fn Phone.receive(self, limit: Duration = 10ms) -> Text {
+  var datagram = List<u8>()
+  _ = tasks.limit_waits(limit, () => Udp.receive(@socket, edit datagram, 2000))
+  datagram.utf8_lossy()
+}
+
+fn Phone.ask(self, datagram: Str) -> Text {
+  @send(datagram)
+  @receive()
+}
+
+test "a duplicate gets the stored response, whatever its body and its address" {
+  with_layer(() => {
+    (phone, moved) = (Phone(), Phone())
+    expect phone.ask("REQUEST b1 ann GO\n") == "RESPONSE b1 ann GO 200\nrun 1"
+    expect phone.ask("REQUEST b1 ann GO\n") == "RESPONSE b1 ann GO 200\nrun 1"
+    expect moved.ask("REQUEST b1 ann GO\nother") == "RESPONSE b1 ann GO 200\nrun 1"
+    expect phone.receive() == ""
+  })
+
+  expect Handled.add.calls.size == 1
+}
+
+test "a request that differs in any one word is new" {
+  with_layer(() => {
+    phone = Phone()
+    for id in ["b1 ann GO", "b2 ann GO", "b1 bob GO", "b1 ann STOP", "b1a nn GO", "b1 Ann GO"] {
+      expect phone.ask("REQUEST {id}\n") == "RESPONSE {id} 200\nrun 1"
+    }
+  })
+
+  expect Handled.add.calls.size == 6
+}
+
+test "while the call logic works, a duplicate gets the last response that was sent, if any" {
+  with_layer(() => {
+    phone = Phone()
+    for _ in 0..2 { expect phone.ask("REQUEST b1 ann SLOW\n") == "" }
+    for ending in ["100\n", "180\n", "200\nrun 1"] {
+      expect phone.receive(2s) == "RESPONSE b1 ann SLOW {ending}"
+      expect phone.ask("REQUEST b1 ann SLOW\n") == "RESPONSE b1 ann SLOW {ending}"
+    }
+  })
+
+  expect Handled.add.calls.size == 1
+}
+
+test "a panic in the call logic is answered with 500, and isn't run again" {
+  sim.allow_panics(1)
+  with_layer(() => {
+    phone = Phone()
+    for _ in 0..2 {
+      expect phone.ask("REQUEST b1 ann CRASH\n") == "RESPONSE b1 ann CRASH 500\n"
+    }
+
+    expect phone.ask("REQUEST b2 ann GO\n") == "RESPONSE b2 ann GO 200\nrun 1"
+  })
+
+  expect Handled.add.calls.size == 2
+}
