@@ -12,3 +12,11 @@
    whichever is smaller, and never exceeds the ceiling.
 6. **The server gives up on time.** Nothing is retransmitted after its deadline, and the caller is
    then told that the request timed out.
+
+## Other rules
+- A duplicate's body is ignored, and the replay goes to the address that the duplicate came from.
+  Responses that aren't replays go to the address that the first copy came from.
+- A duplicate that arrives before any response has been sent gets no reply.
+- The grace period starts at the final response, and duplicates don't extend it.
+- If the call logic panics, the request's final response is 500, which is replayed like any other.
+- A datagram that breaks the format is dropped with no reply.

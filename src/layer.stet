@@ -17,9 +17,9 @@ pub type Exchange {
 }
 
 // Returns the value to provide `Shared` with.
-pub fn new_state() -> State {
+pub fn new_state(grace: Duration) -> State {
   key = Random.bytes(16)
-  State(arrays.filled_by(at => key[at]))
+  State(arrays.filled_by(at => key[at]), grace)
 }
 
 // A datagram that can't be sent is as good as lost, which the protocol already allows for.
@@ -66,6 +66,9 @@ fn next_arrival(socket: net.Socket) -> tasks.Next<Arrival> {
       :closed | :canceled | :malformed => return :done
     }
 
+    // Only a datagram can tell whether a transaction is still there, so expiry needs no timer.
+    Shared.expire(Clock.monotonic())
+
     // Only requests are answered. Two servers that replied to each other's errors would never stop.
     if message.parse(datagram) is some(:request(request))
         and receive_request(socket, phone, request.id) {
@@ -85,6 +88,7 @@ fn run_logic(exchange: Exchange, logic: concurrent fn(Exchange) -> Final) {
   }
 
   exchange.respond(response)
+  Shared.finish_incoming(exchange.request.id, Clock.monotonic())
 }
 
 // Runs `logic` once for each new request, in a task of its own, and sends the response that it

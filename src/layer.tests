@@ -3,6 +3,7 @@ import fake_net
 import sim
 
 const server_port: net.Port = 5060
+const grace = 32s
 
 // Every request that has reached the call logic.
 shared port Handled = Journal { add, times }
@@ -24,6 +25,7 @@ fn logic(exchange: Exchange) -> Final {
   id = exchange.request.id
   Handled.add(id)
   if id.method == "CRASH" { panic("a bug in the call logic") }
+  if id.method == "STUCK" { _ = tasks.sleep(1h) }
   if id.method == "SLOW" {
     for status in [100, 180] {
       _ = tasks.sleep(1s)
@@ -38,7 +40,7 @@ fn logic(exchange: Exchange) -> Final {
 
 fn with_layer(scenario: fn()) {
   socket = net.listen_udp("127.0.0.1", server_port)
-  with Shared = new_state() { tasks.cancel_when(scenario, () => serve(socket, logic)) }
+  with Shared = new_state(grace) { tasks.cancel_when(scenario, () => serve(socket, logic)) }
 }
 
 type Phone { socket: net.Socket }
@@ -110,4 +112,27 @@ test "a panic in the call logic is answered with 500, and isn't run again" {
   })
 
   expect Handled.add.calls.size == 2
+}
+
+test "a finished transaction expires after the grace period, which duplicates don't extend" {
+  with_layer(() => {
+    phone = Phone()
+    expect phone.ask("REQUEST b1 ann GO\n") == "RESPONSE b1 ann GO 200\nrun 1"
+    _ = tasks.sleep(grace - 10ms)
+    expect phone.ask("REQUEST b1 ann GO\n") == "RESPONSE b1 ann GO 200\nrun 1"
+    _ = tasks.sleep(10ms)
+    expect phone.ask("REQUEST b1 ann GO\n") == "RESPONSE b1 ann GO 200\nrun 2"
+  })
+}
+
+test "the grace period doesn't start until the call logic has finished" {
+  with_layer(() => {
+    phone = Phone()
+    expect phone.ask("REQUEST b1 ann STUCK\n") == ""
+    _ = tasks.sleep(59m)
+    expect phone.ask("REQUEST b1 ann STUCK\n") == ""
+    expect phone.receive(2m) == "RESPONSE b1 ann STUCK 200\nrun 1"
+    _ = tasks.sleep(grace - 10ms)
+    expect phone.ask("REQUEST b1 ann STUCK\n") == "RESPONSE b1 ann STUCK 200\nrun 1"
+  })
 }

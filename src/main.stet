@@ -10,8 +10,9 @@ import ./switchboard
 
 // A call-signaling server on UDP.
 data Options is cli.Cli {
-  listen: net.Address,  // where phones send their datagrams
-}
+  listen: net.Address,    // where phones send their datagrams
+  grace: Duration = 32s,  // how long a finished transaction absorbs duplicates
+} where grace > 0s, "--grace has to be more than 0s"
 
 // The exit code is 2 for a bad option, and 1 for any other failure.
 fn main() {
@@ -19,7 +20,7 @@ fn main() {
   _serving = serving.begin()
   socket = net.listen_udp(options.listen.host, options.listen.port)
   Console.line("listening on {options.listen}")
-  with Shared = layer.new_state() { serve_until_told_to_stop(socket) }
+  with Shared = layer.new_state(options.grace) { serve_until_told_to_stop(socket) }
 }
 
 fn serve_until_told_to_stop(socket: net.Socket) {

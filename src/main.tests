@@ -1,5 +1,5 @@
 // These tests run the real main on a simulated network and clock.
-import server/scenarios { checkpoint, send_sigterm, udp_connect_to, write_bytes }
+import server/scenarios { checkpoint, send_sigterm, udp_connect_to, wait, write_bytes }
 
 with scenarios
 
@@ -37,5 +37,15 @@ test "SIGTERM stops the server cleanly" {
     since = checkpoint()
     send_sigterm()
     expect since.exit_codes() == [0] and checkpoint().at - since.at < 1000
+  })
+}
+
+test "--grace sets how long a response is replayed" {
+  with_server(["--grace", "5s"], () => {
+    expect send("ann", "REQUEST b1 ann PING\nfirst") == "RESPONSE b1 ann PING 200\nfirst"
+    wait(4s)
+    expect send("ann", "REQUEST b1 ann PING\nsecond") == "RESPONSE b1 ann PING 200\nfirst"
+    wait(1s)
+    expect send("ann", "REQUEST b1 ann PING\nthird") == "RESPONSE b1 ann PING 200\nthird"
   })
 }

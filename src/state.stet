@@ -7,11 +7,15 @@ import ./transactions { Transactions }
 
 const bucket_count = 100_000
 
-pub shared port Shared = State { admit, record_sent }
+pub shared port Shared = State { expire, admit, record_sent, finish_incoming }
 
 pub type State { incoming: Transactions }
 
-pub fn State.new(key: HashKey) -> State { State { incoming: Transactions(key, bucket_count) } }
+pub fn State.new(key: HashKey, grace: Duration) -> State {
+  State { incoming: Transactions(key, bucket_count, grace) }
+}
+
+pub fn State.expire(edit self, now: MonotonicTime) { @incoming.expire(now) }
 
 // A duplicate comes with the response to replay, if one has been sent.
 pub type Admission = new | duplicate(Response?)
@@ -32,3 +36,5 @@ pub fn State.record_sent(edit self, id: Id, response: Response) -> Bool {
 
   @incoming.record(id, response)
 }
+
+pub fn State.finish_incoming(edit self, id: Id, now: MonotonicTime) { @incoming.finish(id, now) }

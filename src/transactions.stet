@@ -4,20 +4,38 @@ must not panic
 import ./message { Id, Response }
 import ./table { BucketCount, HashKey, Table }
 
-// `response` is the latest one, which may be provisional.
-pub data Transaction { response: Response? = none }
+pub data Transaction {
+  response: Response? = none,      // The latest one, which may be provisional.
+  expires: MonotonicTime? = none,  // It's none until the transaction is finished.
+}
 
 pub fn Transaction.final_response(self) -> read Response? {
   response = try @response
   if response.is_final() { response } else { none }
 }
 
-pub type Transactions { table: Table<Transaction> }
+fn Transaction.is_finished(self) -> Bool { @expires is not none }
 
-pub fn Transactions.new(key: HashKey, bucket_count: BucketCount) -> Transactions {
+fn Transaction.has_expired(self, now: MonotonicTime) -> Bool {
+  @expires is some(expires) and expires <= now
+}
+
+// All of them linger for the same time, so `lingering` is in the order that they'll expire.
+pub type Transactions {
+  table: Table<Transaction>,
+  lingering: Deque<Id> = Deque(),
+  pub readonly grace: Duration,
+}
+  claim every i in 0..@lingering.size { @table.get(@lingering.items()[i])?.expires is not none }
+  claim every j in 0..@lingering.size {
+    every i in 0..j { @lingering.items()[i] != @lingering.items()[j] }
+  }
+
+pub fn Transactions.new(key: HashKey, bucket_count: BucketCount, grace: Duration) -> Transactions {
+  claim result.grace == grace
   claim every id: Id { result.get(id) is none }
 
-  Transactions { table: Table.new(key, bucket_count) }
+  Transactions { table: Table.new(key, bucket_count), grace }
 }
 
 pub fn Transactions.get(self, id: Id) -> read Transaction? { @table.get(id) }
@@ -36,12 +54,51 @@ pub fn Transactions.begin(edit self, id: Id) -> Bool {
 // Makes `response` the latest one. Returns false, and changes nothing, unless the transaction is
 // still waiting for its final response.
 pub fn Transactions.record(edit self, id: Id, response: Response) -> Bool {
-  claim result == ((old self).get(id) is some(was) and was.final_response() is none)
+  claim result
+    == ((old self).get(id) is some(was) and was.expires is none and was.final_response() is none)
   claim @get(id) == if result { Transaction { response } } else { (old self).get(id) }
   claim every other: Id { other == id or @get(other) == (old self).get(other) }
 
   transaction = @get(id) else return false
-  if transaction.final_response() is not none { return false }
+  if transaction.is_finished() or transaction.final_response() is not none { return false }
   @table.put(id, Transaction { response })
   true
+}
+
+// Starts a transaction's grace period. Calling it again changes nothing.
+pub fn Transactions.finish(edit self, id: Id, now: MonotonicTime) {
+  claim @get(id) == match (old self).get(id) {
+    some(was) if was.expires is none => Transaction { ..was, expires: now + @grace }
+    unchanged => unchanged
+  }
+
+  claim every other: Id { other == id or @get(other) == (old self).get(other) }
+
+  transaction = @get(id) else return
+  if transaction.is_finished() { return }
+  @table.put(id, Transaction { ..transaction, expires: now + @grace })
+  @lingering.push_back(id)
+}
+
+// Removes the transactions whose grace period is over.
+pub fn Transactions.expire(edit self, now: MonotonicTime) {
+  claim keeps_unexpired(old self, self, now)
+  claim if @lingering.first() is some(id) { @get(id)?.expires is some(expires) and now < expires }
+
+  while @lingering.first() is some(id) {
+    invariant keeps_unexpired(old self, self, now)
+
+    oldest = @table.get(id) else panic("whatever lingers is in the table")
+    if not oldest.has_expired(now) { return }
+    @table.remove(id)
+    @lingering.pop_front()
+  }
+}
+
+// Every transaction is as it was, unless it's gone because its grace period is over.
+spec fn keeps_unexpired(before: Transactions, after: Transactions, now: MonotonicTime) -> Bool {
+  every id: Id {
+    after.get(id) == before.get(id)
+      or (after.get(id) is none and before.get(id)?.expires is some(expires) and expires <= now)
+  }
 }
