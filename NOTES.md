@@ -20,3 +20,7 @@
 - The grace period starts at the final response, and duplicates don't extend it.
 - If the call logic panics, the request's final response is 500, which is replayed like any other.
 - A datagram that breaks the format is dropped with no reply.
+- The server resends its own request until a final response comes. A provisional one doesn't slow
+  the retransmissions or move the deadline, and the first final one stands.
+- A response is matched by its id alone, from any address. The server's branch ids are random.
+- At the very moment of the deadline, a request times out and isn't retransmitted.

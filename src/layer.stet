@@ -1,10 +1,14 @@
 // The transaction layer, which sits between a UDP socket and the call logic.
 import arrays
+import codec
 import logging
 import net
 import tasks
-import ./message { Final, Id, Provisional, Request, Response }
+import ./message { Body, Final, Id, Provisional, Request, Response, Word }
+import ./schedule { Schedule, Timers }
 import ./state { Shared, State }
+
+pub data Layer { socket: net.Socket, timers: Timers }
 
 // A new request, and where it came from.
 type Arrival { request: Request, phone: net.Peer }
@@ -13,7 +17,7 @@ type Arrival { request: Request, phone: net.Peer }
 pub type Exchange {
   pub readonly request: Request,
   pub readonly phone: net.Peer,
-  socket: read net.Socket,
+  pub readonly layer: read Layer,
 }
 
 // Returns the value to provide `Shared` with.
@@ -23,9 +27,7 @@ pub fn new_state(grace: Duration) -> State {
 }
 
 // A datagram that can't be sent is as good as lost, which the protocol already allows for.
-fn send(socket: net.Socket, phone: net.Peer, datagram: [u8]) {
-  _ = Udp.reply(socket, phone, datagram)
-}
+fn Layer.send(self, phone: net.Peer, datagram: [u8]) { _ = Udp.reply(@socket, phone, datagram) }
 
 fn log_fields(id: Id) -> List<(LogLine, LogLine)> {
   [("branch", "{id.branch}"), ("sender", "{id.sender}"), ("method", "{id.method}")]
@@ -33,25 +35,31 @@ fn log_fields(id: Id) -> List<(LogLine, LogLine)> {
 
 fn Exchange.respond(self, response: Response) {
   if not Shared.record_sent(@request.id, response) { panic("the final response comes last") }
-  send(@socket, @phone, response.encode(@request.id))
+  @layer.send(@phone, response.encode(@request.id))
 }
 
 // Tells the phone that its request is being worked on.
 pub fn Exchange.report_progress(self, response: Provisional) { @respond(response) }
 
 // Returns true if the request is new, and otherwise deals with it.
-fn receive_request(socket: net.Socket, phone: net.Peer, id: Id) -> Bool {
+fn Layer.receive_request(self, phone: net.Peer, id: Id) -> Bool {
   claim result == (Shared.admit(id: id) returned :new)
 
   :duplicate(stored) = Shared.admit(id) else return true
   logging.info("duplicate request absorbed", log_fields(id))
-  if stored is some(response) { send(socket, phone, response.encode(id)) }
+  if stored is some(response) { @send(phone, response.encode(id)) }
   false
+}
+
+fn receive_response(id: Id, response: Response) {
+  if Shared.record_received(id, response) is :duplicate {
+    logging.info("duplicate response absorbed", log_fields(id))
+  }
 }
 
 // Deals with datagrams until one is a new request. Returns `:done` if the task was canceled or the
 // socket failed.
-fn next_arrival(socket: net.Socket) -> tasks.Next<Arrival> {
+fn Layer.next_arrival(self) -> tasks.Next<Arrival> {
   // Only a request that the table has just taken as new goes on to the call logic.
   claim if result is :ok(arrival) {
     last Shared.admit(id) returned :new and id == arrival.request.id
@@ -60,7 +68,7 @@ fn next_arrival(socket: net.Socket) -> tasks.Next<Arrival> {
   var datagram = List<u8>()
   loop {
     datagram.clear()
-    phone = match Udp.receive(socket, edit datagram, message.max_datagram_size) {
+    phone = match Udp.receive(@socket, edit datagram, message.max_datagram_size) {
       :ok(_, sender) => sender
       :refused | :timed_out => return :not_yet
       :closed | :canceled | :malformed => return :done
@@ -70,9 +78,12 @@ fn next_arrival(socket: net.Socket) -> tasks.Next<Arrival> {
     Shared.expire(Clock.monotonic())
 
     // Only requests are answered. Two servers that replied to each other's errors would never stop.
-    if message.parse(datagram) is some(:request(request))
-        and receive_request(socket, phone, request.id) {
-      return :ok(Arrival { request, phone })
+    match message.parse(datagram) {
+      some(:request(request)) => {
+        if @receive_request(phone, request.id) { return :ok(Arrival { request, phone }) }
+      }
+      some(:response(id, response)) => receive_response(id, response)
+      none => {}
     }
   }
 }
@@ -93,14 +104,81 @@ fn run_logic(exchange: Exchange, logic: concurrent fn(Exchange) -> Final) {
 
 // Runs `logic` once for each new request, in a task of its own, and sends the response that it
 // returns. Returns once it's canceled, or if the socket fails.
-pub fn serve(socket: net.Socket, logic: concurrent fn(Exchange) -> Final) {
+pub fn Layer.serve(self, logic: concurrent fn(Exchange) -> Final) {
   // A full pool would stop reading the socket, and so stop absorbing duplicates.
   tasks.workers<Arrival>(
     max_tasks: tasks.unlimited,
-    () => next_arrival(socket),
+    () => @next_arrival(),
     arrival => run_logic(
-      Exchange { request: arrival.request, phone: arrival.phone, socket },
+      Exchange { request: arrival.request, phone: arrival.phone, layer: self },
       logic,
     ),
   )
+}
+
+// How a request of the server's ended. It's `:canceled` if its task was, as at a shutdown.
+pub type Outcome = answered(Response) | timed_out | canceled
+
+// Finishes a transaction of the server's, however its task ends.
+unique type Outgoing { id: Id } cleanup finish_outgoing(id)
+
+fn finish_outgoing(id: Id) { Shared.finish_outgoing(id, Clock.monotonic()) }
+
+// Sends a request to a phone, and resends it until its final response comes or its deadline passes.
+pub fn Layer.request(
+  self,
+  phone: net.Peer,
+  sender: Word,
+  method: Word,
+  body: Body = [],
+) -> Outcome {
+  // Nobody can guess the branch, so only someone who saw the request can answer it.
+  id = Id { branch: codec.hex(Random.bytes(16)), sender, method }
+  if not Shared.begin_outgoing(id) { panic("a random branch is new") }
+  _outgoing = Outgoing { id }
+
+  datagram = Request { id, body }.encode()
+  var schedule = Schedule(@timers, Clock.monotonic())
+  tasks.limit_waits(@timers.deadline, () => @send(phone, datagram))
+  @retransmit_until_answered(phone, id, datagram, edit schedule)
+}
+
+fn Layer.retransmit_until_answered(
+  self,
+  phone: net.Peer,
+  id: Id,
+  datagram: [u8],
+  edit schedule: Schedule,
+) -> Outcome {
+  // Nothing is retransmitted after its deadline, or once its answer is known.
+  claim before Udp.reply(_, _, _) {
+    last Clock.monotonic returned now and now < (old schedule).deadline
+  }
+
+  claim before Udp.reply(_, to, bytes) {
+    to == phone and bytes == datagram and last Shared.answer(id) returned none
+  }
+
+  // The caller isn't told of a timeout early.
+  claim if result is :timed_out {
+    last Clock.monotonic returned now and now >= (old schedule).deadline
+  }
+
+  loop {
+    if Shared.answer(id) is some(response) { return :answered(response) }
+    if tasks.is_canceled() { return :canceled }
+    now = Clock.monotonic()
+    match schedule.step(now) {
+      :retransmit => {
+        // A send waits while the socket's buffer is full, which mustn't take it past the deadline.
+        tasks.limit_waits(schedule.deadline - now, () => @send(phone, datagram))
+        logging.info("request retransmitted", log_fields(id))
+      }
+      :wait(time) => _ = state.on_answer(id).wait_until(time, () => Shared.answer(id) is not none)
+      :give_up => {
+        logging.warn("request timed out", log_fields(id))
+        return :timed_out
+      }
+    }
+  }
 }

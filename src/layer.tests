@@ -1,9 +1,11 @@
 // These tests run the layer on a simulated network and clock, under call logic of their own.
 import fake_net
 import sim
+import test_peers { Event }
 
 const server_port: net.Port = 5060
 const grace = 32s
+const timers = Timers { first_interval: 500ms, ceiling: 4s, deadline: 15s }
 
 // Every request that has reached the call logic.
 shared port Handled = Journal { add, times }
@@ -20,11 +22,22 @@ fn text_response(status: message.Status, text: Str) -> Response {
   Response { status, body: copy text.bytes }
 }
 
+// Sends a request to the phone, and tells it how that ended.
+fn ask_back(exchange: Exchange) -> Final {
+  match exchange.layer.request(exchange.phone, "server", "QUESTION") {
+    :answered(response) => text_response(200, "answered {response.status}")
+    :timed_out => text_response(200, "timed out")
+    :canceled => text_response(200, "canceled")
+  }
+}
+
 // No two runs of this give the same response, so a second run can't pass for a replay.
 fn logic(exchange: Exchange) -> Final {
   id = exchange.request.id
   Handled.add(id)
   if id.method == "CRASH" { panic("a bug in the call logic") }
+  if id.method == "ASK" { return ask_back(exchange) }
+  if id.method == "HURRY" { return tasks.limit_waits(1s, () => ask_back(exchange)) }
   if id.method == "STUCK" { _ = tasks.sleep(1h) }
   if id.method == "SLOW" {
     for status in [100, 180] {
@@ -39,8 +52,8 @@ fn logic(exchange: Exchange) -> Final {
 }
 
 fn with_layer(scenario: fn()) {
-  socket = net.listen_udp("127.0.0.1", server_port)
-  with Shared = new_state(grace) { tasks.cancel_when(scenario, () => serve(socket, logic)) }
+  server = Layer { socket: net.listen_udp("127.0.0.1", server_port), timers }
+  with Shared = new_state(grace) { tasks.cancel_when(scenario, () => server.serve(logic)) }
 }
 
 type Phone { socket: net.Socket }
@@ -134,5 +147,80 @@ test "the grace period doesn't start until the call logic has finished" {
     expect phone.receive(2m) == "RESPONSE b1 ann STUCK 200\nrun 1"
     _ = tasks.sleep(grace - 10ms)
     expect phone.ask("REQUEST b1 ann STUCK\n") == "RESPONSE b1 ann STUCK 200\nrun 1"
+  })
+}
+
+// Returns a phone's response to one of the server's requests.
+fn response_to(datagram: Str, status: message.Status) -> List<u8> {
+  some(:request(request)) = message.parse(datagram) else panic("that isn't a request")
+  Response { status }.encode(request.id)
+}
+
+// Returns each datagram that arrives, with its time, until a minute passes without one.
+fn Phone.listen(self) -> List<Event> {
+  start = Clock.monotonic()
+  var events = List<Event>()
+  loop {
+    text = @receive(1m)
+    if text.is_empty() { return events }
+    events.push(Event { at_ms: (Clock.monotonic() - start).ms(), text })
+  }
+}
+
+test "a request with no final response is resent on time, and then its caller hears it timed out" {
+  with_layer(() => {
+    phone = Phone()
+    question = phone.ask("REQUEST b1 ann ASK\n")
+    if each(false, true) { phone.send(response_to(question, 180)) }
+
+    copies = [500, 1500, 3500, 7500, 11_500].map(at_ms => Event { at_ms, text: question })
+    ending = Event { at_ms: 15_000, text: "RESPONSE b1 ann ASK 200\ntimed out" }
+    expect test_peers.describe_differences(copies + [ending], phone.listen(), 0, []) == ""
+  })
+}
+
+test "the first final response stops the retransmissions, and later ones are absorbed" {
+  with_layer(() => {
+    phone = Phone()
+    question = phone.ask("REQUEST b1 ann ASK\n")
+    expect phone.receive(1s) == question
+    for status in [486, 486, 200] { phone.send(response_to(question, status)) }
+    expect phone.receive() == "RESPONSE b1 ann ASK 200\nanswered 486"
+    expect phone.listen().is_empty()
+  })
+}
+
+test "only a response with all of a request's id answers it" {
+  with_layer(() => {
+    phone = Phone()
+    question = phone.ask("REQUEST b1 ann ASK\n")
+    for (word, other) in [("REQUEST ", "REQUEST 0"), ("server", "eve"), ("QUESTION", "OTHER")] {
+      phone.send(response_to(question.replace(word, other), 200))
+    }
+
+    // The server's own request, sent back to it, is a new one from the phone.
+    expect phone.ask(question).ends_with(" server QUESTION 200\nrun 1")
+    expect phone.receive(1s) == question
+  })
+}
+
+test "a response that comes after the deadline changes nothing" {
+  with_layer(() => {
+    phone = Phone()
+    question = phone.ask("REQUEST b1 ann ASK\n")
+    for _ in 0..5 { expect phone.receive(5s) == question }
+    expect phone.receive(5s) == "RESPONSE b1 ann ASK 200\ntimed out"
+    phone.send(response_to(question, 200))
+    expect phone.ask("REQUEST b1 ann ASK\n") == "RESPONSE b1 ann ASK 200\ntimed out"
+    expect phone.listen().is_empty()
+  })
+}
+
+test "a request isn't resent once its caller has stopped waiting" {
+  with_layer(() => {
+    phone = Phone()
+    question = phone.ask("REQUEST b1 ann HURRY\n")
+    expect phone.listen().map(event => event.text)
+      == [question, "RESPONSE b1 ann HURRY 200\ncanceled"]
   })
 }

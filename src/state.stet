@@ -1,21 +1,39 @@
 // The state that the layer's tasks share. It's edited in place, where a panic would end the server.
 must not panic
 
+import tasks
 import ./message { Id, Response }
 import ./table { HashKey }
 import ./transactions { Transactions }
 
 const bucket_count = 100_000
+const answer_arrived = tasks.Notify.new()
 
-pub shared port Shared = State { expire, admit, record_sent, finish_incoming }
-
-pub type State { incoming: Transactions }
-
-pub fn State.new(key: HashKey, grace: Duration) -> State {
-  State { incoming: Transactions(key, bucket_count, grace) }
+pub shared port Shared = State {
+  expire,
+  admit,
+  record_sent,
+  finish_incoming,
+  begin_outgoing,
+  record_received,
+  answer,
+  finish_outgoing,
 }
 
-pub fn State.expire(edit self, now: MonotonicTime) { @incoming.expire(now) }
+// The two directions are kept apart, so a phone's request can't take the id of one of the server's.
+pub type State { incoming: Transactions, outgoing: Transactions }
+
+pub fn State.new(key: HashKey, grace: Duration) -> State {
+  State {
+    incoming: Transactions(key, bucket_count, grace),
+    outgoing: Transactions(key, bucket_count, grace),
+  }
+}
+
+pub fn State.expire(edit self, now: MonotonicTime) {
+  @incoming.expire(now)
+  @outgoing.expire(now)
+}
 
 // A duplicate comes with the response to replay, if one has been sent.
 pub type Admission = new | duplicate(Response?)
@@ -38,3 +56,30 @@ pub fn State.record_sent(edit self, id: Id, response: Response) -> Bool {
 }
 
 pub fn State.finish_incoming(edit self, id: Id, now: MonotonicTime) { @incoming.finish(id, now) }
+
+pub fn State.begin_outgoing(edit self, id: Id) -> Bool { @outgoing.begin(id) }
+
+// Wakes the task that's waiting for the answer to this request of the server's.
+pub fn on_answer(id: Id) -> tasks.Notify { answer_arrived.derive_from_text(id.branch) }
+
+// A response is ignored if it's provisional, if it comes after a timeout, or if nobody asked.
+pub type Receipt = accepted | duplicate | ignored
+
+pub fn State.record_received(edit self, id: Id, response: Response) -> Receipt {
+  claim if result is :accepted {
+    @outgoing.get(id)?.response == response and response.status >= 200
+  }
+
+  // The first final response stands.
+  claim if (old self).answer(id) is some(first) { result is :duplicate and @answer(id) == first }
+
+  if @answer(id) is not none { return :duplicate }
+  if not response.is_final() or not @outgoing.record(id, response) { return :ignored }
+  on_answer(id).wake_all()
+  :accepted
+}
+
+// The final response to a request of the server's.
+pub fn State.answer(self, id: Id) -> Response? { @outgoing.get(id)?.final_response() }
+
+pub fn State.finish_outgoing(edit self, id: Id, now: MonotonicTime) { @outgoing.finish(id, now) }
