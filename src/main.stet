@@ -7,7 +7,7 @@ import tasks
 import ./layer { Layer }
 import ./schedule { Timers }
 import ./state { Shared }
-import ./switchboard
+import ./switchboard { Directory, Phones }
 
 // A call-signaling server on UDP.
 data Options is cli.Cli {
@@ -34,7 +34,9 @@ fn main() {
   }
 
   Console.line("listening on {options.listen}")
-  with Shared = layer.new_state(options.grace) { serve_until_told_to_stop(server) }
+  with Shared = layer.new_state(options.grace), Phones = Directory() {
+    serve_until_told_to_stop(server)
+  }
 }
 
 fn serve_until_told_to_stop(server: Layer) {

@@ -1,5 +1,7 @@
 // These tests run the real main on a simulated network and clock.
-import server/scenarios { checkpoint, send_sigterm, udp_connect_to, wait, write_bytes }
+import server/scenarios {
+  checkpoint, send_sigterm, start_command, udp_connect_to, wait, write_bytes,
+}
 
 with scenarios
 
@@ -32,8 +34,9 @@ test "a datagram that isn't a request gets no reply" {
   })
 }
 
-test "SIGTERM stops the server cleanly" {
+test "SIGTERM stops the server cleanly, even while a phone is ringing" {
   with_server(() => {
+    _ = ring_bob()
     since = checkpoint()
     send_sigterm()
     expect since.exit_codes() == [0] and checkpoint().at - since.at < 1000
@@ -47,5 +50,54 @@ test "--grace sets how long a response is replayed" {
     expect send("ann", "REQUEST b1 ann PING\nsecond") == "RESPONSE b1 ann PING 200\nfirst"
     wait(1s)
     expect send("ann", "REQUEST b1 ann PING\nthird") == "RESPONSE b1 ann PING 200\nthird"
+  })
+}
+
+fn receive(phone: Str, limit: Duration = 50ms) -> Text { send(phone, "", limit) }
+
+// Has ann call bob, and returns the branch id of the RING that bob gets.
+fn ring_bob() -> Text {
+  expect send("bob", "REQUEST r1 bob REGISTER\n") == "RESPONSE r1 bob REGISTER 200\n"
+  expect send("ann", "REQUEST c1 ann INVITE\nbob") == "RESPONSE c1 ann INVITE 100\n"
+  ["REQUEST", branch, "ann", "RING\n"] = receive("bob").split(' ').list()[..] else panic("no RING")
+  branch
+}
+
+test "a call rings once, however often its INVITE is resent" {
+  with_server(() => {
+    branch = ring_bob()
+    expect send("ann", "REQUEST c1 ann INVITE\nbob") == "RESPONSE c1 ann INVITE 100\n"
+    expect send("bob", "RESPONSE {branch} ann RING 200\nhi") == ""
+    expect receive("ann") == "RESPONSE c1 ann INVITE 200\nhi"
+    expect send("ann", "REQUEST c1 ann INVITE\nbob") == "RESPONSE c1 ann INVITE 200\nhi"
+    expect receive("bob", 1m) == ""
+  })
+}
+
+test "a call to a phone that never answers ends with 408, by the timers that the flags set" {
+  with_server(["--first-interval", "1s", "--ceiling", "3s", "--deadline", "10s"], () => {
+    start = checkpoint().at
+    ring = "REQUEST {ring_bob()} ann RING\n"
+    for second in [1, 3, 6, 9] {
+      expect receive("bob", 5s) == ring and (checkpoint().at - start) / 1000 == second
+    }
+
+    expect receive("ann", 5s) == "RESPONSE c1 ann INVITE 408\n"
+    expect (checkpoint().at - start) / 1000 == 10
+    expect receive("bob", 1m) == ""
+  })
+}
+
+test "a call to nobody is refused" {
+  with_server(() => {
+    expect send("ann", "REQUEST c1 ann INVITE\nbob") == "RESPONSE c1 ann INVITE 404\n"
+    expect send("ann", "REQUEST c2 ann INVITE\n") == "RESPONSE c2 ann INVITE 400\n"
+  })
+}
+
+test "timers that make no sense are refused" {
+  scenarios.run(main, autostart: false, () => {
+    flags = each("--first-interval 0s", "--ceiling 100ms", "--deadline 0s", "--grace 0s")
+    expect start_command("--listen 127.0.0.1:8090 {flags}").wait_for_exit(1s) == 2
   })
 }
