@@ -4,6 +4,7 @@ import codec
 import logging
 import net
 import tasks
+import ./events
 import ./message { Body, Final, Id, Provisional, Request, Response, Word }
 import ./schedule { Schedule, Timers }
 import ./state { Shared, State }
@@ -29,10 +30,6 @@ pub fn new_state(grace: Duration) -> State {
 // A datagram that can't be sent is as good as lost, which the protocol already allows for.
 fn Layer.send(self, phone: net.Peer, datagram: [u8]) { _ = Udp.reply(@socket, phone, datagram) }
 
-fn log_fields(id: Id) -> List<(LogLine, LogLine)> {
-  [("branch", "{id.branch}"), ("sender", "{id.sender}"), ("method", "{id.method}")]
-}
-
 fn Exchange.respond(self, response: Response) {
   if not Shared.record_sent(@request.id, response) { panic("the final response comes last") }
   @layer.send(@phone, response.encode(@request.id))
@@ -46,15 +43,13 @@ fn Layer.receive_request(self, phone: net.Peer, id: Id) -> Bool {
   claim result == (Shared.admit(id: id) returned :new)
 
   :duplicate(stored) = Shared.admit(id) else return true
-  logging.info("duplicate request absorbed", log_fields(id))
+  events.report(:duplicate_request, id)
   if stored is some(response) { @send(phone, response.encode(id)) }
   false
 }
 
 fn receive_response(id: Id, response: Response) {
-  if Shared.record_received(id, response) is :duplicate {
-    logging.info("duplicate response absorbed", log_fields(id))
-  }
+  if Shared.record_received(id, response) is :duplicate { events.report(:duplicate_response, id) }
 }
 
 // Deals with datagrams until one is a new request. Returns `:done` if the task was canceled or the
@@ -93,7 +88,7 @@ fn run_logic(exchange: Exchange, logic: concurrent fn(Exchange) -> Final) {
   response = tasks.isolated(limits: tasks.request_limits, () => logic(exchange)) catch stop {
     logging.error(
       "the call logic was stopped",
-      log_fields(exchange.request.id) + [("why", "{stop}")],
+      events.log_fields(exchange.request.id) + [("why", "{stop}")],
     )
     Response { status: 500 }
   }
@@ -172,11 +167,11 @@ fn Layer.retransmit_until_answered(
       :retransmit => {
         // A send waits while the socket's buffer is full, which mustn't take it past the deadline.
         tasks.limit_waits(schedule.deadline - now, () => @send(phone, datagram))
-        logging.info("request retransmitted", log_fields(id))
+        events.report(:retransmission, id)
       }
       :wait(time) => _ = state.on_answer(id).wait_until(time, () => Shared.answer(id) is not none)
       :give_up => {
-        logging.warn("request timed out", log_fields(id))
+        events.report(:timeout, id)
         return :timed_out
       }
     }

@@ -2,6 +2,7 @@
 import fake_net
 import sim
 import test_peers { Event }
+import ./events { Counts }
 
 const server_port: net.Port = 5060
 const grace = 32s
@@ -16,7 +17,8 @@ fn Journal.times(self, id: Id) -> Int { @ids.count(each => each == id) }
 
 with fake_net.Network = fake_net.new_fake_network(fake_net.no_faults),
   Udp = fake_net.FakeUdp {},
-  Handled = Journal {}
+  Handled = Journal {},
+  Counts = events.Tally {}
 
 fn text_response(status: message.Status, text: Str) -> Response {
   Response { status, body: copy text.bytes }
@@ -159,11 +161,11 @@ fn response_to(datagram: Str, status: message.Status) -> List<u8> {
 // Returns each datagram that arrives, with its time, until a minute passes without one.
 fn Phone.listen(self) -> List<Event> {
   start = Clock.monotonic()
-  var events = List<Event>()
+  var arrivals = List<Event>()
   loop {
     text = @receive(1m)
-    if text.is_empty() { return events }
-    events.push(Event { at_ms: (Clock.monotonic() - start).ms(), text })
+    if text.is_empty() { return arrivals }
+    arrivals.push(Event { at_ms: (Clock.monotonic() - start).ms(), text })
   }
 }
 
@@ -188,6 +190,8 @@ test "the first final response stops the retransmissions, and later ones are abs
     expect phone.receive() == "RESPONSE b1 ann ASK 200\nanswered 486"
     expect phone.listen().is_empty()
   })
+
+  expect Counts.total(:retransmission) == 1 and Counts.total(:duplicate_response) == 2
 }
 
 test "only a response with all of a request's id answers it" {

@@ -1,17 +1,21 @@
 // Runs the sample switchboard on the transaction layer.
 import cli
 import error
+import logging
 import net
 import serving
 import tasks
+import ./events { Counts, Tally }
 import ./layer { Layer }
 import ./schedule { Timers }
 import ./state { Shared }
+import ./status
 import ./switchboard { Directory, Phones }
 
 // A call-signaling server on UDP.
 data Options is cli.Cli {
   listen: net.Address,               // where phones send their datagrams
+  status: net.Address?,              // where operators read the counts, over TCP
   first_interval: Duration = 500ms,  // how long before a request is first retransmitted
   ceiling: Duration = 4s,            // the longest interval between retransmissions
   deadline: Duration = 32s,          // how long before a request is abandoned
@@ -20,22 +24,31 @@ data Options is cli.Cli {
   where first_interval > 0s and deadline > 0s and grace > 0s, "each time has to be more than 0s",
     first_interval <= ceiling, "--first-interval is above --ceiling"
 
+fn Options.timers(self) -> Timers {
+  Timers { first_interval: @first_interval, ceiling: @ceiling, deadline: @deadline }
+}
+
 // The exit code is 2 for a bad option, and 1 for any other failure.
 fn main() {
   options = cli.read<Options>("switchboard")
+  log_level = logging.level_setting("LOG_LEVEL") else :info
   _serving = serving.begin()
   server = Layer {
     socket: net.listen_udp(options.listen.host, options.listen.port),
-    timers: Timers {
-      first_interval: options.first_interval,
-      ceiling: options.ceiling,
-      deadline: options.deadline,
-    },
+    timers: options.timers(),
   }
 
   Console.line("listening on {options.listen}")
-  with Shared = layer.new_state(options.grace), Phones = Directory() {
-    serve_until_told_to_stop(server)
+  with Log = logging.JsonLogger.new(min_level: log_level),
+      Shared = layer.new_state(options.grace),
+      Counts = Tally {},
+      Phones = Directory() {
+    _ = tasks.all(
+      () => serve_until_told_to_stop(server),
+      () => {
+        if options.status is some(address) { status.serve(address) }
+      },
+    )
   }
 }
 

@@ -1,16 +1,20 @@
 // These tests run the real main on a simulated network and clock.
 import server/scenarios {
-  checkpoint, send_sigterm, start_command, udp_connect_to, wait, write_bytes,
+  checkpoint, close, connect_to, send_sigterm, start_command, udp_connect_to, wait, write_bytes,
 }
 
 with scenarios
 
 // Starts the server, with a UDP socket for each of three phones.
 fn with_server(flags: [Str] = [], scenario: fn()) {
-  scenarios.run(main, settings: ["--listen", "127.0.0.1:8090"] + flags, () => {
-    for phone in ["ann", "bob", "eve"] { udp_connect_to(phone, 8090) }
-    scenario()
-  })
+  scenarios.run(
+    main,
+    settings: ["--listen", "127.0.0.1:8090", "--status", "127.0.0.1:9100"] + flags,
+    () => {
+      for phone in ["ann", "bob", "eve"] { udp_connect_to(phone, 8090) }
+      scenario()
+    },
+  )
 }
 
 // Sends a datagram, unless it's empty, and returns the next one that arrives within the time limit.
@@ -99,5 +103,49 @@ test "timers that make no sense are refused" {
   scenarios.run(main, autostart: false, () => {
     flags = each("--first-interval 0s", "--ceiling 100ms", "--deadline 0s", "--grace 0s")
     expect start_command("--listen 127.0.0.1:8090 {flags}").wait_for_exit(1s) == 2
+  })
+}
+
+fn read_counts() -> List<Text> {
+  connect_to("operator", 9100)
+  reply = write_bytes("operator", "", 1s)
+  expect reply.is_closed()
+  close("operator")
+  reply.bytes().utf8_lossy().lines().map(line => "{line}")
+}
+
+test "operators can read the counts, and each event is logged without its body" {
+  with_server(["--deadline", "4s"], () => {
+    since = checkpoint()
+    expect read_counts().all(line => line.ends_with(" 0"))
+
+    branch = ring_bob()
+    for _ in 0..4 { _ = send("eve", "REQUEST b1 eve PING\nprivate") }
+    for _ in 0..3 { _ = send("bob", "RESPONSE {branch} ann RING 180\n") }
+    wait(5s)
+    expect read_counts()
+      == ["duplicate_requests 3", "duplicate_responses 0", "retransmissions 3", "timeouts 1"]
+
+    for (message, id, times) in [
+      ("duplicate request absorbed", `"branch":"b1","sender":"eve","method":"PING"`, 3),
+      ("request retransmitted", branch[..], 3),
+      ("request timed out", branch[..], 1),
+    ] {
+      expect since.log_lines().count(line => line.contains(message) and line.contains(id)) == times
+    }
+
+    expect not since.was_logged("private")
+  })
+}
+
+test "a repeated response is absorbed until its transaction expires" {
+  with_server(["--grace", "5s"], () => {
+    answer = "RESPONSE {ring_bob()} ann RING 200\n"
+    for _ in 0..3 {
+      expect send("bob", answer) == ""
+      wait(3s)
+    }
+
+    expect read_counts().has("duplicate_responses 1")
   })
 }
