@@ -24,3 +24,6 @@
   the retransmissions or move the deadline, and the first final one stands.
 - A response is matched by its id alone, from any address. The server's branch ids are random.
 - At the very moment of the deadline, a request times out and isn't retransmitted.
+- When the table is full, its address has used its share, or memory is short, a new request is
+  dropped with no reply, so that its phone resends it. An IPv6 /48 counts as one address.
+- At most 1,000 events of each kind are logged in a second. The counts include them all.

@@ -4,8 +4,10 @@ import codec
 import logging
 import net
 import tasks
+import server/config
 import ./events
 import ./message { Body, Final, Id, Provisional, Request, Response, Word }
+import ./quota
 import ./schedule { Schedule, Timers }
 import ./state { Shared, State }
 
@@ -22,9 +24,9 @@ pub type Exchange {
 }
 
 // Returns the value to provide `Shared` with.
-pub fn new_state(grace: Duration) -> State {
+pub fn new_state(grace: Duration, limits: quota.Limits) -> State {
   key = Random.bytes(16)
-  State(arrays.filled_by(at => key[at]), grace)
+  State(arrays.filled_by(at => key[at]), grace, limits)
 }
 
 // A datagram that can't be sent is as good as lost, which the protocol already allows for.
@@ -39,17 +41,29 @@ fn Exchange.respond(self, response: Response) {
 pub fn Exchange.report_progress(self, response: Provisional) { @respond(response) }
 
 // Returns true if the request is new, and otherwise deals with it.
-fn Layer.receive_request(self, phone: net.Peer, id: Id) -> Bool {
+fn Layer.receive_request(self, phone: net.Peer, id: Id, now: MonotonicTime) -> Bool {
   claim result == (Shared.admit(id: id) returned :new)
 
-  :duplicate(stored) = Shared.admit(id) else return true
-  events.report(:duplicate_request, id)
-  if stored is some(response) { @send(phone, response.encode(id)) }
+  endpoint = phone.endpoint() else panic("a UDP datagram has a sender")
+  match Shared.admit(id, quota.source_of(endpoint.address), config.has_memory_for_growth()) {
+    :new => return true
+    :duplicate(stored) => {
+      events.report(:duplicate_request, id, now)
+      if stored is some(response) { @send(phone, response.encode(id)) }
+    }
+
+    // A refusal that isn't stored could reach the phone after a resend had been admitted, and
+    // contradict the real response. So say nothing, and let the phone resend.
+    :no_room => events.report(:dropped_request, id, now)
+  }
+
   false
 }
 
-fn receive_response(id: Id, response: Response) {
-  if Shared.record_received(id, response) is :duplicate { events.report(:duplicate_response, id) }
+fn receive_response(id: Id, response: Response, now: MonotonicTime) {
+  if Shared.record_received(id, response) is :duplicate {
+    events.report(:duplicate_response, id, now)
+  }
 }
 
 // Deals with datagrams until one is a new request. Returns `:done` if the task was canceled or the
@@ -57,7 +71,7 @@ fn receive_response(id: Id, response: Response) {
 fn Layer.next_arrival(self) -> tasks.Next<Arrival> {
   // Only a request that the table has just taken as new goes on to the call logic.
   claim if result is :ok(arrival) {
-    last Shared.admit(id) returned :new and id == arrival.request.id
+    last Shared.admit(id: id) returned :new and id == arrival.request.id
   }
 
   var datagram = List<u8>()
@@ -70,14 +84,15 @@ fn Layer.next_arrival(self) -> tasks.Next<Arrival> {
     }
 
     // Only a datagram can tell whether a transaction is still there, so expiry needs no timer.
-    Shared.expire(Clock.monotonic())
+    now = Clock.monotonic()
+    Shared.expire(now)
 
     // Only requests are answered. Two servers that replied to each other's errors would never stop.
     match message.parse(datagram) {
       some(:request(request)) => {
-        if @receive_request(phone, request.id) { return :ok(Arrival { request, phone }) }
+        if @receive_request(phone, request.id, now) { return :ok(Arrival { request, phone }) }
       }
-      some(:response(id, response)) => receive_response(id, response)
+      some(:response(id, response)) => receive_response(id, response, now)
       none => {}
     }
   }
@@ -167,11 +182,11 @@ fn Layer.retransmit_until_answered(
       :retransmit => {
         // A send waits while the socket's buffer is full, which mustn't take it past the deadline.
         tasks.limit_waits(schedule.deadline - now, () => @send(phone, datagram))
-        events.report(:retransmission, id)
+        events.report(:retransmission, id, now)
       }
       :wait(time) => _ = state.on_answer(id).wait_until(time, () => Shared.answer(id) is not none)
       :give_up => {
-        events.report(:timeout, id)
+        events.report(:timeout, id, now)
         return :timed_out
       }
     }

@@ -53,14 +53,15 @@ fn logic(exchange: Exchange) -> Final {
   text_response(200, "run {Handled.times(id)}")
 }
 
-fn with_layer(scenario: fn()) {
+fn with_layer(limits: quota.Limits = quota.Limits { total: 100, per_source: 100 }, scenario: fn()) {
   server = Layer { socket: net.listen_udp("127.0.0.1", server_port), timers }
-  with Shared = new_state(grace) { tasks.cancel_when(scenario, () => server.serve(logic)) }
+  with Shared = new_state(grace, limits) { tasks.cancel_when(scenario, () => server.serve(logic)) }
 }
 
 type Phone { socket: net.Socket }
 
-fn Phone.new() -> Phone {
+fn Phone.new(address: Str = "192.0.2.1") -> Phone {
+  fake_net.at(address)
   :ok(socket) = Udp.connect("127.0.0.1", server_port) else panic("a test has sockets to spare")
   Phone { socket }
 }
@@ -226,5 +227,36 @@ test "a request isn't resent once its caller has stopped waiting" {
     question = phone.ask("REQUEST b1 ann HURRY\n")
     expect phone.listen().map(event => event.text)
       == [question, "RESPONSE b1 ann HURRY 200\ncanceled"]
+  })
+}
+
+test "an address that floods the server leaves room for others" {
+  with_layer(quota.Limits { total: 5, per_source: 2 }, () => {
+    (eve, other_port, ann) = (Phone("192.0.2.66"), Phone("192.0.2.66"), Phone("192.0.2.1"))
+    for n in 0..10 {
+      expect eve.ask("REQUEST b{n} eve GO\n").is_empty() == (n >= 2)
+    }
+
+    expect other_port.ask("REQUEST b1 mallory GO\n") == ""
+    expect ann.ask("REQUEST b1 ann GO\n") == "RESPONSE b1 ann GO 200\nrun 1"
+  })
+
+  expect Handled.add.calls.size == 3 and Counts.total(:dropped_request) == 9
+}
+
+test "a full table still replays and takes responses, and has room again after an expiry" {
+  with_layer(quota.Limits { total: 2, per_source: 2 }, () => {
+    (ann, bob) = (Phone("192.0.2.1"), Phone("192.0.2.2"))
+    expect ann.ask("REQUEST b1 ann GO\n") == "RESPONSE b1 ann GO 200\nrun 1"
+    question = bob.ask("REQUEST b1 bob ASK\n")
+    expect ann.ask("REQUEST b2 ann GO\n") == ""
+    expect ann.ask("REQUEST b1 ann GO\n") == "RESPONSE b1 ann GO 200\nrun 1"
+    bob.send(response_to(question, 200))
+    expect bob.receive() == "RESPONSE b1 bob ASK 200\nanswered 200"
+
+    _ = tasks.sleep(grace)
+    for id in ["b2 ann GO", "b3 ann GO"] {
+      expect ann.ask("REQUEST {id}\n") == "RESPONSE {id} 200\nrun 1"
+    }
   })
 }

@@ -6,6 +6,7 @@ import tasks
 import ./events { Counts }
 import ./layer { Exchange, Layer }
 import ./message { Final, Id, Request, Response }
+import ./quota { Limits }
 import ./schedule { Timers }
 import ./state { Shared }
 
@@ -100,7 +101,7 @@ fn Script.play(self) -> List<Response> {
 // Plays every script at once, and checks at each step that no request has been handled twice.
 fn play_all(faults: [sim.FaultKind]) -> List<List<Response>> {
   server = Layer { socket: net.listen_udp("127.0.0.1", server_port), timers }
-  with Shared = layer.new_state(grace) {
+  with Shared = layer.new_state(grace, Limits { total: 3, per_source: 3 }) {
     always(
       () => Handled.has_no_repeats(),
       () => simulate(

@@ -7,6 +7,7 @@ import serving
 import tasks
 import ./events { Counts, Tally }
 import ./layer { Layer }
+import ./quota { Limit, Limits }
 import ./schedule { Timers }
 import ./state { Shared }
 import ./status
@@ -14,18 +15,24 @@ import ./switchboard { Directory, Phones }
 
 // A call-signaling server on UDP.
 data Options is cli.Cli {
-  listen: net.Address,               // where phones send their datagrams
-  status: net.Address?,              // where operators read the counts, over TCP
-  first_interval: Duration = 500ms,  // how long before a request is first retransmitted
-  ceiling: Duration = 4s,            // the longest interval between retransmissions
-  deadline: Duration = 32s,          // how long before a request is abandoned
-  grace: Duration = 32s,             // how long a finished transaction absorbs duplicates
+  listen: net.Address,                // where phones send their datagrams
+  status: net.Address?,               // where operators read the counts, over TCP
+  first_interval: Duration = 500ms,   // how long before a request is first retransmitted
+  ceiling: Duration = 4s,             // the longest interval between retransmissions
+  deadline: Duration = 32s,           // how long before a request is abandoned
+  grace: Duration = 32s,              // how long a finished transaction absorbs duplicates
+  max_transactions: Limit = 100_000,  // the most requests from phones that the table holds
+  max_per_address: Limit = 10_000,    // the most of those from one address
 }
   where first_interval > 0s and deadline > 0s and grace > 0s, "each time has to be more than 0s",
     first_interval <= ceiling, "--first-interval is above --ceiling"
 
 fn Options.timers(self) -> Timers {
   Timers { first_interval: @first_interval, ceiling: @ceiling, deadline: @deadline }
+}
+
+fn Options.limits(self) -> Limits {
+  Limits { total: @max_transactions, per_source: @max_per_address }
 }
 
 // The exit code is 2 for a bad option, and 1 for any other failure.
@@ -40,7 +47,7 @@ fn main() {
 
   Console.line("listening on {options.listen}")
   with Log = logging.JsonLogger.new(min_level: log_level),
-      Shared = layer.new_state(options.grace),
+      Shared = layer.new_state(options.grace, options.limits()),
       Counts = Tally {},
       Phones = Directory() {
     _ = tasks.all(

@@ -123,8 +123,13 @@ test "operators can read the counts, and each event is logged without its body" 
     for _ in 0..4 { _ = send("eve", "REQUEST b1 eve PING\nprivate") }
     for _ in 0..3 { _ = send("bob", "RESPONSE {branch} ann RING 180\n") }
     wait(5s)
-    expect read_counts()
-      == ["duplicate_requests 3", "duplicate_responses 0", "retransmissions 3", "timeouts 1"]
+    expect read_counts() == [
+      "duplicate_requests 3",
+      "duplicate_responses 0",
+      "retransmissions 3",
+      "timeouts 1",
+      "dropped_requests 0",
+    ]
 
     for (message, id, times) in [
       ("duplicate request absorbed", `"branch":"b1","sender":"eve","method":"PING"`, 3),

@@ -1,12 +1,12 @@
 // The state that the layer's tasks share. It's edited in place, where a panic would end the server.
-must not panic
+must only panic explicitly
 
 import tasks
 import ./message { Id, Response }
+import ./quota { Limits, Quota, Source }
 import ./table { HashKey }
 import ./transactions { Transactions }
 
-const bucket_count = 100_000
 const answer_arrived = tasks.Notify.new()
 
 pub shared port Shared = State {
@@ -21,31 +21,42 @@ pub shared port Shared = State {
 }
 
 // The two directions are kept apart, so a phone's request can't take the id of one of the server's.
-pub type State { incoming: Transactions, outgoing: Transactions }
+pub type State { incoming: Transactions, outgoing: Transactions, quota: Quota }
 
-pub fn State.new(key: HashKey, grace: Duration) -> State {
+pub fn State.new(key: HashKey, grace: Duration, limits: Limits) -> State {
   State {
-    incoming: Transactions(key, bucket_count, grace),
-    outgoing: Transactions(key, bucket_count, grace),
+    incoming: Transactions(key, limits.total, grace),
+    outgoing: Transactions(key, limits.total, grace),
+    quota: Quota(limits),
   }
 }
 
 pub fn State.expire(edit self, now: MonotonicTime) {
-  @incoming.expire(now)
-  @outgoing.expire(now)
+  for source in @incoming.expire(now) { @quota.release(source) }
+  _ = @outgoing.expire(now)
 }
 
 // A duplicate comes with the response to replay, if one has been sent.
-pub type Admission = new | duplicate(Response?)
+pub type Admission = new | duplicate(Response?) | no_room
 
 // Decides whether a phone's request goes to the call logic.
-pub fn State.admit(edit self, id: Id) -> Admission {
+pub fn State.admit(edit self, id: Id, source: Source, has_memory: Bool) -> Admission {
   claim match (old @incoming).get(id) {
     some(known) => result == :duplicate(known.response) and @incoming.get(id) == known
-    none => result is :new and @incoming.get(id) is not none
+    none if has_memory and (old @quota).has_room(source) =>
+      result is :new and @incoming.get(id) is not none
+    none => result is :no_room and @incoming.get(id) is none
   }
 
-  if @incoming.begin(id) { :new } else { :duplicate(@incoming.get(id)?.response) }
+  // Nothing is evicted to make room, since a duplicate of it would then reach the call logic.
+  claim every other: Id {
+    other == id or @incoming.get(other) == (old @incoming).get(other)
+  }
+
+  if @incoming.get(id) is some(known) { return :duplicate(known.response) }
+  if not has_memory or not @quota.reserve(source) { return :no_room }
+  _ = @incoming.begin(id, source)
+  :new
 }
 
 // Stores a response that's about to be sent. Returns false if it's too late for another.

@@ -1,10 +1,12 @@
 // The transactions that go in one direction, and the rules for how each one changes.
 must not panic
 
+import addr
 import ./message { Id, Response }
 import ./table { BucketCount, HashKey, Table }
 
 pub data Transaction {
+  source: addr.Net?,               // Where the request came from, or none if it's the server's own.
   response: Response? = none,      // The latest one, which may be provisional.
   expires: MonotonicTime? = none,  // It's none until the transaction is finished.
 }
@@ -41,13 +43,13 @@ pub fn Transactions.new(key: HashKey, bucket_count: BucketCount, grace: Duration
 pub fn Transactions.get(self, id: Id) -> read Transaction? { @table.get(id) }
 
 // Returns false, and changes nothing, if there's already a transaction with this id.
-pub fn Transactions.begin(edit self, id: Id) -> Bool {
+pub fn Transactions.begin(edit self, id: Id, source: addr.Net? = none) -> Bool {
   claim result == ((old self).get(id) is none)
-  claim @get(id) == if result { Transaction {} } else { (old self).get(id) }
+  claim @get(id) == if result { Transaction { source } } else { (old self).get(id) }
   claim every other: Id { other == id or @get(other) == (old self).get(other) }
 
   if @get(id) is not none { return false }
-  @table.put(id, Transaction {})
+  @table.put(id, Transaction { source })
   true
 }
 
@@ -56,12 +58,16 @@ pub fn Transactions.begin(edit self, id: Id) -> Bool {
 pub fn Transactions.record(edit self, id: Id, response: Response) -> Bool {
   claim result
     == ((old self).get(id) is some(was) and was.expires is none and was.final_response() is none)
-  claim @get(id) == if result { Transaction { response } } else { (old self).get(id) }
+  claim @get(id) == match (old self).get(id) {
+    some(was) if result => Transaction { ..was, response }
+    unchanged => unchanged
+  }
+
   claim every other: Id { other == id or @get(other) == (old self).get(other) }
 
   transaction = @get(id) else return false
   if transaction.is_finished() or transaction.final_response() is not none { return false }
-  @table.put(id, Transaction { response })
+  @table.put(id, Transaction { ..transaction, response })
   true
 }
 
@@ -80,19 +86,23 @@ pub fn Transactions.finish(edit self, id: Id, now: MonotonicTime) {
   @lingering.push_back(id)
 }
 
-// Removes the transactions whose grace period is over.
-pub fn Transactions.expire(edit self, now: MonotonicTime) {
+// Removes the transactions whose grace period is over, and returns the sources that they came from.
+pub fn Transactions.expire(edit self, now: MonotonicTime) -> List<addr.Net> {
   claim keeps_unexpired(old self, self, now)
   claim if @lingering.first() is some(id) { @get(id)?.expires is some(expires) and now < expires }
 
+  var sources = List<addr.Net>()
   while @lingering.first() is some(id) {
     invariant keeps_unexpired(old self, self, now)
 
     oldest = @table.get(id) else panic("whatever lingers is in the table")
-    if not oldest.has_expired(now) { return }
+    if not oldest.has_expired(now) { break }
+    if oldest.source is some(source) { sources.push(source) }
     @table.remove(id)
     @lingering.pop_front()
   }
+
+  sources
 }
 
 // Every transaction is as it was, unless it's gone because its grace period is over.

@@ -37,7 +37,7 @@ test "transactions agree with a plain model" (steps: List<Step>) {
       }
       :wait(seconds) => {
         second += seconds
-        transactions.expire(start + second * 1s)
+        _ = transactions.expire(start + second * 1s)
       }
     }
 
@@ -54,8 +54,8 @@ test "transactions that finished together expire together, as the grace period e
   for branch in Branch.all { expect transactions.begin(branch.id()) }
   for branch in [Branch.c, Branch.a] { transactions.finish(branch.id(), start) }
 
-  transactions.expire(start + 10s - 1us)
+  _ = transactions.expire(start + 10s - 1us)
   expect Branch.all.all(branch => transactions.get(branch.id()) is not none)
-  transactions.expire(start + 10s)
+  _ = transactions.expire(start + 10s)
   expect Branch.all.filter(branch => transactions.get(branch.id()) is not none) == [:b]
 }
