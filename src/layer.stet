@@ -11,10 +11,19 @@ import ./quota
 import ./schedule { Schedule, Timers }
 import ./state { Shared, State }
 
+// A call that's ringing takes about half of this.
+const memory_per_request = 16 << 10
+
 pub data Layer { socket: net.Socket, timers: Timers }
 
-// A new request, and where it came from.
-type Arrival { request: Request, phone: net.Peer }
+// A new request, and where it came from. Its transaction finishes however its task ends.
+unique type Arrival { request: Request, phone: net.Peer } cleanup finish_incoming(request)
+
+// The 500 only counts if the task was stopped before its final response. The next resend gets it.
+fn finish_incoming(request: Request) {
+  _ = Shared.record_sent(request.id, Response { status: 500 })
+  Shared.finish_incoming(request.id, Clock.monotonic())
+}
 
 // What the call logic is given for each new request.
 pub type Exchange {
@@ -40,12 +49,17 @@ fn Exchange.respond(self, response: Response) {
 // Tells the phone that its request is being worked on.
 pub fn Exchange.report_progress(self, response: Provisional) { @respond(response) }
 
+// The library's check counts the table, but not the tasks that run the call logic.
+fn has_memory_for_request() -> Bool {
+  config.has_memory_for_growth(Shared.in_progress() * memory_per_request)
+}
+
 // Returns true if the request is new, and otherwise deals with it.
 fn Layer.receive_request(self, phone: net.Peer, id: Id, now: MonotonicTime) -> Bool {
   claim result == (Shared.admit(id: id) returned :new)
 
   endpoint = phone.endpoint() else panic("a UDP datagram has a sender")
-  match Shared.admit(id, quota.source_of(endpoint.address), config.has_memory_for_growth()) {
+  match Shared.admit(id, quota.source_of(endpoint.address), has_memory_for_request()) {
     :new => return true
     :duplicate(stored) => {
       events.report(:duplicate_request, id, now)
@@ -109,7 +123,6 @@ fn run_logic(exchange: Exchange, logic: concurrent fn(Exchange) -> Final) {
   }
 
   exchange.respond(response)
-  Shared.finish_incoming(exchange.request.id, Clock.monotonic())
 }
 
 // Runs `logic` once for each new request, in a task of its own, and sends the response that it

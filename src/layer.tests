@@ -260,3 +260,25 @@ test "a full table still replays and takes responses, and has room again after a
     }
   })
 }
+
+test "a request whose task ends without responding is answered with 500, and gives its place back" {
+  server = Layer { socket: net.listen_udp("127.0.0.1", server_port), timers }
+  with Shared = new_state(grace, quota.Limits { total: 1, per_source: 1 }) {
+    phone = Phone()
+    phone.send("REQUEST b1 ann GO\n")
+    {
+      arrival = server.next_arrival()
+      expect arrival is :ok(_) and Shared.in_progress() == 1
+    }
+
+    expect Shared.in_progress() == 0
+    tasks.cancel_when(
+      () => {
+        expect phone.ask("REQUEST b1 ann GO\n") == "RESPONSE b1 ann GO 500\n"
+        _ = tasks.sleep(grace)
+        expect phone.ask("REQUEST b2 ann GO\n") == "RESPONSE b2 ann GO 200\nrun 1"
+      },
+      () => server.serve(logic),
+    )
+  }
+}

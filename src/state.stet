@@ -11,6 +11,7 @@ const answer_arrived = tasks.Notify.new()
 
 pub shared port Shared = State {
   expire,
+  in_progress,
   admit,
   record_sent,
   finish_incoming,
@@ -35,6 +36,9 @@ pub fn State.expire(edit self, now: MonotonicTime) {
   for source in @incoming.expire(now) { @quota.release(source) }
   _ = @outgoing.expire(now)
 }
+
+// How many of the phones' requests the call logic is working on.
+pub fn State.in_progress(self) -> Int { @quota.total - @incoming.lingering_count() }
 
 // A duplicate comes with the response to replay, if one has been sent.
 pub type Admission = new | duplicate(Response?) | no_room

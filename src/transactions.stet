@@ -42,6 +42,8 @@ pub fn Transactions.new(key: HashKey, bucket_count: BucketCount, grace: Duration
 
 pub fn Transactions.get(self, id: Id) -> read Transaction? { @table.get(id) }
 
+pub fn Transactions.lingering_count(self) -> Size { @lingering.size }
+
 // Returns false, and changes nothing, if there's already a transaction with this id.
 pub fn Transactions.begin(edit self, id: Id, source: addr.Net? = none) -> Bool {
   claim result == ((old self).get(id) is none)
