@@ -97,7 +97,7 @@ fn Layer.next_arrival(self) -> tasks.Next<Arrival> {
       :closed | :canceled | :malformed => return :done
     }
 
-    // Only a datagram can tell whether a transaction is still there, so expiry needs no timer.
+    // Expiring before each use of the table is exact, and needs no timer.
     now = Clock.monotonic()
     Shared.expire(now)
 
@@ -155,6 +155,9 @@ pub fn Layer.request(
   method: Word,
   body: Body = [],
 ) -> Outcome {
+  // The server may send many requests while it hears nothing, and they have to expire too.
+  Shared.expire(Clock.monotonic())
+
   // Nobody can guess the branch, so only someone who saw the request can answer it.
   id = Id { branch: codec.hex(Random.bytes(16)), sender, method }
   if not Shared.begin_outgoing(id) { panic("a random branch is new") }

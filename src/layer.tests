@@ -282,3 +282,20 @@ test "a request whose task ends without responding is answered with 500, and giv
     )
   }
 }
+
+test "the server's own requests expire even if no datagram arrives" {
+  server = Layer { socket: net.listen_udp("127.0.0.1", server_port), timers }
+  phone = Phone()
+  phone.send("hello")
+  var datagram = List<u8>()
+  :ok(_, peer) = Udp.receive(server.socket, edit datagram, 100) else panic("nothing is lost here")
+  with Shared = new_state(grace, quota.Limits { total: 1, per_source: 1 }) {
+    expect server.request(peer, "server", "QUESTION") == :timed_out
+    some(:request(first)) = message.parse(phone.receive()) else panic("that isn't a request")
+    expect not Shared.begin_outgoing(first.id)
+
+    _ = tasks.sleep(grace)
+    expect server.request(peer, "server", "QUESTION") == :timed_out
+    expect Shared.begin_outgoing(first.id)
+  }
+}
