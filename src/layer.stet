@@ -42,6 +42,12 @@ pub fn new_state(grace: Duration, limits: quota.Limits) -> State {
 fn Layer.send(self, phone: net.Peer, datagram: [u8]) { _ = Udp.reply(@socket, phone, datagram) }
 
 fn Exchange.respond(self, response: Response) {
+  // A response is stored before it's sent, so a duplicate can't be given an older one.
+  claim before Udp.reply(_, _, bytes) {
+    last Shared.record_sent(@request.id, response) returned true
+      and bytes == response.encode(@request.id)
+  }
+
   if not Shared.record_sent(@request.id, response) { panic("the final response comes last") }
   @layer.send(@phone, response.encode(@request.id))
 }
@@ -57,6 +63,15 @@ fn has_memory_for_request() -> Bool {
 // Returns true if the request is new, and otherwise deals with it.
 fn Layer.receive_request(self, phone: net.Peer, id: Id, now: MonotonicTime) -> Bool {
   claim result == (Shared.admit(id: id) returned :new)
+
+  // All that's sent here is the stored response, to whoever asked again.
+  claim before Udp.reply(_, to, bytes) {
+    last Shared.admit(id: id) returned :duplicate(some(stored))
+      and to == phone
+      and bytes == stored.encode(id)
+  }
+
+  claim after Shared.admit(_, _, _) returned :duplicate(some(_)) { Udp.reply called }
 
   endpoint = phone.endpoint() else panic("a UDP datagram has a sender")
   match Shared.admit(id, quota.source_of(endpoint.address), has_memory_for_request()) {

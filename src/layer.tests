@@ -299,3 +299,9 @@ test "the server's own requests expire even if no datagram arrives" {
     expect Shared.begin_outgoing(first.id)
   }
 }
+
+test "each start files its transactions under a new key" {
+  limits = quota.Limits { total: 1, per_source: 1 }
+  (first, second) = (new_state(grace, limits), new_state(grace, limits))
+  expect first != second and first == copy first
+}

@@ -23,6 +23,15 @@ pub shared port Shared = State {
 
 // The two directions are kept apart, so a phone's request can't take the id of one of the server's.
 pub type State { incoming: Transactions, outgoing: Transactions, quota: Quota }
+  // Only an expiry forgets a phone's request, and its final response never changes.
+  claim every method except [expire] {
+    every id: Id {
+      if (old @incoming).get(id) is some(was) {
+        @incoming.get(id) is some(known)
+          and (was.final_response() is none or known.response == was.response)
+      }
+    }
+  }
 
 pub fn State.new(key: HashKey, grace: Duration, limits: Limits) -> State {
   State {
@@ -33,6 +42,8 @@ pub fn State.new(key: HashKey, grace: Duration, limits: Limits) -> State {
 }
 
 pub fn State.expire(edit self, now: MonotonicTime) {
+  claim transactions.keeps_unexpired(old @incoming, @incoming, now)
+
   for source in @incoming.expire(now) { @quota.release(source) }
   _ = @outgoing.expire(now)
 }

@@ -108,7 +108,7 @@ pub fn Transactions.expire(edit self, now: MonotonicTime) -> List<addr.Net> {
 }
 
 // Every transaction is as it was, unless it's gone because its grace period is over.
-spec fn keeps_unexpired(before: Transactions, after: Transactions, now: MonotonicTime) -> Bool {
+pub spec fn keeps_unexpired(before: Transactions, after: Transactions, now: MonotonicTime) -> Bool {
   every id: Id {
     after.get(id) == before.get(id)
       or (after.get(id) is none and before.get(id)?.expires is some(expires) and expires <= now)
