@@ -1,33 +1,138 @@
-// Checks the built server on real sockets. It's run with the program's path in PROGRAM, and a free
-// port in PORT.
+// Checks the built server on real sockets, at its largest sizes. It's run with the program's path
+// in PROGRAM, and a free port in PORT.
+import error
 import exec
 import net
 import settings
 import tasks
 
-// Sends a datagram, and returns the next one that arrives.
-fn ask(phone: net.Socket, datagram: Str) -> Text {
-  _ = Udp.write(phone, datagram)
-  var bytes = List<u8>()
-  if tasks.limit_waits(10s, () => Udp.receive(phone, edit bytes, 2000)) is not :ok(_, _) {
-    panic("no datagram came")
+const table_size = 100_000
+
+fn check(is_true: Bool, expectation: Str) {
+  if not is_true { panic("expected that {expectation}") }
+}
+
+// Starts the server with 400 MB, runs `scenario` on its port, and stops it. The counts are on the
+// next port.
+fn with_server(flags: [Text], scenario: fn(net.Port) fails error.Error) {
+  program = Env.get("PROGRAM") else panic("PROGRAM isn't set")
+  port = settings.port("PORT") else panic("PORT isn't set")
+  addresses: List<Text> = ["--listen", "127.0.0.1:{port}", "--status", "127.0.0.1:{port + 1}"]
+  start = exec.Start {
+    output: :pipe,
+    error: :inherit,
+    settings: [
+      exec.EnvVar { name: "STET_MEMORY", value: "400M" },
+      exec.EnvVar { name: "LOG_LEVEL", value: "error" },
+    ],
   }
 
-  bytes.utf8_lossy()
+  :started(server) = exec.start(exec.any_program(program, addresses + flags), start)
+    else panic("the server didn't start")
+  output = Exec.stream(server, :output) else panic("the output is a pipe")
+  var printed = List<u8>()
+  while not printed.contains("status on") {
+    printed.extend(output.next() else panic("the server didn't start"))
+  }
+
+  scenario(port)
+  check(exec.stop(server, :term, 10s) is :exited(0), "the server stops cleanly")
+}
+
+fn read_count(port: net.Port, name: Str) -> Int {
+  connection = net.connect("127.0.0.1", port + 1)
+  var counts = List<u8>()
+  while connection.next() is some(bytes) { counts.extend(bytes) }
+  for line in counts.split('\n') {
+    if line.strip_prefix("{name} ")?.to_int() is some(count) { return count }
+  }
+
+  panic("there's no such count")
+}
+
+type Phone { socket: net.Socket }
+
+fn Phone.new(port: net.Port) -> Phone {
+  :ok(socket) = Udp.connect("127.0.0.1", port) else panic("there's no socket to spare")
+  Phone { socket }
+}
+
+// Returns the next datagram, or "" if none arrives within the time limit.
+fn Phone.receive(self, limit: Duration) -> Text {
+  var datagram = List<u8>()
+  _ = tasks.limit_waits(limit, () => Udp.receive(@socket, edit datagram, 2000))
+  datagram.utf8_lossy()
+}
+
+fn Phone.ask(self, datagram: Str, limit: Duration = 10s) -> Text {
+  _ = Udp.write(@socket, datagram)
+  @receive(limit)
+}
+
+fn Phone.register(self, name: Str) {
+  reply = @ask("REQUEST r1 {name} REGISTER\n")
+  check(reply == "RESPONSE r1 {name} REGISTER 200\n", "a phone can register")
+}
+
+// A full table of the largest requests replays every one of them, and drops one more.
+fn fill_the_table(port: net.Port) {
+  (sender, body) = ("s".repeat(64), "b".repeat(1200))
+
+  // A PING's second copy has no body, so only a replay gets the same response.
+  for sent_body in [body[..], ""] {
+    _ = tasks.map_index(20, first => {
+      phone = Phone(port)
+      for n in first..table_size by 20 {
+        id = "{n.zero_pad(64)} {sender} PING"
+        reply = phone.ask("REQUEST {id}\n{sent_body}")
+        check(reply == "RESPONSE {id} 200\n{body}", "each request gets its first response")
+      }
+    })
+  }
+
+  check(Phone(port).ask("REQUEST b1 ann PING\n", 1s) == "", "a full table takes no more")
+  check(read_count(port, "duplicate_requests") == table_size, "each duplicate is counted")
+  check(read_count(port, "dropped_requests") == 1, "the dropped request is counted")
+}
+
+fn call_a_silent_phone(port: net.Port) {
+  (ann, bob) = (Phone(port), Phone(port))
+  bob.register("bob")
+  start = Clock.monotonic()
+  check(ann.ask("REQUEST c1 ann INVITE\nbob") == "RESPONSE c1 ann INVITE 100\n", "the call starts")
+  check(ann.receive(20s) == "RESPONSE c1 ann INVITE 408\n", "the caller hears of the timeout")
+  check(Clock.monotonic() - start >= 5900ms, "the timeout isn't early")
+
+  // It rings at 0, 200, 600, 1,400 and 3,000 ms.
+  rings = List.filled_by(6, _ => bob.receive(100ms))
+  check(rings[..5].all(ring => ring.ends_with(" ann RING\n") and ring == rings[0]), "it rings")
+  check(rings[5] == "", "it rings only five times")
+  check(read_count(port, "retransmissions") == 4, "each retransmission is counted")
+  check(read_count(port, "timeouts") == 1, "the timeout is counted")
+}
+
+// There's room in the table for these calls, but not in memory for all of their tasks.
+fn ring_until_memory_is_short(port: net.Port) {
+  (ann, bob) = (Phone(port), Phone(port))
+  bob.register("bob")
+  var calls = 0
+  loop {
+    reply = ann.ask("REQUEST c{calls} ann INVITE\nbob", 5s)
+    if reply.is_empty() { break }
+    check(reply == "RESPONSE c{calls} ann INVITE 100\n", "no call is stopped")
+    calls += 1
+  }
+
+  check(calls > 5000 and read_count(port, "dropped_requests") == 1, "a new call is dropped")
+  check(ann.ask("REQUEST c0 ann INVITE\n") == "RESPONSE c0 ann INVITE 100\n", "it still replays")
 }
 
 fn main() {
-  program = Env.get("PROGRAM") else panic("PROGRAM isn't set")
-  port = settings.port("PORT") else panic("PORT isn't set")
-  command = exec.any_program(program, ["--listen", "127.0.0.1:{port}"])
-  :started(server) = exec.start(command, exec.Start { output: :pipe, error: :inherit })
-    else panic("the server didn't start")
-  if Exec.stream(server, :output)?.next() is none { panic("the server didn't start") }
-
-  :ok(phone) = Udp.connect("127.0.0.1", port) else panic("there's no socket to spare")
-  if ask(phone, "REQUEST b1 ann PING\nhi") != "RESPONSE b1 ann PING 200\nhi" {
-    panic("wrong reply")
-  }
-
-  if exec.stop(server, :term, 10s) is not :exited(0) { panic("the server didn't stop cleanly") }
+  roomy: List<Text> = ["--max-per-address", "{table_size}", "--grace", "1h", "--deadline", "1h"]
+  with_server(roomy, fill_the_table)
+  with_server(roomy, ring_until_memory_is_short)
+  with_server(
+    ["--first-interval", "200ms", "--ceiling", "3s", "--deadline", "5900ms"],
+    call_a_silent_phone,
+  )
 }
