@@ -1,5 +1,15 @@
 # Notes
 
+## Open questions
+- **Is there a wire format to match?** SPEC.md gives none, so README.md defines one. Only
+  src/message.stet knows it.
+- **Should "exactly once" outlast a restart?** The table is in memory. A shutdown ends requests in
+  progress with no final response, and a resend that reaches the next run is handled as new.
+- **Will the server face an open network?** SPEC.md has no sign-in, so senders and their addresses
+  are taken on trust. A peer that forges addresses can fill the table, or aim replays and
+  retransmissions at someone else, and one that guesses an id can read its response. Anyone who can
+  reach the status port can read the counts.
+
 ## Rules that must always hold
 1. **No request is acted on twice.** A duplicate of a request that's still in the table never
    reaches the call logic, and a new request reaches it once.
