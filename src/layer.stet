@@ -1,5 +1,4 @@
 // The transaction layer, which sits between a UDP socket and the call logic.
-import arrays
 import codec
 import logging
 import net
@@ -34,8 +33,9 @@ pub type Exchange {
 
 // Returns the value to provide `Shared` with.
 pub fn new_state(grace: Duration, limits: quota.Limits) -> State {
-  key = Random.bytes(16)
-  State(arrays.filled_by(at => key[at]), grace, limits)
+  var key = [u8(0); 16]
+  for at, byte in Random.bytes(key.size) { key[at] = byte }
+  State(key, grace, limits)
 }
 
 // A datagram that can't be sent is as good as lost, which the protocol already allows for.
