@@ -52,8 +52,8 @@ The branch, sender and method are each 1 to 64 printable ASCII characters, with 
 response repeats its request's. A body is up to 1,200 bytes. A status from 100 to 199 is provisional,
 and one from 200 to 699 is final.
 
-A phone resends its request until it gets a final response. It has to stop within `--grace` of when
-that was first sent, since a copy that comes later counts as a new request.
+A phone resends its request until it gets a final response. A copy that arrives more than `--grace`
+after that response was first sent counts as a new request, so a phone has to give up before then.
 
 ## The call logic
 

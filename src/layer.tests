@@ -38,6 +38,8 @@ fn logic(exchange: Exchange) -> Final {
   id = exchange.request.id
   Handled.add(id)
   if id.method == "CRASH" { panic("a bug in the call logic") }
+  if id.method == "UNFINISHED" { return text_response(180, "") }
+  if id.method == "HASTY" { exchange.report_progress(text_response(200, "")) }
   if id.method == "ASK" { return ask_back(exchange) }
   if id.method == "HURRY" { return tasks.limit_waits(1s, () => ask_back(exchange)) }
   if id.method == "STUCK" { _ = tasks.sleep(1h) }
@@ -304,4 +306,12 @@ test "each start files its transactions under a new key" {
   limits = quota.Limits { total: 1, per_source: 1 }
   (first, second) = (new_state(grace, limits), new_state(grace, limits))
   expect first != second and first == copy first
+}
+
+test "call logic that mixes up provisional and final responses is answered with 500" {
+  sim.allow_panics(1)
+  with_layer(() => {
+    id = "b1 ann {each("UNFINISHED", "HASTY")}"
+    expect Phone().ask("REQUEST {id}\n") == "RESPONSE {id} 500\n"
+  })
 }

@@ -12,6 +12,8 @@ pub data Transaction {
 }
 
 pub fn Transaction.final_response(self) -> read Response? {
+  claim result == if @response is some(latest) and latest.status >= 200 { @response } else { none }
+
   response = try @response
   if response.is_final() { response } else { none }
 }
