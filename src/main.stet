@@ -27,6 +27,23 @@ data Options is cli.Cli {
   where first_interval > 0s and deadline > 0s and grace > 0s, "each time has to be more than 0s",
     first_interval <= ceiling, "--first-interval is above --ceiling"
 
+// Each option reaches the part of the layer that it's named for.
+claim before layer.new_state(grace, limits) {
+  any cli.read<Options>(_, _, _, _, _) returned options {
+    grace == options.grace
+      and limits.total == options.max_transactions
+      and limits.per_source == options.max_per_address
+  }
+}
+
+claim before Layer.serve(server, _) {
+  any cli.read<Options>(_, _, _, _, _) returned options {
+    server.timers.first_interval == options.first_interval
+      and server.timers.ceiling == options.ceiling
+      and server.timers.deadline == options.deadline
+  }
+}
+
 fn Options.timers(self) -> Timers {
   Timers { first_interval: @first_interval, ceiling: @ceiling, deadline: @deadline }
 }

@@ -1,4 +1,5 @@
 // These tests run the real main on a simulated network and clock.
+import fake_net
 import server/scenarios {
   checkpoint, close, connect_to, send_sigterm, start_command, udp_connect_to, wait, write_bytes,
 }
@@ -57,6 +58,39 @@ test "--grace sets how long a response is replayed" {
   })
 }
 
+test "without --grace, a response is replayed for 32 seconds" {
+  with_server(() => {
+    expect send("ann", "REQUEST b1 ann PING\nfirst") == "RESPONSE b1 ann PING 200\nfirst"
+    wait(31_500ms)
+    expect send("ann", "REQUEST b1 ann PING\nsecond") == "RESPONSE b1 ann PING 200\nfirst"
+    wait(500ms)
+    expect send("ann", "REQUEST b1 ann PING\nthird") == "RESPONSE b1 ann PING 200\nthird"
+  })
+}
+
+// Sends four new requests from an address, and returns how many of them are answered. It has a
+// socket of its own, since all of a scene's are at 127.0.0.1.
+fn count_admitted(address: Str) -> Int {
+  fake_net.at(address)
+  :ok(socket) = Udp.connect("127.0.0.1", 8090) else panic("a test has sockets to spare")
+  var answered = 0
+  for n in 0..4 {
+    _ = Udp.write(socket, "REQUEST b{n} {address} PING\n")
+    var reply = List<u8>()
+    if tasks.limit_waits(50ms, () => Udp.receive(socket, edit reply, 2000)) is :ok(_, _) {
+      answered += 1
+    }
+  }
+
+  answered
+}
+
+test "--max-per-address limits each address, and --max-transactions all of them together" {
+  with_server(["--max-transactions", "5", "--max-per-address", "2"], () => {
+    expect List.filled_by(4, n => count_admitted("127.0.0.{n + 2}")) == [2, 2, 1, 0]
+  })
+}
+
 fn receive(phone: Str, limit: Duration = 50ms) -> Text { send(phone, "", limit) }
 
 // Has ann call bob, and returns the branch id of the RING that bob gets.
@@ -90,6 +124,28 @@ test "a call to a phone that never answers ends with 408, by the timers that the
     expect (checkpoint().at - start) / 1000 == 10
     expect receive("bob", 1m) == ""
   })
+}
+
+test "without flags, a request is resent after 500 ms, then at most 4 s apart, for 32 s" {
+  with_server(() => {
+    start = checkpoint().at
+    ring = "REQUEST {ring_bob()} ann RING\n"
+    for half_seconds in [1, 3, 7, 15, 23, 31, 39, 47, 55, 63] {
+      expect receive("bob", 5s) == ring and (checkpoint().at - start) / 500 == half_seconds
+    }
+
+    expect receive("ann", 5s) == "RESPONSE c1 ann INVITE 408\n"
+    expect (checkpoint().at - start) / 500 == 64
+    expect receive("bob", 1m) == ""
+  })
+}
+
+test "the defaults are the ones that README.md lists" {
+  Env.args.answer_next(["--listen", "127.0.0.1:5060"])
+  options = cli.read<Options>("switchboard")
+  expect options.timers() == Timers { first_interval: 500ms, ceiling: 4s, deadline: 32s }
+  expect options.limits() == Limits { total: 100_000, per_source: 10_000 }
+  expect options.grace == 32s
 }
 
 test "a call to nobody is refused" {
