@@ -20,6 +20,13 @@ unique type Arrival { request: Request, phone: net.Peer } cleanup finish_incomin
 
 // The 500 only counts if the task was stopped before its final response. The next resend gets it.
 fn finish_incoming(request: Request) {
+  // The grace period starts now, and not at some earlier time.
+  claim before Shared.finish_incoming(id, now) {
+    id == request.id and last Clock.monotonic returned reading and now == reading
+  }
+
+  claim Shared.finish_incoming called
+
   _ = Shared.record_sent(request.id, Response { status: 500 })
   Shared.finish_incoming(request.id, Clock.monotonic())
 }
@@ -33,6 +40,8 @@ pub type Exchange {
 
 // Returns the value to provide `Shared` with.
 pub fn new_state(grace: Duration, limits: quota.Limits) -> State {
+  claim result.is_new(grace, limits)
+
   var key = [u8(0); 16]
   for at, byte in Random.bytes(key.size) { key[at] = byte }
   State(key, grace, limits)

@@ -9,7 +9,7 @@ import ./events { Counts, Tally }
 import ./layer { Layer }
 import ./quota { Limit, Limits }
 import ./schedule { Timers }
-import ./state { Shared }
+import ./state { Shared, State }
 import ./status
 import ./switchboard { Directory, Phones }
 
@@ -43,6 +43,12 @@ claim before Layer.serve(server, _) {
       and server.timers.deadline == options.deadline
   }
 }
+
+claim never uses State.new except [layer.new_state]
+
+// A grace period is measured by the clock, so nothing is expired by a time that's yet to come.
+claim before State.expire(_, now) { Clock.monotonic returned now }
+claim never uses State.finish_incoming except [layer.finish_incoming]
 
 fn Options.timers(self) -> Timers {
   Timers { first_interval: @first_interval, ceiling: @ceiling, deadline: @deadline }

@@ -5,7 +5,7 @@ import tasks
 import ./message { Id, Response }
 import ./quota { Limits, Quota, Source }
 import ./table { HashKey }
-import ./transactions { Transactions }
+import ./transactions { Transaction, Transactions }
 
 const answer_arrived = tasks.Notify.new()
 
@@ -33,7 +33,29 @@ pub type State { incoming: Transactions, outgoing: Transactions, quota: Quota }
     }
   }
 
+  // Only finishing starts a grace period, and nothing shortens it.
+  claim every method except [expire, finish_incoming] {
+    every id: Id {
+      @incoming.get(id)?.expires == (old @incoming).get(id)?.expires
+    }
+  }
+
+  claim every method {
+    @incoming.grace == (old @incoming).grace and @quota.limits == (old @quota).limits
+  }
+
+// The state at a start, which has these settings and no transactions.
+pub spec fn State.is_new(self, grace: Duration, limits: Limits) -> Bool {
+  @incoming.grace == grace
+    and @outgoing.grace == grace
+    and @quota.limits == limits
+    and @quota.total == 0
+    and every id: Id { @incoming.get(id) is none and @outgoing.get(id) is none }
+}
+
 pub fn State.new(key: HashKey, grace: Duration, limits: Limits) -> State {
+  claim result.is_new(grace, limits)
+
   State {
     incoming: Transactions(key, limits.total, grace),
     outgoing: Transactions(key, limits.total, grace),
@@ -81,7 +103,18 @@ pub fn State.record_sent(edit self, id: Id, response: Response) -> Bool {
   @incoming.record(id, response)
 }
 
-pub fn State.finish_incoming(edit self, id: Id, now: MonotonicTime) { @incoming.finish(id, now) }
+pub fn State.finish_incoming(edit self, id: Id, now: MonotonicTime) {
+  claim @incoming.get(id) == match (old @incoming).get(id) {
+    some(was) if was.expires is none => Transaction { ..was, expires: now + @incoming.grace }
+    unchanged => unchanged
+  }
+
+  claim every other: Id {
+    other == id or @incoming.get(other) == (old @incoming).get(other)
+  }
+
+  @incoming.finish(id, now)
+}
 
 pub fn State.begin_outgoing(edit self, id: Id) -> Bool { @outgoing.begin(id) }
 

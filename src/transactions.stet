@@ -35,6 +35,8 @@ pub type Transactions {
     every i in 0..j { @lingering.items()[i] != @lingering.items()[j] }
   }
 
+  claim every method { @grace == old @grace }
+
 pub fn Transactions.new(key: HashKey, bucket_count: BucketCount, grace: Duration) -> Transactions {
   claim result.grace == grace
   claim every id: Id { result.get(id) is none }
