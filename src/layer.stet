@@ -42,6 +42,9 @@ pub type Exchange {
 pub fn new_state(grace: Duration, limits: quota.Limits) -> State {
   claim result.is_new(grace, limits)
 
+  // Every byte of the key is random, so a peer can't try all the keys.
+  claim any Random.bytes(size) returned drawn { size == 16 and result.has_key(drawn) }
+
   var key = [u8(0); 16]
   for at, byte in Random.bytes(key.size) { key[at] = byte }
   State(key, grace, limits)
@@ -179,10 +182,20 @@ pub fn Layer.request(
   method: Word,
   body: Body = [],
 ) -> Outcome {
+  // Every copy goes to this phone, and is this request with a branch of 16 random bytes. So only
+  // someone who saw it can answer it.
+  claim before Udp.reply(_, to, bytes) {
+    to == phone
+      and any Random.bytes(size) returned drawn {
+        size == 16
+          and bytes
+            == Request { id: Id { branch: codec.hex(drawn), sender, method }, body }.encode()
+      }
+  }
+
   // The server may send many requests while it hears nothing, and they have to expire too.
   Shared.expire(Clock.monotonic())
 
-  // Nobody can guess the branch, so only someone who saw the request can answer it.
   id = Id { branch: codec.hex(Random.bytes(16)), sender, method }
   if not Shared.begin_outgoing(id) { panic("a random branch is new") }
   _outgoing = Outgoing { id }

@@ -308,6 +308,23 @@ test "each start files its transactions under a new key" {
   expect first != second and first == copy first
 }
 
+test "each of 16 random bytes is part of the key" {
+  limits = quota.Limits { total: 1, per_source: 1 }
+  key = [u8(1), 2, 3, 4, 5, 6, 7, 8, 9, 10, 11, 12, 13, 14, 15, 16]
+  Random.bytes.answer_next(copy key[..])
+  expect new_state(grace, limits) == State(key, grace, limits)
+}
+
+test "each of the server's requests has a branch of its own, made of 16 random bytes" {
+  with_layer(() => {
+    phone = Phone()
+    for (id, drawn) in [("b1", "sixteen at first"), ("b2", "and sixteen more")] {
+      Random.bytes.answer_next(copy drawn.bytes)
+      expect phone.ask("REQUEST {id} ann ASK\n") == "REQUEST {codec.hex(drawn)} server QUESTION\n"
+    }
+  })
+}
+
 test "call logic that mixes up provisional and final responses is answered with 500" {
   sim.allow_panics(1)
   with_layer(() => {

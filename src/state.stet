@@ -40,9 +40,17 @@ pub type State { incoming: Transactions, outgoing: Transactions, quota: Quota }
     }
   }
 
+  // The settings never change.
   claim every method {
-    @incoming.grace == (old @incoming).grace and @quota.limits == (old @quota).limits
+    @incoming.grace == (old @incoming).grace
+      and @incoming.secret_key() == (old @incoming).secret_key()
+      and @outgoing.secret_key() == (old @outgoing).secret_key()
+      and @quota.limits == (old @quota).limits
   }
+
+pub spec fn State.has_key(self, key: [u8]) -> Bool {
+  @incoming.secret_key()[..] == key and @outgoing.secret_key()[..] == key
+}
 
 // The state at a start, which has these settings and no transactions.
 pub spec fn State.is_new(self, grace: Duration, limits: Limits) -> Bool {
@@ -54,7 +62,7 @@ pub spec fn State.is_new(self, grace: Duration, limits: Limits) -> Bool {
 }
 
 pub fn State.new(key: HashKey, grace: Duration, limits: Limits) -> State {
-  claim result.is_new(grace, limits)
+  claim result.is_new(grace, limits) and result.has_key(key)
 
   State {
     incoming: Transactions(key, limits.total, grace),

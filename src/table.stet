@@ -12,6 +12,9 @@ type Entry<V> { id: Id, value: V }
 type Bucket<V> { entries: List<Entry<V>> = [] }
 
 pub type Table<V> { key: HashKey, buckets: List<Bucket<V>> } where buckets.size > 0
+  claim every method { @key == old @key }
+
+pub spec fn Table.secret_key<V>(self) -> HashKey { @key }
 
 fn Bucket.get<V>(self, id: Id) -> read V? {
   (try @entries.first_where(entry => entry.id == id)).value
@@ -20,12 +23,14 @@ fn Bucket.get<V>(self, id: Id) -> read V? {
 // The table never grows, so give it about one bucket for each id that it may have to hold.
 pub fn Table.new<V>(key: HashKey, bucket_count: BucketCount) -> Table<V> {
   claim every id: Id { result.get(id) is none }
+  claim result.secret_key() == key and result.buckets.size == bucket_count
 
   Table { key, buckets: List.filled_by(bucket_count, _ => Bucket<V> {}) }
 }
 
 fn Table.slot<V>(self, id: Id) -> Int {
   claim 0 <= result < @buckets.size
+  claim result == siphash.siphash(@key, id.joined()) % @buckets.size
 
   Int(siphash.siphash(@key, id.joined()) % u64(@buckets.size))
 }

@@ -56,3 +56,20 @@ test "each of an id's three words affects its slot" {
   )
   expect fullest_bucket([1; 16], ids) is some(size) and size <= 5
 }
+
+test "ids with the same letters, split into words at different places, are spread out" {
+  ids = List.filled_by(60, n => Id {
+    branch: "a".repeat(1 + n),
+    sender: "a".repeat(60 - n),
+    method: "INVITE",
+  })
+
+  expect fullest_bucket([1; 16], ids) is some(size) and size <= 5
+}
+
+test "each of the key's bytes affects the slots" {
+  var key = [u8(0); 16]
+  key[each(0..16)] = 1
+  id = Id { branch: "b1", sender: "eve", method: "INVITE" }
+  expect Table<Int>.new(key, 65_536).slot(id) != Table<Int>.new([0; 16], 65_536).slot(id)
+}

@@ -35,10 +35,14 @@ pub type Transactions {
     every i in 0..j { @lingering.items()[i] != @lingering.items()[j] }
   }
 
-  claim every method { @grace == old @grace }
+  claim every method {
+    @grace == old @grace and @secret_key() == (old self).secret_key()
+  }
+
+pub spec fn Transactions.secret_key(self) -> HashKey { @table.secret_key() }
 
 pub fn Transactions.new(key: HashKey, bucket_count: BucketCount, grace: Duration) -> Transactions {
-  claim result.grace == grace
+  claim result.grace == grace and result.secret_key() == key
   claim every id: Id { result.get(id) is none }
 
   Transactions { table: Table.new(key, bucket_count), grace }
