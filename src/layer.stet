@@ -193,6 +193,9 @@ pub fn Layer.request(
       }
   }
 
+  claim Layer.transmit_until_answered.calls.size == 1
+  claim Layer.transmit_until_answered(self) returned result
+
   // The server may send many requests while it hears nothing, and they have to expire too.
   Shared.expire(Clock.monotonic())
 
@@ -200,44 +203,91 @@ pub fn Layer.request(
   if not Shared.begin_outgoing(id) { panic("a random branch is new") }
   _outgoing = Outgoing { id }
 
-  datagram = Request { id, body }.encode()
-  var schedule = Schedule(@timers, Clock.monotonic())
-  tasks.limit_waits(@timers.deadline, () => @send(phone, datagram))
-  @retransmit_until_answered(phone, id, datagram, edit schedule)
+  @transmit_until_answered(phone, id, Request { id, body }.encode())
 }
 
-fn Layer.retransmit_until_answered(
+// Sends one copy of a request of the server's. `now` is what the clock has just read.
+fn Layer.transmit(
   self,
   phone: net.Peer,
-  id: Id,
   datagram: [u8],
-  edit schedule: Schedule,
-) -> Outcome {
-  // Nothing is retransmitted after its deadline, or once its answer is known.
-  claim before Udp.reply(_, _, _) {
-    last Clock.monotonic returned now and now < (old schedule).deadline
+  now: MonotonicTime,
+  deadline: MonotonicTime,
+) {
+  claim Udp.reply.calls.size == 1
+
+  // A send waits while the socket's buffer is full, which mustn't take it past the deadline.
+  tasks.limit_waits(deadline - now, () => @send(phone, datagram))
+}
+
+fn wait_for_answer(id: Id, time: Duration) {
+  _ = state.on_answer(id).wait_until(time, () => Shared.answer(id) is not none)
+}
+
+// These claims don't mention the Schedule. They compare the copies that are really sent with the
+// timers, so they also hold the loop to following it.
+fn Layer.transmit_until_answered(self, phone: net.Peer, id: Id, datagram: [u8]) -> Outcome {
+  claim never uses Udp except [Layer.transmit]
+  claim before Udp.reply(_, to, bytes) { to == phone and bytes == datagram }
+  claim before Layer.transmit(now: now) { last Clock.monotonic returned reading and now == reading }
+
+  // The first copy sets the deadline. No other is sent after that, or once the answer is known.
+  claim before Layer.transmit(now: now, deadline: deadline) {
+    if Layer.transmit never called {
+      deadline == now + @timers.deadline
+    } else {
+      last Layer.transmit(deadline: deadline) returned _
+        and now < deadline
+        and last Shared.answer(id) returned none
+    }
   }
 
-  claim before Udp.reply(_, to, bytes) {
-    to == phone and bytes == datagram and last Shared.answer(id) returned none
+  // No copy is sent before its interval is over.
+  claim before Layer.transmit(now: now) {
+    Layer.transmit never called
+      or (last Layer.transmit(now: previous) returned _
+        and now - previous >= @timers.interval_after(Layer.transmit.calls.size))
   }
 
-  // The caller isn't told of a timeout early.
+  // No wait is set to run past the next copy or the deadline.
+  claim before wait_for_answer(_, time) {
+    last Clock.monotonic returned now
+      and last Layer.transmit(now: previous, deadline: deadline) returned _
+      and now + time <= previous + @timers.interval_after(Layer.transmit.calls.size)
+      and now + time <= deadline
+  }
+
+  // The caller isn't told of a timeout early, or given any answer but this request's.
   claim if result is :timed_out {
-    last Clock.monotonic returned now and now >= (old schedule).deadline
+    last Layer.transmit(deadline: deadline) returned _
+      and last Clock.monotonic returned now
+      and now >= deadline
   }
 
+  claim if result is :answered(response) {
+    last Shared.answer(id) returned some(answer) and answer == response
+  }
+
+  start = Clock.monotonic()
+  var schedule = Schedule(@timers, start)
+  @transmit(phone, datagram, start, schedule.deadline)
   loop {
+    invariant schedule.ceiling == @timers.ceiling
+    invariant Layer.transmit.calls.size >= 1
+    invariant schedule.interval == @timers.interval_after(Layer.transmit.calls.size)
+    invariant last Layer.transmit(now: now, deadline: deadline) returned _
+      and now == schedule.sent_at
+      and deadline == schedule.deadline
+
     if Shared.answer(id) is some(response) { return :answered(response) }
     if tasks.is_canceled() { return :canceled }
     now = Clock.monotonic()
     match schedule.step(now) {
       :retransmit => {
-        // A send waits while the socket's buffer is full, which mustn't take it past the deadline.
-        tasks.limit_waits(schedule.deadline - now, () => @send(phone, datagram))
+        @transmit(phone, datagram, now, schedule.deadline)
         events.report(:retransmission, id, now)
       }
-      :wait(time) => _ = state.on_answer(id).wait_until(time, () => Shared.answer(id) is not none)
+      :wait(time) => wait_for_answer(id, time)
       :give_up => {
         events.report(:timeout, id, now)
         return :timed_out

@@ -50,6 +50,15 @@ claim never uses State.new except [layer.new_state]
 claim before State.expire(_, now) { Clock.monotonic returned now }
 claim never uses State.finish_incoming except [layer.finish_incoming]
 
+// Every datagram leaves through one of three functions, whose claims say what it may be.
+claim never uses Udp except [Udp.listen, Udp.receive, Udp.reply]
+
+claim never uses Udp.reply except [
+  layer.Exchange.respond,
+  Layer.receive_request,
+  Layer.transmit_until_answered,
+]
+
 fn Options.timers(self) -> Timers {
   Timers { first_interval: @first_interval, ceiling: @ceiling, deadline: @deadline }
 }

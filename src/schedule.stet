@@ -7,6 +7,14 @@ pub data Timers {
   deadline: Duration,        // From the first transmission until the request is abandoned.
 } where 0s < first_interval <= ceiling and deadline > 0s
 
+// The interval that follows a request's nth copy. Each is double the previous one or the ceiling,
+// whichever is smaller.
+pub spec fn Timers.interval_after(self, n: Int) -> Duration {
+  claim 0s < result <= @ceiling
+
+  if n <= 1 { @first_interval } else { min(@interval_after(n - 1) * 2, @ceiling) }
+}
+
 // `interval` is the time from the latest transmission to the next.
 pub type Schedule {
   pub readonly sent_at: MonotonicTime,
