@@ -285,12 +285,76 @@ test "a request whose task ends without responding is answered with 500, and giv
   }
 }
 
+fn Phone.as_seen_by(self, server: Layer) -> net.Peer {
+  @send("hello")
+  var datagram = List<u8>()
+  :ok(_, peer) = Udp.receive(server.socket, edit datagram, 100) else panic("nothing is lost here")
+  peer
+}
+
+// A socket whose buffer is full for a while, so that a send has to wait for room.
+type FullBuffer { from: MonotonicTime, until: MonotonicTime }
+
+FullBuffer is Udp {
+  forward listen,
+    connect,
+    connect_public,
+    write,
+    write_all,
+    send,
+    send_public,
+    receive,
+    receive_now,
+    reply_all,
+    close
+
+  fn reply(self, socket: net.Socket, to: net.Peer, bytes: [u8]) -> Udp.reply {
+    now = Clock.monotonic()
+    if @from <= now < @until and tasks.sleep(@until - now) is not :woke { return :timed_out }
+    Udp.reply(socket, to, bytes)
+  }
+}
+
+// Sends a request with a deadline of 5 s to a silent phone. Returns the milliseconds at which its
+// copies arrive, and the one at which it times out.
+fn timetable_with_full_buffer(from: Duration, until: Duration) -> (List<Int>, Int) {
+  server = Layer {
+    socket: net.listen_udp("127.0.0.1", server_port),
+    timers: Timers { ..timers, deadline: 5s },
+  }
+
+  phone = Phone()
+  peer = phone.as_seen_by(server)
+  start = Clock.monotonic()
+  with Shared = new_state(grace, quota.Limits { total: 1, per_source: 1 }),
+      Udp = FullBuffer { from: start + from, until: start + until } {
+    tasks.all(
+      () => phone.listen().map(event => event.at_ms),
+      () => {
+        expect server.request(peer, "server", "QUESTION") == :timed_out
+        (Clock.monotonic() - start).ms()
+      },
+    )
+  }
+}
+
+test "a copy that waits on a full buffer may go out until the deadline, but not after it" {
+  (from, until, copies) = each<(Duration, Duration, List<Int>)>(
+    (3s, 4999ms, [0, 500, 1500, 4999]),
+    (3s, 5001ms, [0, 500, 1500]),
+    (0s, 5001ms, []),
+  )
+  expect timetable_with_full_buffer(from, until) == (copies, 5000)
+}
+
+test "an interval counts from when a send began, even if that had to wait" {
+  expect timetable_with_full_buffer(400ms, 1s) == ([0, 1000, 1500, 3500], 5000)
+}
+
 test "the server's own requests expire even if no datagram arrives" {
   server = Layer { socket: net.listen_udp("127.0.0.1", server_port), timers }
   phone = Phone()
-  phone.send("hello")
-  var datagram = List<u8>()
-  :ok(_, peer) = Udp.receive(server.socket, edit datagram, 100) else panic("nothing is lost here")
+  peer = phone.as_seen_by(server)
   with Shared = new_state(grace, quota.Limits { total: 1, per_source: 1 }) {
     expect server.request(peer, "server", "QUESTION") == :timed_out
     some(:request(first)) = message.parse(phone.receive()) else panic("that isn't a request")

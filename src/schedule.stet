@@ -41,7 +41,7 @@ pub fn Schedule.new(timers: Timers, now: MonotonicTime) -> Schedule {
 pub type Step = retransmit | wait(Duration) | give_up
 
 // Says what to do at `now` about a request that has no final response. An interval counts from when
-// the request was really sent, so a server that falls behind doesn't catch up with a burst.
+// the latest send really began, so a server that falls behind doesn't catch up with a burst.
 pub fn Schedule.step(edit self, now: MonotonicTime) -> Step {
   claim (result is :give_up) == (now >= @deadline)
   claim (result is :retransmit) == (now < @deadline and now - old @sent_at >= old @interval)
