@@ -42,6 +42,7 @@ pub fn Quota.reserve(edit self, source: Source) -> Bool {
 }
 
 pub fn Quota.release(edit self, source: Source) {
+  proved require @held_by(source) > 0
   claim @held_by(source) == (old self).held_by(source) - 1
 
   held = @by_source.get(source) else panic("only a place that was reserved is released")

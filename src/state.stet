@@ -23,6 +23,14 @@ pub shared port Shared = State {
 
 // The two directions are kept apart, so a phone's request can't take the id of one of the server's.
 pub type State { incoming: Transactions, outgoing: Transactions, quota: Quota }
+  // The table holds no more of the phones' requests than the limits allow.
+  claim @incoming.size() <= @quota.limits.total
+  claim every source: Source { @incoming.count_from(source) <= @quota.limits.per_source }
+
+  // Each of them has one place, and nothing else has any, so a place is neither lost nor shared.
+  claim @quota.total == @incoming.size() and @incoming.count_from(none) == 0
+  claim every source: Source { @quota.held_by(source) == @incoming.count_from(source) }
+
   // Only an expiry forgets a phone's request, and its final response never changes.
   claim every method except [expire] {
     every id: Id {
@@ -74,12 +82,26 @@ pub fn State.new(key: HashKey, grace: Duration, limits: Limits) -> State {
 pub fn State.expire(edit self, now: MonotonicTime) {
   claim transactions.keeps_unexpired(old @incoming, @incoming, now)
 
-  for source in @incoming.expire(now) { @quota.release(source) }
+  freed = @incoming.expire(now)
+  for at, source in freed {
+    invariant @quota.total == @incoming.size() + freed.size - at
+    invariant every holder: Source {
+      @quota.held_by(holder)
+        == @incoming.count_from(holder) + freed[at..].count(each => each == holder)
+    }
+
+    @quota.release(source)
+  }
+
   _ = @outgoing.expire(now)
 }
 
 // How many of the phones' requests the call logic is working on.
 pub fn State.in_progress(self) -> Int { @quota.total - @incoming.lingering_count() }
+
+spec fn State.has_room(self, source: Source) -> Bool {
+  @incoming.size() < @quota.limits.total and @incoming.count_from(source) < @quota.limits.per_source
+}
 
 // A duplicate comes with the response to replay, if one has been sent.
 pub type Admission = new | duplicate(Response?) | no_room
@@ -88,8 +110,8 @@ pub type Admission = new | duplicate(Response?) | no_room
 pub fn State.admit(edit self, id: Id, source: Source, has_memory: Bool) -> Admission {
   claim match (old @incoming).get(id) {
     some(known) => result == :duplicate(known.response) and @incoming.get(id) == known
-    none if has_memory and (old @quota).has_room(source) =>
-      result is :new and @incoming.get(id) is not none
+    none if has_memory and (old self).has_room(source) => result is :new
+      and @incoming.get(id) == Transaction { source }
     none => result is :no_room and @incoming.get(id) is none
   }
 

@@ -9,12 +9,21 @@ pub type HashKey = [u8; 16]
 pub type BucketCount = Int where 1 <= it <= 1 << 32
 
 type Entry<V> { id: Id, value: V }
+
 type Bucket<V> { entries: List<Entry<V>> = [] }
+  claim every j in 0..@entries.size {
+    every i in 0..j { @entries[i].id != @entries[j].id }
+  }
 
 pub type Table<V> { key: HashKey, buckets: List<Bucket<V>> } where buckets.size > 0
   claim every method { @key == old @key }
 
 pub spec fn Table.secret_key<V>(self) -> HashKey { @key }
+
+// How many of the values that the table holds pass the test.
+pub spec fn Table.count<V>(self, test: fn(V) -> Bool) -> Int {
+  @buckets.sum(bucket => bucket.entries.count(entry => test(entry.value)))
+}
 
 fn Bucket.get<V>(self, id: Id) -> read V? {
   (try @entries.first_where(entry => entry.id == id)).value
@@ -55,5 +64,6 @@ pub fn Table.remove<V: Equal>(edit self, id: Id) {
   claim every other: Id { other == id or @get(other) == (old self).get(other) }
   claim every other: Id { @slot(other) == (old self).slot(other) }
 
-  @buckets[@slot(id)].entries.retain(entry => entry.id != id)
+  edit entries = @buckets[@slot(id)].entries
+  if entries.find_where(entry => entry.id == id) is some(at) { _ = entries.remove(at) }
 }

@@ -39,11 +39,23 @@ pub type Transactions {
     @grace == old @grace and @secret_key() == (old self).secret_key()
   }
 
+  claim every method except [begin, expire] {
+    @size() == (old self).size()
+      and every source: addr.Net? { @count_from(source) == (old self).count_from(source) }
+  }
+
 pub spec fn Transactions.secret_key(self) -> HashKey { @table.secret_key() }
+
+pub spec fn Transactions.size(self) -> Int { @table.count(_ => true) }
+
+pub spec fn Transactions.count_from(self, source: addr.Net?) -> Int {
+  @table.count(transaction => transaction.source == source)
+}
 
 pub fn Transactions.new(key: HashKey, bucket_count: BucketCount, grace: Duration) -> Transactions {
   claim result.grace == grace and result.secret_key() == key
   claim every id: Id { result.get(id) is none }
+  claim result.size() == 0 and every source: addr.Net? { result.count_from(source) == 0 }
 
   Transactions { table: Table.new(key, bucket_count), grace }
 }
@@ -57,6 +69,10 @@ pub fn Transactions.begin(edit self, id: Id, source: addr.Net? = none) -> Bool {
   claim result == ((old self).get(id) is none)
   claim @get(id) == if result { Transaction { source } } else { (old self).get(id) }
   claim every other: Id { other == id or @get(other) == (old self).get(other) }
+  claim @size() == (old self).size() + Int(result)
+  claim every each: addr.Net? {
+    @count_from(each) == (old self).count_from(each) + Int(result and each == source)
+  }
 
   if @get(id) is not none { return false }
   @table.put(id, Transaction { source })
@@ -100,10 +116,12 @@ pub fn Transactions.finish(edit self, id: Id, now: MonotonicTime) {
 pub fn Transactions.expire(edit self, now: MonotonicTime) -> List<addr.Net> {
   claim keeps_unexpired(old self, self, now)
   claim if @lingering.first() is some(id) { @get(id)?.expires is some(expires) and now < expires }
+  claim lists_removed(result, old self, self)
 
   var sources = List<addr.Net>()
   while @lingering.first() is some(id) {
     invariant keeps_unexpired(old self, self, now)
+    invariant lists_removed(sources, old self, self)
 
     oldest = @table.get(id) else panic("whatever lingers is in the table")
     if not oldest.has_expired(now) { break }
@@ -121,4 +139,14 @@ pub spec fn keeps_unexpired(before: Transactions, after: Transactions, now: Mono
     after.get(id) == before.get(id)
       or (after.get(id) is none and before.get(id)?.expires is some(expires) and expires <= now)
   }
+}
+
+// `sources` has the source of each transaction that's gone, and nothing else.
+pub spec fn lists_removed(sources: [addr.Net], before: Transactions, after: Transactions) -> Bool {
+  every source: addr.Net {
+    sources.count(each => each == source) == before.count_from(source) - after.count_from(source)
+  }
+    and if before.count_from(none) == 0 {
+      after.count_from(none) == 0 and sources.size == before.size() - after.size()
+    }
 }
