@@ -55,10 +55,14 @@ fn Layer.send(self, phone: net.Peer, datagram: [u8]) { _ = Udp.reply(@socket, ph
 
 fn Exchange.respond(self, response: Response) {
   // A response is stored before it's sent, so a duplicate can't be given an older one.
-  claim before Udp.reply(_, _, bytes) {
+  claim before Udp.reply(_, to, bytes) {
     last Shared.record_sent(@request.id, response) returned true
+      and to == @phone
       and bytes == response.encode(@request.id)
   }
+
+  // And one that's stored is sent.
+  claim Udp.reply.calls.size == 1 and Shared.record_sent.calls.size == 1
 
   if not Shared.record_sent(@request.id, response) { panic("the final response comes last") }
   @layer.send(@phone, response.encode(@request.id))
@@ -115,6 +119,9 @@ fn Layer.next_arrival(self) -> tasks.Next<Arrival> {
     last Shared.admit(id: id) returned :new and id == arrival.request.id
   }
 
+  // And none that it takes as new is left behind.
+  claim Shared.admit.calls.count(call => call.result == :new) == Int(result is :ok(_))
+
   var datagram = List<u8>()
   loop {
     datagram.clear()
@@ -155,14 +162,20 @@ fn run_logic(exchange: Exchange, logic: concurrent fn(Exchange) -> Final) {
 // Runs `logic` once for each new request, in a task of its own, and sends the response that it
 // returns. Returns once it's canceled, or if the socket fails.
 pub fn Layer.serve(self, logic: concurrent fn(Exchange) -> Final) {
+  // The call logic is only started for a request that the table took as new.
+  claim before run_logic(exchange, _) {
+    Shared.admit(id: exchange.request.id) returned :new
+  } except [logic]
+
   // A full pool would stop reading the socket, and so stop absorbing duplicates.
   tasks.workers<Arrival>(
     max_tasks: tasks.unlimited,
     () => @next_arrival(),
-    arrival => run_logic(
-      Exchange { request: arrival.request, phone: arrival.phone, layer: self },
-      logic,
-    ),
+    arrival => {
+      claim run_logic.calls.size == 1 except [logic]
+
+      run_logic(Exchange { request: arrival.request, phone: arrival.phone, layer: self }, logic)
+    },
   )
 }
 

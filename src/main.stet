@@ -44,7 +44,13 @@ claim before Layer.serve(server, _) {
   }
 }
 
+// There's one table for the whole run.
+claim before layer.new_state(_, _) { layer.new_state never called }
 claim never uses State.new except [layer.new_state]
+
+// Requests are admitted and responses are stored only where claims say what follows.
+claim never uses State.admit except [Layer.next_arrival]
+claim never uses State.record_sent except [layer.Exchange.respond, layer.finish_incoming]
 
 // A grace period is measured by the clock, so nothing is expired by a time that's yet to come.
 claim before State.expire(_, now) { Clock.monotonic returned now }

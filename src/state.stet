@@ -41,6 +41,18 @@ pub type State { incoming: Transactions, outgoing: Transactions, quota: Quota }
     }
   }
 
+  // What a duplicate is given changes only when a new response is stored.
+  claim every method except [expire, record_sent] {
+    every id: Id {
+      @incoming.get(id)?.response == (old @incoming).get(id)?.response
+    }
+  }
+
+  // Only a phone's response answers a request of the server's.
+  claim every method except [expire, record_received] {
+    every id: Id { @answer(id) == (old self).answer(id) }
+  }
+
   // Only finishing starts a grace period, and nothing shortens it.
   claim every method except [expire, finish_incoming] {
     every id: Id {
@@ -81,6 +93,7 @@ pub fn State.new(key: HashKey, grace: Duration, limits: Limits) -> State {
 
 pub fn State.expire(edit self, now: MonotonicTime) {
   claim transactions.keeps_unexpired(old @incoming, @incoming, now)
+  claim transactions.keeps_unexpired(old @outgoing, @outgoing, now)
 
   freed = @incoming.expire(now)
   for at, source in freed {
@@ -128,7 +141,12 @@ pub fn State.admit(edit self, id: Id, source: Source, has_memory: Bool) -> Admis
 
 // Stores a response that's about to be sent. Returns false if it's too late for another.
 pub fn State.record_sent(edit self, id: Id, response: Response) -> Bool {
-  claim if result { @incoming.get(id)?.response == response }
+  claim result == ((old @incoming).get(id) is some(was) and was.is_waiting())
+  claim @incoming.get(id)?.response
+    == if result { response } else { (old @incoming).get(id)?.response }
+  claim every other: Id {
+    other == id or @incoming.get(other) == (old @incoming).get(other)
+  }
 
   @incoming.record(id, response)
 }
@@ -158,6 +176,11 @@ pub fn State.record_received(edit self, id: Id, response: Response) -> Receipt {
   claim if result is :accepted {
     @outgoing.get(id)?.response == response and response.status >= 200
   }
+
+  // A final response to a request that's waiting is always taken, and answers no other.
+  claim (result is :accepted)
+    == (response.status >= 200 and (old @outgoing).get(id) is some(was) and was.is_waiting())
+  claim every other: Id { other == id or @answer(other) == (old self).answer(other) }
 
   // The first final response stands.
   claim if (old self).answer(id) is some(first) { result is :duplicate and @answer(id) == first }

@@ -18,6 +18,8 @@ pub fn Transaction.final_response(self) -> read Response? {
   if response.is_final() { response } else { none }
 }
 
+pub spec fn Transaction.is_waiting(self) -> Bool { @expires is none and @final_response() is none }
+
 fn Transaction.is_finished(self) -> Bool { @expires is not none }
 
 fn Transaction.has_expired(self, now: MonotonicTime) -> Bool {
@@ -82,8 +84,7 @@ pub fn Transactions.begin(edit self, id: Id, source: addr.Net? = none) -> Bool {
 // Makes `response` the latest one. Returns false, and changes nothing, unless the transaction is
 // still waiting for its final response.
 pub fn Transactions.record(edit self, id: Id, response: Response) -> Bool {
-  claim result
-    == ((old self).get(id) is some(was) and was.expires is none and was.final_response() is none)
+  claim result == ((old self).get(id) is some(was) and was.is_waiting())
   claim @get(id) == match (old self).get(id) {
     some(was) if result => Transaction { ..was, response }
     unchanged => unchanged
