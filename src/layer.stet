@@ -119,6 +119,11 @@ fn Layer.next_arrival(self) -> tasks.Next<Arrival> {
     last Shared.admit(id: id) returned :new and id == arrival.request.id
   }
 
+  // What's due has just been expired, so a request is never taken for a duplicate of that.
+  claim before Shared.admit(_, _, _) {
+    last Clock.monotonic returned now and last Shared.expire(now) returned _
+  }
+
   // And none that it takes as new is left behind.
   claim Shared.admit.calls.count(call => call.result == :new) == Int(result is :ok(_))
 

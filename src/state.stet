@@ -94,6 +94,8 @@ pub fn State.new(key: HashKey, grace: Duration, limits: Limits) -> State {
 pub fn State.expire(edit self, now: MonotonicTime) {
   claim transactions.keeps_unexpired(old @incoming, @incoming, now)
   claim transactions.keeps_unexpired(old @outgoing, @outgoing, now)
+  claim if (old @incoming).is_in_order() { @incoming.has_none_overdue(now) }
+  claim if (old @outgoing).is_in_order() { @outgoing.has_none_overdue(now) }
 
   freed = @incoming.expire(now)
   for at, source in freed {

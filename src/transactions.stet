@@ -33,6 +33,9 @@ pub type Transactions {
   pub readonly grace: Duration,
 }
   claim every i in 0..@lingering.size { @table.get(@lingering.items()[i])?.expires is not none }
+  claim every id: Id {
+    @table.get(id)?.expires is none or @lingering.items().has(id)
+  }
   claim every j in 0..@lingering.size {
     every i in 0..j { @lingering.items()[i] != @lingering.items()[j] }
   }
@@ -41,12 +44,29 @@ pub type Transactions {
     @grace == old @grace and @secret_key() == (old self).secret_key()
   }
 
+  claim every method except [finish] {
+    if (old self).is_in_order() { @is_in_order() }
+  }
+
   claim every method except [begin, expire] {
     @size() == (old self).size()
       and every source: addr.Net? { @count_from(source) == (old self).count_from(source) }
   }
 
 pub spec fn Transactions.secret_key(self) -> HashKey { @table.secret_key() }
+
+pub spec fn Transactions.expiry(self, id: Id) -> MonotonicTime {
+  @get(id)?.expires else MonotonicTime.distant_past()
+}
+
+// This holds for as long as the clock doesn't go backward.
+pub spec fn Transactions.is_in_order(self) -> Bool {
+  every j in 0..@lingering.size {
+    every i in 0..j {
+      @expiry(@lingering.items()[i]) <= @expiry(@lingering.items()[j])
+    }
+  }
+}
 
 pub spec fn Transactions.size(self) -> Int { @table.count(_ => true) }
 
@@ -57,6 +77,7 @@ pub spec fn Transactions.count_from(self, source: addr.Net?) -> Int {
 pub fn Transactions.new(key: HashKey, bucket_count: BucketCount, grace: Duration) -> Transactions {
   claim result.grace == grace and result.secret_key() == key
   claim every id: Id { result.get(id) is none }
+  claim result.is_in_order()
   claim result.size() == 0 and every source: addr.Net? { result.count_from(source) == 0 }
 
   Transactions { table: Table.new(key, bucket_count), grace }
@@ -106,6 +127,10 @@ pub fn Transactions.finish(edit self, id: Id, now: MonotonicTime) {
   }
 
   claim every other: Id { other == id or @get(other) == (old self).get(other) }
+  claim if (old self).is_in_order()
+      and every other: Id { (old self).expiry(other) <= now + @grace } {
+    @is_in_order()
+  }
 
   transaction = @get(id) else return
   if transaction.is_finished() { return }
@@ -117,11 +142,13 @@ pub fn Transactions.finish(edit self, id: Id, now: MonotonicTime) {
 pub fn Transactions.expire(edit self, now: MonotonicTime) -> List<addr.Net> {
   claim keeps_unexpired(old self, self, now)
   claim if @lingering.first() is some(id) { @get(id)?.expires is some(expires) and now < expires }
+  claim if (old self).is_in_order() { @has_none_overdue(now) }
   claim lists_removed(result, old self, self)
 
   var sources = List<addr.Net>()
   while @lingering.first() is some(id) {
     invariant keeps_unexpired(old self, self, now)
+    invariant if (old self).is_in_order() { @is_in_order() }
     invariant lists_removed(sources, old self, self)
 
     oldest = @table.get(id) else panic("whatever lingers is in the table")
@@ -132,6 +159,12 @@ pub fn Transactions.expire(edit self, now: MonotonicTime) -> List<addr.Net> {
   }
 
   sources
+}
+
+pub spec fn Transactions.has_none_overdue(self, now: MonotonicTime) -> Bool {
+  every id: Id {
+    if @get(id)?.expires is some(expires) { now < expires }
+  }
 }
 
 // Every transaction is as it was, unless it's gone because its grace period is over.
