@@ -1,6 +1,7 @@
 // These tests run the layer on a simulated network and clock, under call logic of their own.
 import fake_net
 import sim
+import system { FakeLog }
 import test_peers { Event }
 import ./events { Counts }
 
@@ -18,6 +19,7 @@ fn Journal.times(self, id: Id) -> Int { @ids.count(each => each == id) }
 with fake_net.Network = fake_net.new_fake_network(fake_net.no_faults),
   Udp = fake_net.FakeUdp {},
   Handled = Journal {},
+  Log = FakeLog.new(),
   Counts = events.Tally {}
 
 fn text_response(status: message.Status, text: Str) -> Response {
@@ -377,6 +379,33 @@ test "each of 16 random bytes is part of the key" {
   key = [u8(1), 2, 3, 4, 5, 6, 7, 8, 9, 10, 11, 12, 13, 14, 15, 16]
   Random.bytes.answer_next(copy key[..])
   expect new_state(grace, limits) == State(key, grace, limits)
+}
+
+// Fills a small table under this key. Returns all that a phone then hears, and all that's logged.
+fn overhear(key: Str) -> (List<Text>, List<Text>) {
+  Random.bytes.answer_next(copy key.bytes)
+  Random.bytes.answer_next(copy "a branch, always".bytes)
+  earlier = Log.lines.size
+  var heard = List<Text>()
+  with Handled = Journal {} {
+    with_layer(quota.Limits { total: 8, per_source: 8 }, () => {
+      phone = Phone()
+      heard.push(phone.ask("REQUEST b0 eve ASK\n"))
+      for _ in 0..2 {
+        for n in 0..12 { heard.push(phone.ask("REQUEST b{n} eve GO\n")) }
+      }
+
+      heard.append(phone.listen().map(event => "{event.at_ms} {event.text}"))
+    })
+  }
+
+  (heard, copy Log.lines[earlier..])
+}
+
+test "nothing that's sent or logged depends on the key" {
+  (heard, logged) = overhear("the first secret")
+  expect heard.has("RESPONSE b6 eve GO 200\nrun 1") and not logged.is_empty()
+  expect overhear(each("a second secret!", "and a third one!")) == (heard, logged)
 }
 
 test "each of the server's requests has a branch of its own, made of 16 random bytes" {
