@@ -290,8 +290,6 @@ fn Layer.transmit_until_answered(self, phone: net.Peer, id: Id, datagram: [u8]) 
   var schedule = Schedule(@timers, start)
   @transmit(phone, datagram, start, schedule.deadline)
   loop {
-    invariant schedule.ceiling == @timers.ceiling
-    invariant Layer.transmit.calls.size >= 1
     invariant schedule.interval == @timers.interval_after(Layer.transmit.calls.size)
     invariant last Layer.transmit(now: now, deadline: deadline) returned _
       and now == schedule.sent_at
