@@ -36,7 +36,7 @@ claim before layer.new_state(grace, limits) {
   }
 }
 
-claim before Layer.serve(server, _) {
+claim before Layer.request(server) {
   any cli.read<Options>(_, _, _, _, _) returned options {
     server.timers.first_interval == options.first_interval
       and server.timers.ceiling == options.ceiling

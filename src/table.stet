@@ -44,7 +44,12 @@ fn Table.slot<V>(self, id: Id) -> Int {
   Int(siphash.siphash(@key, id.joined()) % u64(@buckets.size))
 }
 
-pub fn Table.get<V>(self, id: Id) -> read V? { @buckets[@slot(id)].get(id) }
+pub fn Table.get<V>(self, id: Id) -> read V? {
+  // Whatever is found is in its own slot's bucket, so `put` has to file it there.
+  claim if result is not none { @buckets[@slot(id)].entries.any(entry => entry.id == id) }
+
+  @buckets[@slot(id)].get(id)
+}
 
 // Adds a value, or replaces the one that has this id.
 pub fn Table.put<V: Equal>(edit self, id: Id, take value: V) {
