@@ -29,10 +29,14 @@
 - A duplicate that arrives before any response has been sent gets no reply.
 - The grace period starts at the final response, and duplicates don't extend it.
 - If the call logic panics, the request's final response is 500, which is replayed like any other.
+- If a request's task is stopped before its final response, 500 is stored without being sent. The
+  next resend gets it, and not the provisional response that was last sent.
 - A datagram that breaks the format is dropped with no reply.
 - The server resends its own request until a final response comes. A provisional one doesn't slow
   the retransmissions or move the deadline, and the first final one stands.
 - A response is matched by its id alone, from any address. The server's branch ids are random.
+- An interval counts from when a send begins. A copy that waits on a full socket buffer may then go
+  out close to the next one, and it's abandoned if it's still waiting at the deadline.
 - At the very moment of the deadline, a request times out and isn't retransmitted.
 - When the table is full, its address has used its share, or memory is short, a new request is
   dropped with no reply, so that its phone resends it. An IPv6 /48 counts as one address.

@@ -74,31 +74,54 @@ table.stet, schedule.stet and quota.stet, and the format is in message.stet.
 
 ## What's proved
 
-- Each retransmit interval is double the previous one or the ceiling, whichever is smaller, and
-  never exceeds the ceiling.
-- A request is retransmitted only if the clock, read just before, is short of its deadline. A timeout
-  is never reported before that deadline.
-- An id's slot stays the same whatever is added or removed, and an entry is found again until it's
-  removed.
-- A request that's in the table is never taken as new, and only one that's taken as new is passed on
-  for the call logic.
-- A response is stored before it's sent. A duplicate is sent the stored response, encoded the same
-  way, and a final response never changes.
-- A phone's request leaves the table only after it's finished and its grace period is over.
-- The places that are handed out never exceed `--max-transactions`, or `--max-per-address` for one
-  address.
-- No datagram can make the parser panic.
+Each rule is followed by where its proof stops. What lies beyond that is only tested.
 
-## What's only tested
+- **The options are the ones in force.** `--grace`, the two limits and the three timers each reach
+  the part that they're named for. Their defaults are only tested.
+- **The server backs off.** The first interval is `--first-interval`, and each later one is double
+  the previous one or `--ceiling`, whichever is smaller. No copy of a request is sent before its
+  interval is over, and no wait is set to run past the next copy or the deadline. Times are those
+  that the clock read just before each send. That a wait then ends on time is only tested.
+- **The server gives up on time.** A retransmission is begun only if the clock, read just before, is
+  short of `--deadline` after the first copy, and no answer is known. A timeout is never reported
+  before that deadline. Cutting off a send that's still waiting on a full buffer is only tested.
+- **No request is acted on twice.** A request that's in the table is never taken as new. One that
+  isn't is taken as new whenever the limits and memory allow. Each one that's taken as new is handed
+  to the pool of tasks, which starts the call logic for no other. That the pool and its task then
+  run the logic exactly once is only tested.
+- **A phone that resends gets the same answer.** A response is stored before it's sent. A duplicate
+  is sent the stored response, encoded the same way, and a final response never changes. The server
+  sends no datagrams but these and its own requests. The encoding itself is only tested.
+- **A resent request finds its entry.** An id's slot is the SipHash of its text under the table's
+  key, whatever is added or removed, and an entry is found again until it's removed. That different
+  ids have different texts is only tested.
+- **The key and the server's branch ids are each 16 random bytes.** The key never changes, and has
+  no effect on whether a request is taken, replayed or dropped. That it's never sent or logged is
+  only tested. Nothing checks how long a reply takes.
+- **A request isn't forgotten early.** A phone's request leaves the table only once the clock has
+  moved on by `--grace` since it was marked as finished. That it's marked only when its task ends is
+  only tested.
+- **It then expires.** If transactions finished in the order of their times, an expiry leaves none
+  that's overdue, and one runs before each request is looked up. That order follows from a clock
+  that never goes backward, which isn't part of the proof.
+- **The table keeps to its limits.** It never holds more of the phones' requests than
+  `--max-transactions`, or more than `--max-per-address` for one address, and each one that leaves
+  gives its place back. Working out a datagram's address is only tested.
+- **An answer is the request's own.** The first final response that has the id of a waiting request
+  of the server's is its answer, and nothing else is. Waking the caller is only tested.
+- **No datagram can make the parser panic.** What it reads is only tested.
 
-- That the call logic then runs exactly once for each new request. A simulation checks at every step
-  that it never runs twice, while several phones lose answers and resend over a network that drops,
-  repeats and reorders datagrams.
-- That the options reach the timers, that retransmissions and timeouts really come when they're
-  due, and that every finished transaction does expire and give its place back.
-- That each start has a new hash key, and that ids crafted for one key are spread out under another.
-- Reading and writing datagrams, the counts, the log and the sample switchboard.
+## What else is only tested
+
+- A simulation checks at every step that the call logic never runs twice, while several phones lose
+  answers and resend over a network that drops, repeats and reorders datagrams.
+- That retransmissions and timeouts really come when they're due, and that the server's own requests
+  linger for `--grace`.
+- That ids crafted for one key are spread out under another.
+- The counts, the log and the sample switchboard.
 - A full table, and running short of memory, on the built program.
 
-It's checked at run time that the call logic's last response is final, and that its earlier ones
-are provisional. If they aren't, the phone gets 500.
+## What's checked at run time
+
+The call logic's last response has to be final, and its earlier ones provisional. If they aren't,
+the phone gets 500.
