@@ -68,10 +68,10 @@ pub spec fn Transactions.is_in_order(self) -> Bool {
   }
 }
 
-pub spec fn Transactions.size(self) -> Int { @table.count(_ => true) }
+pub spec fn Transactions.size(self) -> Int { size_of(@table) }
 
 pub spec fn Transactions.count_from(self, source: addr.Net?) -> Int {
-  @table.count(transaction => transaction.source == source)
+  count_of_source(@table, source)
 }
 
 pub fn Transactions.new(key: HashKey, bucket_count: BucketCount, grace: Duration) -> Transactions {
@@ -154,11 +154,41 @@ pub fn Transactions.expire(edit self, now: MonotonicTime) -> List<addr.Net> {
     oldest = @table.get(id) else panic("whatever lingers is in the table")
     if not oldest.has_expired(now) { break }
     if oldest.source is some(source) { sources.push(source) }
-    @table.remove(id)
+    forget(edit @table, id)
     @lingering.pop_front()
   }
 
   sources
+}
+
+// This is a function of its own so that the loop's proof needn't look inside the buckets.
+fn forget(edit table: Table<Transaction>, id: Id) {
+  claim table.get(id) is none and table.secret_key() == (old table).secret_key()
+  claim every other: Id { other == id or table.get(other) == (old table).get(other) }
+  claim size_of(table) == size_of(old table) - Int((old table).get(id) is not none)
+  claim every source: addr.Net? {
+    count_of_source(table, source)
+      == count_of_source(old table, source)
+        - Int((old table).get(id) is some(was) and was.source == source)
+  }
+
+  table.remove(id)
+}
+
+spec fn size_of(table: Table<Transaction>) -> Int {
+  opaque
+
+  claim result >= 0
+
+  table.count(_ => true)
+}
+
+spec fn count_of_source(table: Table<Transaction>, source: addr.Net?) -> Int {
+  opaque
+
+  claim result >= 0
+
+  table.count(transaction => transaction.source == source)
 }
 
 pub spec fn Transactions.has_none_overdue(self, now: MonotonicTime) -> Bool {
