@@ -149,6 +149,8 @@ pub fn Transactions.expire(edit self, now: MonotonicTime) -> List<addr.Net> {
   while @lingering.first() is some(id) {
     invariant keeps_unexpired(old self, self, now)
     invariant if (old self).is_in_order() { @is_in_order() }
+
+    // A source is listed as its transaction goes, which is how each place gets back to the quota.
     invariant lists_removed(sources, old self, self)
 
     oldest = @table.get(id) else panic("whatever lingers is in the table")
