@@ -12,9 +12,8 @@ fn check(is_true: Bool, expectation: Str) {
   if not is_true { panic("expected that {expectation}") }
 }
 
-// Starts the server with 400 MB, runs `scenario` on its port, and stops it. The counts are on the
-// next port.
-fn with_server(flags: [Text], scenario: fn(net.Port) fails error.Error) {
+// Starts the server, runs `scenario` on its port, and stops it. The counts are on the next port.
+fn with_server(flags: [Text], memory: Setting = "400M", scenario: fn(net.Port) fails error.Error) {
   program = Env.get("PROGRAM") else panic("PROGRAM isn't set")
   port = settings.port("PORT") else panic("PORT isn't set")
   addresses: List<Text> = ["--listen", "127.0.0.1:{port}", "--status", "127.0.0.1:{port + 1}"]
@@ -22,7 +21,7 @@ fn with_server(flags: [Text], scenario: fn(net.Port) fails error.Error) {
     output: :pipe,
     error: :inherit,
     settings: [
-      exec.EnvVar { name: "STET_MEMORY", value: "400M" },
+      exec.EnvVar { name: "STET_MEMORY", value: memory },
       exec.EnvVar { name: "LOG_LEVEL", value: "error" },
     ],
   }
@@ -127,10 +126,22 @@ fn ring_until_memory_is_short(port: net.Port) {
   check(ann.ask("REQUEST c0 ann INVITE\n") == "RESPONSE c0 ann INVITE 100\n", "it still replays")
 }
 
+// The table is never near full, but most of its buckets get used.
+fn serve_a_steady_stream(port: net.Port) {
+  _ = tasks.map_index(20, first => {
+    phone = Phone(port)
+    for n in first..table_size by 20 {
+      reply = phone.ask("REQUEST b{n} ann PING\n")
+      check(reply == "RESPONSE b{n} ann PING 200\n", "expired requests leave room for new ones")
+    }
+  })
+}
+
 fn main() {
   roomy: List<Text> = ["--max-per-address", "{table_size}", "--grace", "1h", "--deadline", "1h"]
   with_server(roomy, fill_the_table)
   with_server(roomy, ring_until_memory_is_short)
+  with_server(["--grace", "10ms"], memory: "20M", serve_a_steady_stream)
   with_server(
     ["--first-interval", "200ms", "--ceiling", "3s", "--deadline", "5900ms"],
     call_a_silent_phone,
