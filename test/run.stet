@@ -49,12 +49,14 @@ fn read_count(port: net.Port, name: Str) -> Int {
   panic("there's no such count")
 }
 
-type Phone { socket: net.Socket }
+type Phone { socket: net.Socket, server_port: net.Port }
 
-fn Phone.new(port: net.Port) -> Phone {
-  :ok(socket) = Udp.connect("127.0.0.1", port) else panic("there's no socket to spare")
-  Phone { socket }
+fn Phone.new(server_port: net.Port, address: Str = "127.0.0.1") -> Phone {
+  :ok(socket) = Udp.listen(net.any_host(address), 0) else panic("there's no socket to spare")
+  Phone { socket, server_port }
 }
+
+fn Phone.send(self, datagram: Str) { _ = Udp.send(@socket, "127.0.0.1", @server_port, datagram) }
 
 // Returns the next datagram, or "" if none arrives within the time limit.
 fn Phone.receive(self, limit: Duration) -> Text {
@@ -64,7 +66,7 @@ fn Phone.receive(self, limit: Duration) -> Text {
 }
 
 fn Phone.ask(self, datagram: Str, limit: Duration = 10s) -> Text {
-  _ = Udp.write(@socket, datagram)
+  @send(datagram)
   @receive(limit)
 }
 
@@ -137,11 +139,55 @@ fn serve_a_steady_stream(port: net.Port) {
   })
 }
 
+type Traffic = junk | answered_call | unanswered_call
+
+// Every id that this sends is new to the server.
+fn Phone.make_traffic(self, traffic: Traffic, name: Str, n: Int) {
+  registered = @ask("REQUEST r{n} {name} REGISTER\n")
+  check(registered == "RESPONSE r{n} {name} REGISTER 200\n", "the server still has room")
+
+  id = "c{n} {name} INVITE"
+  match traffic {
+    :junk => {
+      @send("nonsense {n}")
+      @send("RESPONSE {id} 200\n")
+      check(@ask("REQUEST {id}\nnobody{n}") == "RESPONSE {id} 404\n", "the server still has room")
+    }
+    :answered_call => {
+      check(@ask("REQUEST {id}\n{name}") == "RESPONSE {id} 100\n", "the server still has room")
+      answer = @receive(10s).replace("REQUEST", "RESPONSE").replace("\n", " 200\n")
+      check(@ask(answer) == "RESPONSE {id} 200\n", "the call is answered")
+    }
+    :unanswered_call => {
+      check(@ask("REQUEST {id}\nbob") == "RESPONSE {id} 100\n", "the server still has room")
+      check(@receive(10s) == "RESPONSE {id} 408\n", "the call times out")
+    }
+  }
+}
+
+// Whatever has expired takes no memory, however it ended and wherever it came from. The server has
+// only a few MB to spare, so keeping 100 bytes from each round would fill it.
+fn keep_nothing_of(traffic: Traffic) {
+  deadline = if traffic is :unanswered_call { "1ms" } else { "1h" }
+  flags: List<Text> = ["--grace", "10ms", "--deadline", deadline, "--ceiling", "1h"]
+  with_server(flags + ["--first-interval", "1h"], memory: "20M", port => {
+    bob = Phone(port)
+    bob.register("bob")
+    _ = tasks.map_index(20, first => {
+      for n in first..table_size by 20 {
+        phone = Phone(port, "127.{1 + (n >> 16)}.{(n >> 8) & 255}.{n & 255}")
+        phone.make_traffic(traffic, "phone{first}", n)
+      }
+    })
+  })
+}
+
 fn main() {
   roomy: List<Text> = ["--max-per-address", "{table_size}", "--grace", "1h", "--deadline", "1h"]
   with_server(roomy, fill_the_table)
   with_server(roomy, ring_until_memory_is_short)
   with_server(["--grace", "10ms"], memory: "20M", serve_a_steady_stream)
+  for traffic in Traffic.all { keep_nothing_of(traffic) }
   with_server(
     ["--first-interval", "200ms", "--ceiling", "3s", "--deadline", "5900ms"],
     call_a_silent_phone,
