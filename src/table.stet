@@ -71,4 +71,7 @@ pub fn Table.remove<V: Equal>(edit self, id: Id) {
 
   edit entries = @buckets[@slot(id)].entries
   if entries.find_where(entry => entry.id == id) is some(at) { _ = entries.remove(at) }
+
+  // Otherwise every bucket would keep room for the most entries that it has ever held.
+  entries.shrink_to_fit()
 }
