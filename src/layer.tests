@@ -275,7 +275,7 @@ test "a request whose task ends without responding is answered with 500, and giv
       expect arrival is :ok(_) and Shared.in_progress() == 1
     }
 
-    expect Shared.in_progress() == 0
+    expect Shared.in_progress() == 0 and phone.receive() == "RESPONSE b1 ann GO 500\n"
     tasks.cancel_when(
       () => {
         expect phone.ask("REQUEST b1 ann GO\n") == "RESPONSE b1 ann GO 500\n"

@@ -48,6 +48,14 @@ test "SIGTERM stops the server cleanly, even while a phone is ringing" {
   })
 }
 
+test "a caller whose call is ringing is told when the server stops" {
+  with_server(() => {
+    _ = ring_bob()
+    send_sigterm()
+    expect receive("ann") == "RESPONSE c1 ann INVITE 503\n"
+  })
+}
+
 test "--grace sets how long a response is replayed" {
   with_server(["--grace", "5s"], () => {
     expect send("ann", "REQUEST b1 ann PING\nfirst") == "RESPONSE b1 ann PING 200\nfirst"
