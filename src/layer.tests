@@ -1,4 +1,5 @@
 // These tests run the layer on a simulated network and clock, under call logic of their own.
+import addr
 import fake_net
 import sim
 import system { FakeLog }
@@ -284,6 +285,49 @@ test "a request whose task ends without responding is answered with 500, and giv
       },
       () => server.serve(logic),
     )
+  }
+}
+
+// A piece of call logic, which works for a while and then reports its progress. With a time limit,
+// it may do that long after its waits were canceled.
+type Seconds = Int where 0 <= it <= 8
+type Stage { work: Seconds, time_limit: Seconds?, response: Provisional }
+
+fn run_stages(exchange: Exchange, stages: [Stage], panics: Bool) -> Final {
+  for stage in stages {
+    tasks.limit_waits(stage.time_limit.map(seconds => seconds * 1s) else forever, () => {
+      _ = tasks.uncanceled(forever, () => tasks.sleep(stage.work * 1s))
+      exchange.report_progress(stage.response)
+    })
+  }
+
+  if panics { panic("a bug in the call logic") }
+  Response { status: 200 }
+}
+
+test "a phone hears each response that's stored, whatever cancels the call logic" (
+  stages: List<Stage>,
+  panics: Bool,
+  shutdown_after: Seconds,
+) {
+  sim.allow_panics(1)
+  server = Layer { socket: net.listen_udp("127.0.0.1", server_port), timers }
+  phone = Phone()
+  phone.send("REQUEST b1 ann GO\n")
+  with Shared = new_state(grace, quota.Limits { total: 1, per_source: 1 }) {
+    tasks.limit_waits(
+      shutdown_after * 1s + 10ms,
+      () => server.serve(exchange => run_stages(exchange, stages, panics)),
+    )
+
+    id = Id { branch: "b1", sender: "ann", method: "GO" }
+    ending = Response { status: if panics { 500 } else { 200 } }
+    expect Shared.admit(id, quota.source_of(addr.Addr.v4(0)), true) == :duplicate(ending)
+    for stage in stages {
+      expect phone.receive() == stage.response.encode(id).utf8_lossy()
+    }
+
+    expect phone.listen().map(event => event.text) == [ending.encode(id).utf8_lossy()]
   }
 }
 
