@@ -3,8 +3,8 @@
 ## Open questions
 - **Is there a wire format to match?** SPEC.md gives none, so README.md defines one. Only
   src/message.stet knows it.
-- **Should "exactly once" outlast a restart?** The table is in memory. A shutdown ends requests in
-  progress with no final response, and a resend that reaches the next run is handled as new.
+- **Should "exactly once" outlast a restart?** The table is in memory, so a resend that reaches the
+  next run is handled as new. The alternative is to save each request before it's handled.
 - **Will the server face an open network?** SPEC.md has no sign-in, so senders and their addresses
   are taken on trust. A peer that forges addresses can fill the table, or aim replays and
   retransmissions at someone else, and one that guesses an id can read its response. Anyone who can
@@ -28,9 +28,10 @@
   Responses that aren't replays go to the address that the first copy came from.
 - A duplicate that arrives before any response has been sent gets no reply.
 - The grace period starts at the final response, and duplicates don't extend it.
-- If the call logic panics, the request's final response is 500, which is replayed like any other.
-- If a request's task is stopped before its final response, 500 is stored without being sent. The
-  next resend gets it, and not the provisional response that was last sent.
+- If the call logic panics or its task is stopped, the request's final response is 500, which is
+  sent and replayed like any other.
+- A shutdown cancels the call logic's waits, and sends each response that it then returns, once.
+- A response waits up to 4 s for room in the socket's buffer. After that it counts as sent and lost.
 - A datagram that breaks the format is dropped with no reply.
 - The server resends its own request until a final response comes. A provisional one doesn't slow
   the retransmissions or move the deadline, and the first final one stands.

@@ -66,7 +66,7 @@ response, and `exchange.layer.request` sends a request to a phone and returns `:
 |-|-|
 | `PING` | 200, with the request's body |
 | `REGISTER` | 200. The sender can now be called at this address |
-| `INVITE`, with a name as its body | 100, while that phone is sent `RING`. Then its final response, or 408 if that timed out. It's 404 for an unknown name, and 400 if the body isn't a name |
+| `INVITE`, with a name as its body | 100, while that phone is sent `RING`. Then its final response, 408 if that timed out, or 503 at a shutdown. It's 404 for an unknown name, and 400 if the body isn't a name |
 | Any other | 501 |
 
 src/layer.stet drives the socket and the clock. Its rules are in state.stet, transactions.stet,

@@ -13,13 +13,16 @@ import ./state { Shared, State }
 // A call that's ringing takes about half of this.
 const memory_per_request = 16 << 10
 
+// How long a response may wait for room in the socket's buffer, and so hold up a shutdown.
+const max_response_wait = 4s
+
 pub data Layer { socket: net.Socket, timers: Timers }
 
 // A new request, and where it came from. Its transaction finishes however its task ends.
-unique type Arrival { request: Request, phone: net.Peer } cleanup finish_incoming(request)
+unique type Arrival { request: Request, phone: net.Peer, socket: net.SocketId }
+  cleanup finish_incoming(socket, phone, request)
 
-// The 500 only counts if the task was stopped before its final response. The next resend gets it.
-fn finish_incoming(request: Request) {
+fn finish_incoming(socket: net.Socket, phone: net.Peer, request: Request) {
   // The grace period starts now, and not at some earlier time.
   claim before Shared.finish_incoming(id, now) {
     id == request.id and last Clock.monotonic returned reading and now == reading
@@ -27,7 +30,8 @@ fn finish_incoming(request: Request) {
 
   claim Shared.finish_incoming called
 
-  _ = Shared.record_sent(request.id, Response { status: 500 })
+  // This does nothing unless the task was stopped before its final response.
+  _ = respond(socket, phone, request.id, Response { status: 500 })
   Shared.finish_incoming(request.id, Clock.monotonic())
 }
 
@@ -51,21 +55,35 @@ pub fn new_state(grace: Duration, limits: quota.Limits) -> State {
 }
 
 // A datagram that can't be sent is as good as lost, which the protocol already allows for.
-fn Layer.send(self, phone: net.Peer, datagram: [u8]) { _ = Udp.reply(@socket, phone, datagram) }
+fn send(socket: net.Socket, phone: net.Peer, datagram: [u8]) {
+  _ = Udp.reply(socket, phone, datagram)
+}
 
-fn Exchange.respond(self, response: Response) {
+// Stores a response and sends it. Returns false, and does neither, if it's too late for another.
+fn respond(socket: net.Socket, phone: net.Peer, id: Id, response: Response) -> Bool {
   // A response is stored before it's sent, so a duplicate can't be given an older one.
   claim before Udp.reply(_, to, bytes) {
-    last Shared.record_sent(@request.id, response) returned true
-      and to == @phone
-      and bytes == response.encode(@request.id)
+    last Shared.record_sent(id, response) returned true
+      and to == phone
+      and bytes == response.encode(id)
   }
 
   // And one that's stored is sent.
-  claim Udp.reply.calls.size == 1 and Shared.record_sent.calls.size == 1
+  claim Shared.record_sent.calls.size == 1 and Shared.record_sent(id, response) returned result
+  claim Udp.reply.calls.size == Int(result)
 
-  if not Shared.record_sent(@request.id, response) { panic("the final response comes last") }
-  @layer.send(@phone, response.encode(@request.id))
+  if not Shared.record_sent(id, response) { return false }
+
+  // The task may have been canceled, by a shutdown or by a time limit in the call logic.
+  tasks.uncanceled(max_response_wait, () => send(socket, phone, response.encode(id)))
+  true
+}
+
+fn Exchange.respond(self, response: Response) {
+  claim respond.calls.size == 1 and respond(_, @phone, @request.id, response) returned true
+
+  is_sent = respond(@layer.socket, @phone, @request.id, response)
+  if not is_sent { panic("the final response comes last") }
 }
 
 // Tells the phone that its request is being worked on.
@@ -94,7 +112,7 @@ fn Layer.receive_request(self, phone: net.Peer, id: Id, now: MonotonicTime) -> B
     :new => return true
     :duplicate(stored) => {
       events.report(:duplicate_request, id, now)
-      if stored is some(response) { @send(phone, response.encode(id)) }
+      if stored is some(response) { send(@socket, phone, response.encode(id)) }
     }
 
     // A refusal that isn't stored could reach the phone after a resend had been admitted, and
@@ -143,7 +161,9 @@ fn Layer.next_arrival(self) -> tasks.Next<Arrival> {
     // Only requests are answered. Two servers that replied to each other's errors would never stop.
     match message.parse(datagram) {
       some(:request(request)) => {
-        if @receive_request(phone, request.id, now) { return :ok(Arrival { request, phone }) }
+        if @receive_request(phone, request.id, now) {
+          return :ok(Arrival { request, phone, socket: @socket.id() })
+        }
       }
       some(:response(id, response)) => receive_response(id, response, now)
       none => {}
@@ -235,7 +255,7 @@ fn Layer.transmit(
   claim Udp.reply.calls.size == 1
 
   // A send waits while the socket's buffer is full, which mustn't take it past the deadline.
-  tasks.limit_waits(deadline - now, () => @send(phone, datagram))
+  tasks.limit_waits(deadline - now, () => send(@socket, phone, datagram))
 }
 
 fn wait_for_answer(id: Id, time: Duration) {

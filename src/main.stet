@@ -50,7 +50,7 @@ claim never uses State.new except [layer.new_state]
 
 // Requests are admitted and responses are stored only where claims say what follows.
 claim never uses State.admit except [Layer.next_arrival]
-claim never uses State.record_sent except [layer.Exchange.respond, layer.finish_incoming]
+claim never uses State.record_sent except [layer.respond]
 
 // A grace period is measured by the clock, so nothing is expired by a time that's yet to come.
 claim before State.expire(_, now) { Clock.monotonic returned now }
@@ -60,7 +60,7 @@ claim never uses State.finish_incoming except [layer.finish_incoming]
 claim never uses Udp except [Udp.listen, Udp.receive, Udp.reply]
 
 claim never uses Udp.reply except [
-  layer.Exchange.respond,
+  layer.respond,
   Layer.receive_request,
   Layer.transmit_until_answered,
 ]
