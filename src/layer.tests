@@ -393,8 +393,9 @@ test "a copy that waits on a full buffer may go out until the deadline, but not 
   expect timetable_with_full_buffer(from, until) == (copies, 5000)
 }
 
-test "an interval counts from when a send began, even if that had to wait" {
-  expect timetable_with_full_buffer(400ms, 1s) == ([0, 1000, 1500, 3500], 5000)
+test "after a copy that had to wait, the next one still waits its whole interval" {
+  expect timetable_with_full_buffer(400ms, 2s) == ([0, 2000, 3000], 5000)
+  expect timetable_with_full_buffer(400ms, 1s) == ([0, 1000, 2000, 4000], 5000)
 }
 
 test "the server's own requests expire even if no datagram arrives" {
