@@ -398,6 +398,19 @@ test "after a copy that had to wait, the next one still waits its whole interval
   expect timetable_with_full_buffer(400ms, 1s) == ([0, 1000, 2000, 4000], 5000)
 }
 
+type Tenths = Int where 0 <= it <= 60
+
+test "whenever the buffer is full, no two copies reach the phone closer than their interval" (
+  from: Tenths,
+  length: Tenths,
+) {
+  (times, timeout) = timetable_with_full_buffer(from * 100ms, (from + length) * 100ms + 1ms)
+  expect timeout == 5000 and times.all(time => time < 5000)
+  for n in 1..times.size {
+    expect times[n] - times[n - 1] >= [500, 1000, 2000, 4000][n - 1]
+  }
+}
+
 test "the server's own requests expire even if no datagram arrives" {
   server = Layer { socket: net.listen_udp("127.0.0.1", server_port), timers }
   phone = Phone()
