@@ -36,8 +36,9 @@
 - The server resends its own request until a final response comes. A provisional one doesn't slow
   the retransmissions or move the deadline, and the first final one stands.
 - A response is matched by its id alone, from any address. The server's branch ids are random.
-- An interval counts from when a send begins. A copy that waits on a full socket buffer may then go
-  out close to the next one, and it's abandoned if it's still waiting at the deadline.
+- An interval counts from when a send ends, so a copy that waits on a full socket buffer puts off
+  the later ones. One that's still waiting at the deadline is abandoned. The count of
+  retransmissions includes those that couldn't be sent.
 - At the very moment of the deadline, a request times out and isn't retransmitted.
 - When the table is full, its address has used its share, or memory is short, a new request is
   dropped with no reply, so that its phone resends it. An IPv6 /48 counts as one address.

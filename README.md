@@ -80,8 +80,8 @@ Each rule is followed by where its proof stops. What lies beyond that is only te
   the part that they're named for. Their defaults are only tested.
 - **The server backs off.** The first interval is `--first-interval`, and each later one is double
   the previous one or `--ceiling`, whichever is smaller. No copy of a request is sent before its
-  interval is over, and no wait is set to run past the next copy or the deadline. Times are those
-  that the clock read just before each send. That a wait then ends on time is only tested.
+  interval is over, and no wait is set to run past the next copy or the deadline. An interval runs
+  from the end of one send to the start of the next. That a wait then ends on time is only tested.
 - **The server gives up on time.** A retransmission is begun only if the clock, read just before, is
   short of `--deadline` after the first copy, and no answer is known. A timeout is never reported
   before that deadline. Cutting off a send that's still waiting on a full buffer is only tested.

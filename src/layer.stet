@@ -244,18 +244,22 @@ pub fn Layer.request(
   @transmit_until_answered(phone, id, Request { id, body }.encode())
 }
 
-// Sends one copy of a request of the server's. `now` is what the clock has just read.
+// Sends one copy of a request of the server's, and returns the time at which the send ended. `now`
+// is what the clock has just read.
 fn Layer.transmit(
   self,
   phone: net.Peer,
   datagram: [u8],
   now: MonotonicTime,
   deadline: MonotonicTime,
-) {
+) -> MonotonicTime {
   claim Udp.reply.calls.size == 1
+  claim last Clock.monotonic returned ended and result == ended
+  claim after Udp.reply(_, _, _) returned _ { Clock.monotonic called }
 
   // A send waits while the socket's buffer is full, which mustn't take it past the deadline.
   tasks.limit_waits(deadline - now, () => send(@socket, phone, datagram))
+  Clock.monotonic()
 }
 
 fn wait_for_answer(id: Id, time: Duration) {
@@ -280,17 +284,17 @@ fn Layer.transmit_until_answered(self, phone: net.Peer, id: Id, datagram: [u8]) 
     }
   }
 
-  // No copy is sent before its interval is over.
+  // No copy is sent before its interval is over, which counts from the end of the previous send.
   claim before Layer.transmit(now: now) {
     Layer.transmit never called
-      or (last Layer.transmit(now: previous) returned _
+      or (last Layer.transmit returned previous
         and now - previous >= @timers.interval_after(Layer.transmit.calls.size))
   }
 
   // No wait is set to run past the next copy or the deadline.
   claim before wait_for_answer(_, time) {
     last Clock.monotonic returned now
-      and last Layer.transmit(now: previous, deadline: deadline) returned _
+      and last Layer.transmit(deadline: deadline) returned previous
       and now + time <= previous + @timers.interval_after(Layer.transmit.calls.size)
       and now + time <= deadline
   }
@@ -307,12 +311,12 @@ fn Layer.transmit_until_answered(self, phone: net.Peer, id: Id, datagram: [u8]) 
   }
 
   start = Clock.monotonic()
-  var schedule = Schedule(@timers, start)
-  @transmit(phone, datagram, start, schedule.deadline)
+  give_up_at = start + @timers.deadline
+  var schedule = Schedule(@timers, @transmit(phone, datagram, start, give_up_at), give_up_at)
   loop {
     invariant schedule.interval == @timers.interval_after(Layer.transmit.calls.size)
-    invariant last Layer.transmit(now: now, deadline: deadline) returned _
-      and now == schedule.sent_at
+    invariant last Layer.transmit(deadline: deadline) returned sent_at
+      and sent_at == schedule.sent_at
       and deadline == schedule.deadline
 
     if Shared.answer(id) is some(response) { return :answered(response) }
@@ -320,7 +324,7 @@ fn Layer.transmit_until_answered(self, phone: net.Peer, id: Id, datagram: [u8]) 
     now = Clock.monotonic()
     match schedule.step(now) {
       :retransmit => {
-        @transmit(phone, datagram, now, schedule.deadline)
+        schedule.back_off(@transmit(phone, datagram, now, schedule.deadline))
         events.report(:retransmission, id, now)
       }
       :wait(time) => wait_for_answer(id, time)

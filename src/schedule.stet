@@ -15,7 +15,8 @@ pub spec fn Timers.interval_after(self, n: Int) -> Duration {
   if n <= 1 { @first_interval } else { min(@interval_after(n - 1) * 2, @ceiling) }
 }
 
-// `interval` is the time from the latest transmission to the next.
+// `interval` is the time from the latest transmission to the next. It counts from `sent_at`, when
+// that send ended, so a server that's held up doesn't catch up with a burst.
 pub type Schedule {
   pub readonly sent_at: MonotonicTime,
   pub readonly interval: Duration,
@@ -25,31 +26,20 @@ pub type Schedule {
   claim 0s < @interval <= @ceiling
   claim every method { @ceiling == old @ceiling and @deadline == old @deadline }
 
-// Returns the schedule for a request that's first sent at `now`.
-pub fn Schedule.new(timers: Timers, now: MonotonicTime) -> Schedule {
-  claim result.sent_at == now and result.deadline == now + timers.deadline
+// Returns the schedule for a request whose first copy has been sent.
+pub fn Schedule.new(timers: Timers, sent_at: MonotonicTime, deadline: MonotonicTime) -> Schedule {
+  claim result.sent_at == sent_at and result.deadline == deadline
   claim result.interval == timers.first_interval and result.ceiling == timers.ceiling
 
-  Schedule {
-    sent_at: now,
-    interval: timers.first_interval,
-    ceiling: timers.ceiling,
-    deadline: now + timers.deadline,
-  }
+  Schedule { sent_at, interval: timers.first_interval, ceiling: timers.ceiling, deadline }
 }
 
 pub type Step = retransmit | wait(Duration) | give_up
 
-// Says what to do at `now` about a request that has no final response. An interval counts from when
-// the latest send really began, so a server that falls behind doesn't catch up with a burst.
-pub fn Schedule.step(edit self, now: MonotonicTime) -> Step {
+// Says what to do at `now` about a request that has no final response.
+pub fn Schedule.step(self, now: MonotonicTime) -> Step {
   claim (result is :give_up) == (now >= @deadline)
-  claim (result is :retransmit) == (now < @deadline and now - old @sent_at >= old @interval)
-  claim if result is :retransmit {
-    @sent_at == now and @interval.micros() == min(2 * (old @interval).micros(), @ceiling.micros())
-  } else {
-    self == old self
-  }
+  claim (result is :retransmit) == (now < @deadline and now - @sent_at >= @interval)
 
   // A wait never spins, and never oversleeps a retransmission or the deadline.
   claim if result is :wait(time) {
@@ -59,7 +49,14 @@ pub fn Schedule.step(edit self, now: MonotonicTime) -> Step {
   if now >= @deadline { return :give_up }
   elapsed = now - @sent_at
   if elapsed < @interval { return :wait(min(@interval - elapsed, @deadline - now)) }
-  @sent_at = now
-  @interval = min(@interval * 2, @ceiling)
   :retransmit
+}
+
+// Starts the next interval, after a retransmission.
+pub fn Schedule.back_off(edit self, sent_at: MonotonicTime) {
+  claim @sent_at == sent_at
+  claim @interval.micros() == min(2 * (old @interval).micros(), @ceiling.micros())
+
+  @sent_at = sent_at
+  @interval = min(@interval * 2, @ceiling)
 }

@@ -2,11 +2,14 @@
 // the one at which it's abandoned.
 fn timetable(first_interval: Duration, ceiling: Duration, deadline: Duration) -> (List<Int>, Int) {
   start = Clock.monotonic()
-  var schedule = Schedule(Timers { first_interval, ceiling, deadline }, start)
+  var schedule = Schedule(Timers { first_interval, ceiling, deadline }, start, start + deadline)
   var now = start, times = List<Int>()
   loop {
     match schedule.step(now) {
-      :retransmit => times.push((now - start).ms())
+      :retransmit => {
+        times.push((now - start).ms())
+        schedule.back_off(now)
+      }
       :wait(time) => now += time
       :give_up => return (times, (now - start).ms())
     }
@@ -26,15 +29,19 @@ test "nothing is sent at the deadline or after it" {
 
 test "a server that falls behind sends one retransmission, or none if it has missed the deadline" {
   start = Clock.monotonic()
-  var schedule = Schedule(Timers { first_interval: 1s, ceiling: 8s, deadline: 30s }, start)
+  timers = Timers { first_interval: 1s, ceiling: 8s, deadline: 30s }
+  var schedule = Schedule(timers, start, start + timers.deadline)
   expect schedule.step(start + 20s) == :retransmit
+  schedule.back_off(start + 20s)
   expect schedule.step(start + 20s) == :wait(2s)
   expect schedule.step(start + 31s) == :give_up
 }
 
 test "timers that never run out don't overflow" {
   start = Clock.monotonic()
-  var schedule = Schedule(Timers { first_interval: 1h, ceiling: forever, deadline: forever }, start)
+  timers = Timers { first_interval: 1h, ceiling: forever, deadline: forever }
+  var schedule = Schedule(timers, start, start + timers.deadline)
   expect schedule.step(start + 1h) == :retransmit
+  schedule.back_off(start + 1h)
   expect schedule.step(start + 1h) == :wait(2h)
 }
