@@ -411,6 +411,51 @@ test "whenever the buffer is full, no two copies reach the phone closer than the
   }
 }
 
+// Sends a request with a deadline of 5 s, and has the phone answer it at `answer_at`. Until then
+// the phone sends each of `earlier` at its time. Returns how the request ended.
+fn outcome_with_full_buffer(
+  from: Duration,
+  until: Duration,
+  earlier: [(Duration, Text)],
+  answer_at: Duration,
+) -> Outcome {
+  server = Layer {
+    socket: net.listen_udp("127.0.0.1", server_port),
+    timers: Timers { ..timers, deadline: 5s },
+  }
+
+  phone = Phone()
+  peer = phone.as_seen_by(server)
+  start = Clock.monotonic()
+  with Shared = new_state(grace, quota.Limits { total: 100, per_source: 100 }),
+      Udp = FullBuffer { from: start + from, until: start + until } {
+    tasks.cancel_when(
+      () => server.request(peer, "server", "QUESTION"),
+      () => {
+        _ = tasks.all(
+          () => server.serve(logic),
+          () => {
+            question = phone.receive()
+            for (at, datagram) in earlier.filter(((at, _)) => at < answer_at) {
+              _ = tasks.sleep(start + at - Clock.monotonic())
+              phone.send(datagram)
+            }
+
+            _ = tasks.sleep(start + answer_at - Clock.monotonic())
+            phone.send(response_to(question, 200))
+          },
+        )
+      },
+    )
+  }
+}
+
+test "an answer is heard even if a replay has just found the buffer full" {
+  request: Text = "REQUEST b1 ann GO\n"
+  expect outcome_with_full_buffer(4s, 6s, [(1s, request), (4100ms, request)], 4200ms)
+    == :answered(Response { status: 200 })
+}
+
 test "the server's own requests expire even if no datagram arrives" {
   server = Layer { socket: net.listen_udp("127.0.0.1", server_port), timers }
   phone = Phone()
