@@ -436,7 +436,7 @@ fn outcome_with_full_buffer(
           () => server.serve(logic),
           () => {
             question = phone.receive()
-            for (at, datagram) in earlier.filter(((at, _)) => at < answer_at) {
+            for (at, datagram) in earlier {
               _ = tasks.sleep(start + at - Clock.monotonic())
               phone.send(datagram)
             }
@@ -453,6 +453,30 @@ fn outcome_with_full_buffer(
 test "an answer is heard even if a replay has just found the buffer full" {
   request: Text = "REQUEST b1 ann GO\n"
   expect outcome_with_full_buffer(4s, 6s, [(1s, request), (4100ms, request)], 4200ms)
+    == :answered(Response { status: 200 })
+}
+
+table Datagram    | text: Str {
+  quick_request   | "REQUEST b1 ann GO\n"
+  slow_request    | "REQUEST b2 ann SLOW\n"
+  calling_request | "REQUEST b3 ann ASK\n"
+  stray_response  | "RESPONSE b1 ann GO 200\n"
+  nonsense        | "hello"
+}
+
+type Burst = List<Datagram> where it.size <= 100
+
+fn spread_out(burst: Burst, from: Duration) -> List<(Duration, Text)> {
+  List.filled_by(burst.size, n => (from + n * 1ms, "{burst[n].text}"))
+}
+
+test "an answer that comes in time is heard, whatever came before the buffer filled or since" (
+  before: Burst,
+  since: Burst,
+) {
+  full_at = each(200ms, 4s)
+  earlier = spread_out(before, 0s) + spread_out(since, full_at)
+  expect outcome_with_full_buffer(full_at, 6s, earlier, 4200ms)
     == :answered(Response { status: 200 })
 }
 
