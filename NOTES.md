@@ -31,7 +31,8 @@
 - If the call logic panics or its task is stopped, the request's final response is 500, which is
   sent and replayed like any other.
 - A shutdown cancels the call logic's waits, and sends each response that it then returns, once.
-- A response waits up to 4 s for room in the socket's buffer. After that it counts as sent and lost.
+- If the socket's buffer is full, a new response waits up to 4 s for room, and a replay doesn't wait
+  at all. Either then counts as sent and lost, and the phone's next resend gets it.
 - A datagram that breaks the format is dropped with no reply.
 - The server resends its own request until a final response comes. A provisional one doesn't slow
   the retransmissions or move the deadline, and the first final one stands.

@@ -59,6 +59,12 @@ fn send(socket: net.Socket, phone: net.Peer, datagram: [u8]) {
   _ = Udp.reply(socket, phone, datagram)
 }
 
+// Drops the datagram if the socket's buffer is full. The send runs up to its first wait, and is
+// then canceled.
+fn send_without_waiting(socket: net.Socket, phone: net.Peer, datagram: [u8]) {
+  tasks.cancel_when(() => {}, () => send(socket, phone, datagram))
+}
+
 // Stores a response and sends it. Returns false, and does neither, if it's too late for another.
 fn respond(socket: net.Socket, phone: net.Peer, id: Id, response: Response) -> Bool {
   // A response is stored before it's sent, so a duplicate can't be given an older one.
@@ -112,7 +118,9 @@ fn Layer.receive_request(self, phone: net.Peer, id: Id, now: MonotonicTime) -> B
     :new => return true
     :duplicate(stored) => {
       events.report(:duplicate_request, id, now)
-      if stored is some(response) { send(@socket, phone, response.encode(id)) }
+
+      // Nothing is read until this returns, so a wait here could make an answered call time out.
+      if stored is some(response) { send_without_waiting(@socket, phone, response.encode(id)) }
     }
 
     // A refusal that isn't stored could reach the phone after a resend had been admitted, and
