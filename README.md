@@ -108,7 +108,8 @@ Each rule is followed by where its proof stops. What lies beyond that is only te
   `--max-transactions`, or more than `--max-per-address` for one address, and each one that leaves
   gives its place back. Working out a datagram's address is only tested.
 - **An answer is the request's own.** The first final response that has the id of a waiting request
-  of the server's is its answer, and nothing else is. Waking the caller is only tested.
+  of the server's is its answer, and nothing else is. The id that's waited for is the one that was
+  sent, and no other request or response can stop it waiting. Waking the caller is only tested.
 - **No datagram can make the parser panic.** That each one is read correctly, and passed on to the
   table, is only tested. So the rules above start where a message reaches the table.
 

@@ -239,6 +239,13 @@ pub fn Layer.request(
       }
   }
 
+  // It waits for an answer to the id that it sends, which stays in the table as waiting meanwhile.
+  claim before Layer.transmit_until_answered(_, _, id, datagram) {
+    datagram == Request { id, body }.encode()
+      and Shared.begin_outgoing(id) returned true
+      and Shared.finish_outgoing never called
+  }
+
   claim Layer.transmit_until_answered.calls.size == 1
   claim Layer.transmit_until_answered(self) returned result
 
@@ -278,6 +285,7 @@ fn wait_for_answer(id: Id, time: Duration) {
 // timers, so they also hold the loop to following it.
 fn Layer.transmit_until_answered(self, phone: net.Peer, id: Id, datagram: [u8]) -> Outcome {
   claim never uses Udp except [Layer.transmit]
+  claim Shared.finish_outgoing never called
   claim before Udp.reply(_, to, bytes) { to == phone and bytes == datagram }
   claim before Layer.transmit(now: now) { last Clock.monotonic returned reading and now == reading }
 

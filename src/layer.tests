@@ -211,6 +211,10 @@ test "only a response with all of a request's id answers it" {
     // The server's own request, sent back to it, is a new one from the phone.
     expect phone.ask(question).ends_with(" server QUESTION 200\nrun 1")
     expect phone.receive(1s) == question
+
+    // And the server's is still waiting for its answer.
+    phone.send(response_to(question, 486))
+    expect phone.receive() == "RESPONSE b1 ann ASK 200\nanswered 486"
   })
 }
 

@@ -56,6 +56,9 @@ claim never uses State.record_sent except [layer.respond]
 claim before State.expire(_, now) { Clock.monotonic returned now }
 claim never uses State.finish_incoming except [layer.finish_incoming]
 
+// Only its own caller ends a request of the server's.
+claim never uses State.finish_outgoing except [Layer.request]
+
 // Every datagram leaves through one of three functions, whose claims say what it may be.
 claim never uses Udp except [Udp.listen, Udp.receive, Udp.reply]
 

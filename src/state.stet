@@ -53,6 +53,11 @@ pub type State { incoming: Transactions, outgoing: Transactions, quota: Quota }
     every id: Id { @answer(id) == (old self).answer(id) }
   }
 
+  // Nothing that a phone asks for can disturb a request of the server's, even one with the same id.
+  claim every method except [expire, begin_outgoing, record_received, finish_outgoing] {
+    every id: Id { @outgoing.get(id) == (old @outgoing).get(id) }
+  }
+
   // Only finishing starts a grace period, and nothing shortens it.
   claim every method except [expire, finish_incoming] {
     every id: Id {
@@ -166,7 +171,14 @@ pub fn State.finish_incoming(edit self, id: Id, now: MonotonicTime) {
   @incoming.finish(id, now)
 }
 
-pub fn State.begin_outgoing(edit self, id: Id) -> Bool { @outgoing.begin(id) }
+pub fn State.begin_outgoing(edit self, id: Id) -> Bool {
+  claim if result { @outgoing.get(id) is some(begun) and begun.is_waiting() }
+  claim every other: Id {
+    other == id or @outgoing.get(other) == (old @outgoing).get(other)
+  }
+
+  @outgoing.begin(id)
+}
 
 // Wakes the task that's waiting for the answer to this request of the server's.
 pub fn on_answer(id: Id) -> tasks.Notify { answer_arrived.derive_from_text(id.branch) }
@@ -184,6 +196,11 @@ pub fn State.record_received(edit self, id: Id, response: Response) -> Receipt {
     == (response.status >= 200 and (old @outgoing).get(id) is some(was) and was.is_waiting())
   claim every other: Id { other == id or @answer(other) == (old self).answer(other) }
 
+  // Any other response leaves every request as it was, so one that's waiting goes on waiting.
+  claim every each: Id {
+    (result is :accepted and each == id) or @outgoing.get(each) == (old @outgoing).get(each)
+  }
+
   // The first final response stands.
   claim if (old self).answer(id) is some(first) { result is :duplicate and @answer(id) == first }
 
@@ -196,4 +213,10 @@ pub fn State.record_received(edit self, id: Id, response: Response) -> Receipt {
 // The final response to a request of the server's.
 pub fn State.answer(self, id: Id) -> Response? { @outgoing.get(id)?.final_response() }
 
-pub fn State.finish_outgoing(edit self, id: Id, now: MonotonicTime) { @outgoing.finish(id, now) }
+pub fn State.finish_outgoing(edit self, id: Id, now: MonotonicTime) {
+  claim every other: Id {
+    other == id or @outgoing.get(other) == (old @outgoing).get(other)
+  }
+
+  @outgoing.finish(id, now)
+}
