@@ -7,8 +7,13 @@
   next run is handled as new. The alternative is to save each request before it's handled.
 - **Will the server face an open network?** SPEC.md has no sign-in, so senders and their addresses
   are taken on trust. A peer that forges addresses can fill the table, or aim replays and
-  retransmissions at someone else, and one that guesses an id can read its response. Anyone who can
-  reach the status port can read the counts.
+  retransmissions at someone else, where a replay can be 70 times the size of what it sent. One that
+  guesses an id can read its response. Anyone can register another's name in the sample, and anyone
+  who can reach the status port can read the counts. The alternative is to sign each datagram.
+- **How much may one address use?** SPEC.md sets no limits. By default, ten addresses can fill the
+  table, and with a memory limit of 256 MB or less, one address's ringing calls can use up the
+  memory. Other phones' new requests are then dropped. A lower `--max-per-address` prevents that,
+  but holds back a gateway that has many phones behind it.
 
 ## Rules that must always hold
 1. **No request is acted on twice.** A duplicate of a request that's still in the table never

@@ -41,7 +41,10 @@ retransmissions.
 | `--max-per-address` | 10000 | The most of those from one address |
 
 A request keeps its place through its grace period, so the defaults allow about 3,000 new requests
-a second, and 300 from one address. A finished one takes up to 2 KB, and a ringing call about 9 KB.
+a second, and 300 from one address. A finished one takes up to 2 KB, or 4 KB if it rang a phone, and
+a ringing call about 9 KB. Besides those, the empty table takes 48 bytes for each of
+`--max-transactions`, and the sample's directory up to 30 MB. New requests are dropped once 70% of
+the memory limit (`STET_MEMORY`, or the container's) is in use, so leave room for all of these.
 
 ## The protocol
 
@@ -79,9 +82,9 @@ Each rule is followed by where its proof stops. What lies beyond that is only te
 - **The options are the ones in force.** `--grace`, the two limits and the three timers each reach
   the part that they're named for. Their defaults are only tested.
 - **The server backs off.** The first interval is `--first-interval`, and each later one is double
-  the previous one or `--ceiling`, whichever is smaller. No copy of a request is sent before its
-  interval is over, and no wait is set to run past the next copy or the deadline. An interval runs
-  from the end of one send to the start of the next. That a wait then ends on time is only tested.
+  the previous one or `--ceiling`, whichever is smaller. An interval counts from the end of a send,
+  and no copy is sent before it's over. The time to wait is worked out to end by the next copy and
+  the deadline. That the wait is then given that time, and ends on time, is only tested.
 - **The server gives up on time.** A retransmission is begun only if the clock, read just before, is
   short of `--deadline` after the first copy, and no answer is known. A timeout is never reported
   before that deadline. Cutting off a send that's still waiting on a full buffer is only tested.
@@ -89,9 +92,11 @@ Each rule is followed by where its proof stops. What lies beyond that is only te
   isn't is taken as new whenever the limits and memory allow. Each one that's taken as new is handed
   to the pool of tasks, which starts the call logic for no other. That the pool and its task then
   run the logic exactly once is only tested.
-- **A phone that resends gets the same answer.** A response is stored before it's sent. A duplicate
-  is sent the stored response, encoded the same way, and a final response never changes. The server
-  sends no datagrams but these and its own requests. The encoding itself is only tested.
+- **A phone that resends gets the same answer.** A response is stored before it's sent, and a send
+  is begun for each one that's stored. A duplicate is sent the stored response, encoded the same
+  way, and a final response never changes. The server sends no datagrams but these and its own
+  requests. The encoding, that a send goes through even after a cancel, and that the response is the
+  one that the call logic returned, are only tested.
 - **A resent request finds its entry.** An id's slot is the SipHash of its text under the table's
   key, whatever is added or removed, and an entry is found again until it's removed. That different
   ids have different texts is only tested.
@@ -119,9 +124,11 @@ Each rule is followed by where its proof stops. What lies beyond that is only te
   answers and resend over a network that drops, repeats and reorders datagrams.
 - That retransmissions and timeouts really come when they're due, and that the server's own requests
   linger for `--grace`.
+- That a full socket buffer doesn't keep the server from hearing an answer.
 - That ids crafted for one key are spread out under another.
 - The counts, the log and the sample switchboard.
-- A full table, and running short of memory, on the built program.
+- A full table, running short of memory, and that expired transactions give their memory back, on
+  the built program.
 
 ## What's checked at run time
 
