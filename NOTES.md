@@ -1,19 +1,7 @@
 # Notes
 
 ## Open questions
-- **Is there a wire format to match?** SPEC.md gives none, so README.md defines one. Only
-  src/message.stet knows it.
-- **Should "exactly once" outlast a restart?** The table is in memory, so a resend that reaches the
-  next run is handled as new. The alternative is to save each request before it's handled.
-- **Will the server face an open network?** SPEC.md has no sign-in, so senders and their addresses
-  are taken on trust. A peer that forges addresses can fill the table, or aim replays and
-  retransmissions at someone else, where a replay can be 70 times the size of what it sent. One that
-  guesses an id can read its response. Anyone can register another's name in the sample, and anyone
-  who can reach the status port can read the counts. The alternative is to sign each datagram.
-- **How much may one address use?** SPEC.md sets no limits. By default, ten addresses can fill the
-  table, and with a memory limit of 256 MB or less, one address's ringing calls can use up the
-  memory. Other phones' new requests are then dropped. A lower `--max-per-address` prevents that,
-  but holds back a gateway that has many phones behind it.
+None.
 
 ## Rules that must always hold
 1. **No request is acted on twice.** A duplicate of a request that's still in the table never
@@ -26,25 +14,38 @@
 5. **The server backs off.** Each retransmit interval is double the previous one or the ceiling,
    whichever is smaller, and never exceeds the ceiling.
 6. **The server gives up on time.** Nothing is retransmitted after its deadline, and the caller is
-   then told that the request timed out.
+   then told that the request timed out. Only a RING's deadline moves, and only once.
+7. **A call that's hung up never connects.** Once a CANCEL is answered 200, and while the table
+   holds either request, the INVITE's only final response is 487, and no further RING is begun.
+8. **No phone is left ringing.** A callee who was rung either has their final response passed to the
+   caller or is sent CANCEL, and never both, however the two phones' datagrams cross.
 
 ## Other rules
 - A duplicate's body is ignored, and the replay goes to the address that the duplicate came from.
   Responses that aren't replays go to the address that the first copy came from.
 - A duplicate that arrives before any response has been sent gets no reply.
-- The grace period starts at the final response, and duplicates don't extend it.
+- The grace period starts at the final response, and duplicates don't extend it. If an INVITE is
+  hung up while its call logic is busy, it starts when that returns.
 - If the call logic panics or its task is stopped, the request's final response is 500, which is
   sent and replayed like any other.
 - A shutdown cancels the call logic's waits, and sends each response that it then returns, once.
 - If the socket's buffer is full, a new response waits up to 4 s for room, and a replay doesn't wait
-  at all. Either then counts as sent and lost, and the phone's next resend gets it.
+  at all. Either then counts as sent and lost, and the phone's next resend gets it. An INVITE's
+  provisional response also stops waiting once a newer one is stored.
 - A datagram that breaks the format is dropped with no reply.
 - The server resends its own request until a final response comes. A provisional one doesn't slow
-  the retransmissions or move the deadline, and the first final one stands.
+  the retransmissions, and the first final one stands. Any response after that counts as a
+  duplicate, but one to a request that timed out or was hung up isn't counted.
 - A response is matched by its id alone, from any address. The server's branch ids are random.
 - An interval counts from when a send ends, so a copy that waits on a full socket buffer puts off
   the later ones. One that's still waiting at the deadline is abandoned. The count of
   retransmissions includes those that couldn't be sent.
+- A copy of a RING that's waiting on a full buffer at a hang-up may still go out, and the callee's
+  CANCEL follows it. A copy of that CANCEL waits up to 4 s for room, even at a shutdown.
+- A RING that's passing a callee's progress on through a full buffer may time out up to 4 s late.
+- An INVITE that's been hung up in advance still reaches the call logic once. One that arrives while
+  the call logic is deciding on its CANCEL waits for that decision.
+- Only a CANCEL that was answered 200 hangs up a later INVITE, and one that got 409 doesn't.
 - At the very moment of the deadline, a request times out and isn't retransmitted.
 - When the table is full, its address has used its share, or memory is short, a new request is
   dropped with no reply, so that its phone resends it. An IPv6 /48 counts as one address.
