@@ -220,6 +220,21 @@ unique type Outgoing { id: Id } cleanup finish_outgoing(id)
 
 fn finish_outgoing(id: Id) { Shared.finish_outgoing(id, Clock.monotonic()) }
 
+fn new_id(sender: Word, method: Word) -> Id {
+  Id { branch: codec.hex(Random.bytes(16)), sender, method }
+}
+
+fn begin_outgoing(id: Id) -> Outgoing {
+  // The server may send many requests while it hears nothing, and they have to expire too.
+  Shared.expire(Clock.monotonic())
+
+  if not Shared.begin_outgoing(id) { panic("a request of the server's has a new id") }
+  Outgoing { id }
+}
+
+// Why the server is sending a request. A RING comes with the INVITE that it's for.
+type Purpose = plain | ring(read Exchange)
+
 // Sends a request to a phone, and resends it until its final response comes or its deadline passes.
 pub fn Layer.request(
   self,
@@ -249,14 +264,19 @@ pub fn Layer.request(
   claim Layer.transmit_until_answered.calls.size == 1
   claim Layer.transmit_until_answered(self) returned result
 
-  // The server may send many requests while it hears nothing, and they have to expire too.
-  Shared.expire(Clock.monotonic())
+  id = new_id(sender, method)
+  _outgoing = begin_outgoing(id)
+  @transmit_until_answered(phone, id, Request { id, body }.encode(), :plain)
+}
 
-  id = Id { branch: codec.hex(Random.bytes(16)), sender, method }
-  if not Shared.begin_outgoing(id) { panic("a random branch is new") }
-  _outgoing = Outgoing { id }
+// Sends RING to a phone for this INVITE, as `Layer.request` would, and passes the phone's progress
+// on to the caller.
+pub fn Exchange.ring(self, callee: net.Peer) -> Outcome {
+  require @request.id.method == "INVITE"
 
-  @transmit_until_answered(phone, id, Request { id, body }.encode())
+  id = new_id(@request.id.sender, "RING")
+  _outgoing = begin_outgoing(id)
+  @layer.transmit_until_answered(callee, id, Request { id }.encode(), :ring(self))
 }
 
 // Sends one copy of a request of the server's, and returns the time at which the send ended. `now`
@@ -269,6 +289,7 @@ fn Layer.transmit(
   deadline: MonotonicTime,
 ) -> MonotonicTime {
   claim Udp.reply.calls.size == 1
+  claim before Udp.reply(_, to, bytes) { to == phone and bytes == datagram }
   claim last Clock.monotonic returned ended and result == ended
   claim after Udp.reply(_, _, _) returned _ { Clock.monotonic called }
 
@@ -277,27 +298,51 @@ fn Layer.transmit(
   Clock.monotonic()
 }
 
-fn wait_for_answer(id: Id, time: Duration) {
-  _ = state.on_answer(id).wait_until(time, () => Shared.answer(id) is not none)
+// Also returns if a RING's progress is no longer what was `heard`.
+fn wait_for_answer(id: Id, time: Duration, purpose: Purpose, heard: Response?) {
+  _ = state.on_answer(id).wait_until(
+    time,
+    () => Shared.answer(id) is not none or (purpose is :ring(_) and Shared.progress(id) != heard),
+  )
+}
+
+// Tells the caller of a callee's progress, unless that's what they were last told.
+fn Exchange.pass_on(self, progress: Response) {
+  if Shared.last_sent(@request.id) != progress { @respond(progress) }
+}
+
+// A request's deadline counts from the clock's first reading, just before its first copy.
+spec fn deadline_in_force(timers: Timers) -> MonotonicTime {
+  start = Clock.monotonic.calls.first()?.result else MonotonicTime.distant_past()
+  is_ringing = Exchange.pass_on called
+  start + if is_ringing { max(timers.deadline, timers.ring_time) } else { timers.deadline }
 }
 
 // These claims don't mention the Schedule. They compare the copies that are really sent with the
 // timers, so they also hold the loop to following it.
-fn Layer.transmit_until_answered(self, phone: net.Peer, id: Id, datagram: [u8]) -> Outcome {
-  claim never uses Udp except [Layer.transmit]
+fn Layer.transmit_until_answered(
+  self,
+  phone: net.Peer,
+  id: Id,
+  datagram: [u8],
+  purpose: Purpose,
+) -> Outcome {
+  claim never uses Udp except [Layer.transmit, Exchange.pass_on]
   claim Shared.finish_outgoing never called
-  claim before Udp.reply(_, to, bytes) { to == phone and bytes == datagram }
+  claim before Layer.transmit(_, to, bytes) { to == phone and bytes == datagram }
   claim before Layer.transmit(now: now) { last Clock.monotonic returned reading and now == reading }
+
+  // Only a RING's own progress can move its deadline.
+  claim before Shared.progress(asked) { asked == id and purpose is :ring(_) }
 
   // The first copy sets the deadline. No other is sent after that, or once the answer is known.
   claim before Layer.transmit(now: now, deadline: deadline) {
-    if Layer.transmit never called {
-      deadline == now + @timers.deadline
-    } else {
-      last Layer.transmit(deadline: deadline) returned _
-        and now < deadline
-        and last Shared.answer(id) returned none
-    }
+    deadline == deadline_in_force(@timers)
+      and if Layer.transmit never called {
+        deadline == now + @timers.deadline
+      } else {
+        now < deadline and last Shared.answer(id) returned none
+      }
   }
 
   // No copy is sent before its interval is over, which counts from the end of the previous send.
@@ -310,16 +355,14 @@ fn Layer.transmit_until_answered(self, phone: net.Peer, id: Id, datagram: [u8]) 
   // No wait is set to run past the next copy or the deadline.
   claim before wait_for_answer(_, time) {
     last Clock.monotonic returned now
-      and last Layer.transmit(deadline: deadline) returned previous
+      and last Layer.transmit returned previous
       and now + time <= previous + @timers.interval_after(Layer.transmit.calls.size)
-      and now + time <= deadline
+      and now + time <= deadline_in_force(@timers)
   }
 
   // The caller isn't told of a timeout early, or given any answer but this request's.
   claim if result is :timed_out {
-    last Layer.transmit(deadline: deadline) returned _
-      and last Clock.monotonic returned now
-      and now >= deadline
+    last Clock.monotonic returned now and now >= deadline_in_force(@timers)
   }
 
   claim if result is :answered(response) {
@@ -329,11 +372,17 @@ fn Layer.transmit_until_answered(self, phone: net.Peer, id: Id, datagram: [u8]) 
   start = Clock.monotonic()
   give_up_at = start + @timers.deadline
   var schedule = Schedule(@timers, @transmit(phone, datagram, start, give_up_at), give_up_at)
+  var heard: Response? = none
   loop {
     invariant schedule.interval == @timers.interval_after(Layer.transmit.calls.size)
-    invariant last Layer.transmit(deadline: deadline) returned sent_at
-      and sent_at == schedule.sent_at
-      and deadline == schedule.deadline
+    invariant last Layer.transmit returned sent_at and sent_at == schedule.sent_at
+    invariant schedule.deadline == deadline_in_force(@timers)
+
+    if purpose is :ring(invite) and Shared.progress(id) is some(progress) and progress != heard {
+      schedule.extend_to(start + @timers.ring_time)
+      invite.pass_on(progress)
+      heard = progress
+    }
 
     if Shared.answer(id) is some(response) { return :answered(response) }
     if tasks.is_canceled() { return :canceled }
@@ -343,7 +392,7 @@ fn Layer.transmit_until_answered(self, phone: net.Peer, id: Id, datagram: [u8]) 
         schedule.back_off(@transmit(phone, datagram, now, schedule.deadline))
         events.report(:retransmission, id, now)
       }
-      :wait(time) => wait_for_answer(id, time)
+      :wait(time) => wait_for_answer(id, time, purpose, heard)
       :give_up => {
         events.report(:timeout, id, now)
         return :timed_out

@@ -8,7 +8,7 @@ import ./events { Counts }
 
 const server_port: net.Port = 5060
 const grace = 32s
-const timers = Timers { first_interval: 500ms, ceiling: 4s, deadline: 15s }
+const timers = Timers { first_interval: 500ms, ceiling: 4s, deadline: 15s, ring_time: 1m }
 
 // Every request that has reached the call logic.
 shared port Handled = Journal { add, times }

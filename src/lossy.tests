@@ -11,7 +11,7 @@ import ./schedule { Timers }
 import ./state { Shared }
 
 const server_port: net.Port = 5060
-const timers = Timers { first_interval: 500ms, ceiling: 2s, deadline: 6s }
+const timers = Timers { first_interval: 500ms, ceiling: 2s, deadline: 6s, ring_time: 1m }
 
 // The grace period outlasts a phone's resends, as it has to.
 const resend_interval = 400ms

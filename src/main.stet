@@ -6,7 +6,7 @@ import net
 import serving
 import tasks
 import ./events { Counts, Tally }
-import ./layer { Layer }
+import ./layer { Exchange, Layer }
 import ./quota { Limit, Limits }
 import ./schedule { Timers }
 import ./state { Shared, State }
@@ -20,11 +20,13 @@ data Options is cli.Cli {
   first_interval: Duration = 500ms,   // how long before a request is first retransmitted
   ceiling: Duration = 4s,             // the longest interval between retransmissions
   deadline: Duration = 32s,           // how long before a request is abandoned
+  ring_time: Duration = 120s,         // how long a phone that says it's ringing is rung
   grace: Duration = 32s,              // how long a finished transaction absorbs duplicates
   max_transactions: Limit = 100_000,  // the most requests from phones that the table holds
   max_per_address: Limit = 10_000,    // the most of those from one address
 }
-  where first_interval > 0s and deadline > 0s and grace > 0s, "each time has to be more than 0s",
+  where first_interval > 0s and deadline > 0s and ring_time > 0s and grace > 0s,
+    "each time has to be more than 0s",
     first_interval <= ceiling, "--first-interval is above --ceiling"
 
 // Each option reaches the part of the layer that it's named for.
@@ -36,11 +38,12 @@ claim before layer.new_state(grace, limits) {
   }
 }
 
-claim before Layer.request(server) {
+claim before Layer.transmit_until_answered(server) {
   any cli.read<Options>(_, _, _, _, _) returned options {
     server.timers.first_interval == options.first_interval
       and server.timers.ceiling == options.ceiling
       and server.timers.deadline == options.deadline
+      and server.timers.ring_time == options.ring_time
   }
 }
 
@@ -57,7 +60,7 @@ claim before State.expire(_, now) { Clock.monotonic returned now }
 claim never uses State.finish_incoming except [layer.finish_incoming]
 
 // Only its own caller ends a request of the server's.
-claim never uses State.finish_outgoing except [Layer.request]
+claim never uses State.finish_outgoing except [Layer.request, Exchange.ring]
 
 // Every datagram leaves through one of three functions, whose claims say what it may be.
 claim never uses Udp except [Udp.listen, Udp.receive, Udp.reply]
@@ -69,7 +72,12 @@ claim never uses Udp.reply except [
 ]
 
 fn Options.timers(self) -> Timers {
-  Timers { first_interval: @first_interval, ceiling: @ceiling, deadline: @deadline }
+  Timers {
+    first_interval: @first_interval,
+    ceiling: @ceiling,
+    deadline: @deadline,
+    ring_time: @ring_time,
+  }
 }
 
 fn Options.limits(self) -> Limits {

@@ -151,7 +151,8 @@ test "without flags, a request is resent after 500 ms, then at most 4 s apart, f
 test "the defaults are the ones that README.md lists" {
   Env.args.answer_next(["--listen", "127.0.0.1:5060"])
   options = cli.read<Options>("switchboard")
-  expect options.timers() == Timers { first_interval: 500ms, ceiling: 4s, deadline: 32s }
+  expect options.timers()
+    == Timers { first_interval: 500ms, ceiling: 4s, deadline: 32s, ring_time: 120s }
   expect options.limits() == Limits { total: 100_000, per_source: 10_000 }
   expect options.grace == 32s
 }
@@ -165,7 +166,13 @@ test "a call to nobody is refused" {
 
 test "timers that make no sense are refused" {
   scenarios.run(main, autostart: false, () => {
-    flags = each("--first-interval 0s", "--ceiling 100ms", "--deadline 0s", "--grace 0s")
+    flags = each(
+      "--first-interval 0s",
+      "--ceiling 100ms",
+      "--deadline 0s",
+      "--ring-time 0s",
+      "--grace 0s",
+    )
     expect start_command("--listen 127.0.0.1:8090 {flags}").wait_for_exit(1s) == 2
   })
 }
@@ -179,7 +186,7 @@ fn read_counts() -> List<Text> {
 }
 
 test "operators can read the counts, and each event is logged without its body" {
-  with_server(["--deadline", "4s"], () => {
+  with_server(["--deadline", "4s", "--ring-time", "4s"], () => {
     since = checkpoint()
     expect read_counts().all(line => line.ends_with(" 0"))
 
@@ -217,4 +224,148 @@ test "a repeated response is absorbed until its transaction expires" {
 
     expect read_counts().has("duplicate_responses 1")
   })
+}
+
+// The tests below are timed to the millisecond, so their phones have sockets of their own.
+type Phone { socket: net.Socket }
+
+fn Phone.new() -> Phone {
+  :ok(socket) = Udp.connect("127.0.0.1", 8090) else panic("a test has sockets to spare")
+  Phone { socket }
+}
+
+fn Phone.send(self, datagram: Str) { _ = Udp.write(@socket, datagram) }
+
+// Returns the next datagram, or none if that time comes first.
+fn Phone.receive(self, until: MonotonicTime) -> Text? {
+  var datagram = List<u8>()
+  :ok(_, _) = tasks.limit_waits(
+    until - Clock.monotonic(),
+    () => Udp.receive(@socket, edit datagram, 2000),
+  ) else return none
+  datagram.utf8_lossy()
+}
+
+// Datagrams, each with its time in milliseconds. In them, <B> stands for the branch of the RING.
+type Timeline = List<(Int, Text)>
+
+fn at(times: [Int], datagram: Str) -> Timeline { times.map(time => (time, "{datagram}")) }
+
+// Sends each datagram of `script` at its time, and `ring_reply` for each RING if that's given.
+// Returns what the phone heard.
+fn Phone.play(self, script: Timeline, end: Int, ring_reply: Str? = none) -> Timeline {
+  start = Clock.monotonic()
+  var heard = Timeline(), branch: Text = "<B>"
+  for (time, datagram) in script + [(end, "")] {
+    while @receive(start + time * 1ms) is some(text) {
+      if text.split(' ').list()[..] is ["REQUEST", first, "ann", "RING\n"] {
+        if branch == "<B>" { branch = first }
+        if ring_reply is some(reply) { @send(reply.replace("<B>", branch)) }
+      }
+
+      heard.push(((Clock.monotonic() - start).ms(), text.replace(branch, "<B>")))
+    }
+
+    if not datagram.is_empty() { @send(datagram.replace("<B>", branch)) }
+  }
+
+  heard
+}
+
+// Starts a server with short timers, where bob has registered. Has ann and bob each play a script,
+// and checks all that they hear and then the counts. Any count that isn't listed has to be 0.
+data Case {
+  ring_time: Text = "3s",
+  ann_sends: Timeline,
+  bob_sends: Timeline = [],
+  ring_reply: Text? = none,
+  ann_hears: Timeline,
+  bob_hears: Timeline,
+  counts: List<Text>,
+  end: Int = 10_000,
+}
+
+fn Case.check(self) {
+  flags = "--first-interval 100ms --ceiling 400ms --deadline 1s --ring-time {@ring_time} --grace 2s"
+  with_server(flags.split(' ').list(), () => {
+    (ann, bob) = (Phone(), Phone())
+    expect bob.play(at([0], "REQUEST r1 bob REGISTER\n"), 10).size == 1
+    (ann_heard, bob_heard) =
+      tasks.all(() => ann.play(@ann_sends, @end), () => bob.play(@bob_sends, @end, @ring_reply))
+    expect ann_heard == @ann_hears
+    expect bob_heard == @bob_hears
+    expect read_counts().filter(line => not line.ends_with(" 0")) == @counts
+  })
+}
+
+const invite_bob = "REQUEST c1 ann INVITE\nbob"
+const ring_request = "REQUEST <B> ann RING\n"
+
+fn invite_gets(ending: Str) -> Text { "RESPONSE c1 ann INVITE {ending}" }
+fn ring_gets(ending: Str) -> Text { "RESPONSE <B> ann RING {ending}" }
+
+test "a caller hears the ringing once, and the callee may pick up after the usual deadline" {
+  Case {
+    ann_sends: at([0, 500, 2200], invite_bob),
+    bob_sends: at([2000], ring_gets("200\nhi")),
+    ring_reply: ring_gets("180\ntone"),
+    ann_hears: at([0], invite_gets("100\n"))
+      + at([0, 500], invite_gets("180\ntone"))
+      + at([2000, 2200], invite_gets("200\nhi")),
+    bob_hears: at([0, 100, 300, 700, 1100, 1500, 1900], ring_request),
+    counts: ["duplicate_requests 2", "retransmissions 6"],
+  }.check()
+}
+
+test "a call that rings is given up after --ring-time" {
+  Case {
+    ann_sends: at([0], invite_bob),
+    bob_sends: at([10], ring_gets("180\n")),
+    ann_hears: [
+      (0, invite_gets("100\n")),
+      (10, invite_gets("180\n")),
+      (3000, invite_gets("408\n")),
+    ],
+    bob_hears: at([0, 100, 300, 700, 1100, 1500, 1900, 2300, 2700], ring_request),
+    counts: ["retransmissions 8", "timeouts 1"],
+  }.check()
+}
+
+test "a callee's 100 isn't passed on, and doesn't move the deadline" {
+  Case {
+    ann_sends: at([0], invite_bob),
+    bob_sends: at([10], ring_gets("100\nwait")),
+    ann_hears: [(0, invite_gets("100\n")), (1000, invite_gets("408\n"))],
+    bob_hears: at([0, 100, 300, 700], ring_request),
+    counts: ["retransmissions 3", "timeouts 1"],
+  }.check()
+}
+
+test "a --ring-time that's shorter than --deadline doesn't cut a call short" {
+  Case {
+    ring_time: "500ms",
+    ann_sends: at([0], invite_bob),
+    bob_sends: at([10], ring_gets("180\n")),
+    ann_hears: [
+      (0, invite_gets("100\n")),
+      (10, invite_gets("180\n")),
+      (1000, invite_gets("408\n")),
+    ],
+    bob_hears: at([0, 100, 300, 700], ring_request),
+    counts: ["retransmissions 3", "timeouts 1"],
+  }.check()
+}
+
+test "each change of progress is passed on, and the ring time counts from the first RING" {
+  changes: Timeline = [(990, "101\n"), (1200, "199\na"), (1400, "199\nb"), (2900, "101\n")]
+  repeats: Timeline = [(1600, "100\n"), (1800, "199\nb")]
+  Case {
+    ann_sends: at([0], invite_bob),
+    bob_sends: (changes + repeats).sorted().map(((time, ending)) => (time, ring_gets(ending))),
+    ann_hears: at([0], invite_gets("100\n"))
+      + changes.map(((time, ending)) => (time, invite_gets(ending)))
+      + at([3000], invite_gets("408\n")),
+    bob_hears: at([0, 100, 300, 700, 1100, 1500, 1900, 2300, 2700], ring_request),
+    counts: ["retransmissions 8", "timeouts 1"],
+  }.check()
 }

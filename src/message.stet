@@ -28,6 +28,9 @@ pub type Message = request(Request) | response(Id, Response)
 // A request may get any number of provisional responses, and then gets one final response.
 pub fn Response.is_final(self) -> Bool { @status >= 200 }
 
+// Whether it's worth passing on to a caller. A 100 only says that the request arrived.
+pub fn Response.is_progress(self) -> Bool { 101 <= @status <= 199 }
+
 pub type Provisional = Response where not it.is_final()
 pub type Final = Response where it.is_final()
 

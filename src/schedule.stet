@@ -5,7 +5,8 @@ pub data Timers {
   first_interval: Duration,  // From the first transmission to the second.
   ceiling: Duration,         // The longest interval.
   deadline: Duration,        // From the first transmission until the request is abandoned.
-} where 0s < first_interval <= ceiling and deadline > 0s
+  ring_time: Duration,       // The same for a RING whose callee says that it's ringing, if longer.
+} where 0s < first_interval <= ceiling and deadline > 0s and ring_time > 0s
 
 // The interval that follows a request's nth copy. Each is double the previous one or the ceiling,
 // whichever is smaller.
@@ -24,7 +25,8 @@ pub type Schedule {
   pub readonly deadline: MonotonicTime,
 }
   claim 0s < @interval <= @ceiling
-  claim every method { @ceiling == old @ceiling and @deadline == old @deadline }
+  claim every method { @ceiling == old @ceiling }
+  claim every method except [extend_to] { @deadline == old @deadline }
 
 // Returns the schedule for a request whose first copy has been sent.
 pub fn Schedule.new(timers: Timers, sent_at: MonotonicTime, deadline: MonotonicTime) -> Schedule {
@@ -32,6 +34,14 @@ pub fn Schedule.new(timers: Timers, sent_at: MonotonicTime, deadline: MonotonicT
   claim result.interval == timers.first_interval and result.ceiling == timers.ceiling
 
   Schedule { sent_at, interval: timers.first_interval, ceiling: timers.ceiling, deadline }
+}
+
+// Moves the deadline, if this one is later.
+pub fn Schedule.extend_to(edit self, deadline: MonotonicTime) {
+  claim @deadline == max(old @deadline, deadline)
+  claim @sent_at == old @sent_at and @interval == old @interval
+
+  @deadline = max(@deadline, deadline)
 }
 
 pub type Step = retransmit | wait(Duration) | give_up

@@ -2,7 +2,8 @@
 // the one at which it's abandoned.
 fn timetable(first_interval: Duration, ceiling: Duration, deadline: Duration) -> (List<Int>, Int) {
   start = Clock.monotonic()
-  var schedule = Schedule(Timers { first_interval, ceiling, deadline }, start, start + deadline)
+  var schedule =
+    Schedule(Timers { first_interval, ceiling, deadline, ring_time: 1h }, start, start + deadline)
   var now = start, times = List<Int>()
   loop {
     match schedule.step(now) {
@@ -29,7 +30,7 @@ test "nothing is sent at the deadline or after it" {
 
 test "a server that falls behind sends one retransmission, or none if it has missed the deadline" {
   start = Clock.monotonic()
-  timers = Timers { first_interval: 1s, ceiling: 8s, deadline: 30s }
+  timers = Timers { first_interval: 1s, ceiling: 8s, deadline: 30s, ring_time: 1h }
   var schedule = Schedule(timers, start, start + timers.deadline)
   expect schedule.step(start + 20s) == :retransmit
   schedule.back_off(start + 20s)
@@ -39,7 +40,7 @@ test "a server that falls behind sends one retransmission, or none if it has mis
 
 test "timers that never run out don't overflow" {
   start = Clock.monotonic()
-  timers = Timers { first_interval: 1h, ceiling: forever, deadline: forever }
+  timers = Timers { first_interval: 1h, ceiling: forever, deadline: forever, ring_time: forever }
   var schedule = Schedule(timers, start, start + timers.deadline)
   expect schedule.step(start + 1h) == :retransmit
   schedule.back_off(start + 1h)

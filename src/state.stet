@@ -14,9 +14,11 @@ pub shared port Shared = State {
   in_progress,
   admit,
   record_sent,
+  last_sent,
   finish_incoming,
   begin_outgoing,
   record_received,
+  progress,
   answer,
   finish_outgoing,
 }
@@ -158,6 +160,8 @@ pub fn State.record_sent(edit self, id: Id, response: Response) -> Bool {
   @incoming.record(id, response)
 }
 
+pub fn State.last_sent(self, id: Id) -> Response? { @incoming.get(id)?.response }
+
 pub fn State.finish_incoming(edit self, id: Id, now: MonotonicTime) {
   claim @incoming.get(id) == match (old @incoming).get(id) {
     some(was) if was.expires is none => Transaction { ..was, expires: now + @incoming.grace }
@@ -183,17 +187,18 @@ pub fn State.begin_outgoing(edit self, id: Id) -> Bool {
 // Wakes the task that's waiting for the answer to this request of the server's.
 pub fn on_answer(id: Id) -> tasks.Notify { answer_arrived.derive_from_text(id.branch) }
 
-// A response is ignored if it's provisional, if it comes after a timeout, or if nobody asked.
+// A response is ignored if it's a 100, if it comes after a timeout, or if nobody asked.
 pub type Receipt = accepted | duplicate | ignored
 
 pub fn State.record_received(edit self, id: Id, response: Response) -> Receipt {
   claim if result is :accepted {
-    @outgoing.get(id)?.response == response and response.status >= 200
+    @outgoing.get(id)?.response == response
+      and @answer(id) == if response.status >= 200 { response } else { none }
   }
 
-  // A final response to a request that's waiting is always taken, and answers no other.
+  // Unless it's a 100, a response to a request that's waiting is taken, and it answers no other.
   claim (result is :accepted)
-    == (response.status >= 200 and (old @outgoing).get(id) is some(was) and was.is_waiting())
+    == (response.status != 100 and (old @outgoing).get(id) is some(was) and was.is_waiting())
   claim every other: Id { other == id or @answer(other) == (old self).answer(other) }
 
   // Any other response leaves every request as it was, so one that's waiting goes on waiting.
@@ -205,9 +210,20 @@ pub fn State.record_received(edit self, id: Id, response: Response) -> Receipt {
   claim if (old self).answer(id) is some(first) { result is :duplicate and @answer(id) == first }
 
   if @answer(id) is not none { return :duplicate }
-  if not response.is_final() or not @outgoing.record(id, response) { return :ignored }
+  if response.status == 100 or not @outgoing.record(id, response) { return :ignored }
   on_answer(id).wake_all()
   :accepted
+}
+
+// The latest response to a request of the server's, if that's from 101 to 199.
+pub fn State.progress(self, id: Id) -> Response? {
+  claim result == match @outgoing.get(id)?.response {
+    some(latest) if 101 <= latest.status <= 199 => latest
+    else => none
+  }
+
+  latest = try @outgoing.get(id)?.response
+  if latest.is_progress() { latest } else { none }
 }
 
 // The final response to a request of the server's.

@@ -42,7 +42,7 @@ fn invite(exchange: Exchange) -> Final {
   name = message.parse_word(exchange.request.body.trim()) else return Response { status: 400 }
   callee = Phones.find(name) else return Response { status: 404 }
   exchange.report_progress(Response { status: 100 })
-  match exchange.layer.request(callee, exchange.request.id.sender, "RING") {
+  match exchange.ring(callee) {
     :answered(response) => response
     :timed_out => Response { status: 408 }
     :canceled => Response { status: 503 }
