@@ -4,6 +4,7 @@ import logging
 import net
 import tasks
 import server/config
+import ./calls { Notice, Ring }
 import ./events
 import ./message { Body, Final, Id, Provisional, Request, Response, Word }
 import ./quota
@@ -200,6 +201,15 @@ pub fn Layer.serve(self, logic: concurrent fn(Exchange) -> Final) {
     Shared.admit(id: exchange.request.id) returned :new
   } except [logic]
 
+  tasks.cancel_when(() => @handle_requests(logic), () => @deliver_notices())
+
+  // What's left is for the calls that the shutdown ended, and is only sent once.
+  tasks.uncanceled(max_response_wait, () => {
+    while Shared.take_notice() is some(notice) { send_notice(@socket, notice) }
+  })
+}
+
+fn Layer.handle_requests(self, logic: concurrent fn(Exchange) -> Final) {
   // A full pool would stop reading the socket, and so stop absorbing duplicates.
   tasks.workers<Arrival>(
     max_tasks: tasks.unlimited,
@@ -210,6 +220,24 @@ pub fn Layer.serve(self, logic: concurrent fn(Exchange) -> Final) {
       run_logic(Exchange { request: arrival.request, phone: arrival.phone, layer: self }, logic)
     },
   )
+}
+
+// Each notice has a task of its own, so no call waits for one.
+fn Layer.deliver_notices(self) {
+  tasks.workers<Notice>(
+    max_tasks: tasks.unlimited,
+    () => state.notice_added.wait_for_item(() => Shared.take_notice()),
+    notice => match notice {
+      :cancel(ring) => @cancel_ring(ring)
+    },
+  )
+}
+
+fn send_notice(socket: net.Socket, notice: Notice) {
+  match notice {
+    :cancel(ring) =>
+      send(socket, ring.callee, Request { id: ring.id.with_method("CANCEL") }.encode())
+  }
 }
 
 // How a request of the server's ended. It's `:canceled` if its task was, as at a shutdown.
@@ -233,7 +261,7 @@ fn begin_outgoing(id: Id) -> Outgoing {
 }
 
 // Why the server is sending a request. A RING comes with the INVITE that it's for.
-type Purpose = plain | ring(read Exchange)
+type Purpose = plain | ring(read Exchange) | cancel
 
 // Sends a request to a phone, and resends it until its final response comes or its deadline passes.
 pub fn Layer.request(
@@ -269,14 +297,24 @@ pub fn Layer.request(
   @transmit_until_answered(phone, id, Request { id, body }.encode(), :plain)
 }
 
+// Sees that a callee isn't left ringing, however the task that rang it ends.
+unique type Ringing { invite: Id, ring: Ring } cleanup Shared.end_ring(invite, ring)
+
 // Sends RING to a phone for this INVITE, as `Layer.request` would, and passes the phone's progress
-// on to the caller.
+// on to the caller. The phone is sent CANCEL unless its answer becomes the INVITE's final response.
 pub fn Exchange.ring(self, callee: net.Peer) -> Outcome {
   require @request.id.method == "INVITE"
 
   id = new_id(@request.id.sender, "RING")
   _outgoing = begin_outgoing(id)
+  _ringing = Ringing { invite: @request.id, ring: Ring { id, callee } }
   @layer.transmit_until_answered(callee, id, Request { id }.encode(), :ring(self))
+}
+
+fn Layer.cancel_ring(self, ring: Ring) {
+  id = ring.id.with_method("CANCEL")
+  _outgoing = begin_outgoing(id)
+  _ = @transmit_until_answered(ring.callee, id, Request { id }.encode(), :cancel)
 }
 
 // Sends one copy of a request of the server's, and returns the time at which the send ended. `now`
@@ -287,6 +325,7 @@ fn Layer.transmit(
   datagram: [u8],
   now: MonotonicTime,
   deadline: MonotonicTime,
+  purpose: Purpose,
 ) -> MonotonicTime {
   claim Udp.reply.calls.size == 1
   claim before Udp.reply(_, to, bytes) { to == phone and bytes == datagram }
@@ -294,7 +333,13 @@ fn Layer.transmit(
   claim after Udp.reply(_, _, _) returned _ { Clock.monotonic called }
 
   // A send waits while the socket's buffer is full, which mustn't take it past the deadline.
-  tasks.limit_waits(deadline - now, () => send(@socket, phone, datagram))
+  if purpose is :cancel {
+    // A shutdown mustn't stop this, since it may be the only copy that the callee gets.
+    tasks.uncanceled(min(deadline - now, max_response_wait), () => send(@socket, phone, datagram))
+  } else {
+    tasks.limit_waits(deadline - now, () => send(@socket, phone, datagram))
+  }
+
   Clock.monotonic()
 }
 
@@ -371,7 +416,8 @@ fn Layer.transmit_until_answered(
 
   start = Clock.monotonic()
   give_up_at = start + @timers.deadline
-  var schedule = Schedule(@timers, @transmit(phone, datagram, start, give_up_at), give_up_at)
+  var schedule =
+    Schedule(@timers, @transmit(phone, datagram, start, give_up_at, purpose), give_up_at)
   var heard: Response? = none
   loop {
     invariant schedule.interval == @timers.interval_after(Layer.transmit.calls.size)
@@ -389,7 +435,7 @@ fn Layer.transmit_until_answered(
     now = Clock.monotonic()
     match schedule.step(now) {
       :retransmit => {
-        schedule.back_off(@transmit(phone, datagram, now, schedule.deadline))
+        schedule.back_off(@transmit(phone, datagram, now, schedule.deadline, purpose))
         events.report(:retransmission, id, now)
       }
       :wait(time) => wait_for_answer(id, time, purpose, heard)

@@ -60,15 +60,16 @@ claim before State.expire(_, now) { Clock.monotonic returned now }
 claim never uses State.finish_incoming except [layer.finish_incoming]
 
 // Only its own caller ends a request of the server's.
-claim never uses State.finish_outgoing except [Layer.request, Exchange.ring]
+claim never uses State.finish_outgoing except [Layer.request, Exchange.ring, Layer.cancel_ring]
 
-// Every datagram leaves through one of three functions, whose claims say what it may be.
+// Every datagram leaves through one of four functions, whose claims say what it may be.
 claim never uses Udp except [Udp.listen, Udp.receive, Udp.reply]
 
 claim never uses Udp.reply except [
   layer.respond,
   Layer.receive_request,
   Layer.transmit_until_answered,
+  layer.send_notice,
 ]
 
 fn Options.timers(self) -> Timers {

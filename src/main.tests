@@ -48,11 +48,12 @@ test "SIGTERM stops the server cleanly, even while a phone is ringing" {
   })
 }
 
-test "a caller whose call is ringing is told when the server stops" {
+test "both phones of a call that's ringing are told when the server stops" {
   with_server(() => {
-    _ = ring_bob()
+    branch = ring_bob()
     send_sigterm()
     expect receive("ann") == "RESPONSE c1 ann INVITE 503\n"
+    expect receive("bob") == "REQUEST {branch} ann CANCEL\n" and receive("bob", 1m) == ""
   })
 }
 
@@ -130,6 +131,7 @@ test "a call to a phone that never answers ends with 408, by the timers that the
 
     expect receive("ann", 5s) == "RESPONSE c1 ann INVITE 408\n"
     expect (checkpoint().at - start) / 1000 == 10
+    for _ in 0..5 { expect receive("bob", 5s) == ring.replace("RING", "CANCEL") }
     expect receive("bob", 1m) == ""
   })
 }
@@ -144,6 +146,7 @@ test "without flags, a request is resent after 500 ms, then at most 4 s apart, f
 
     expect receive("ann", 5s) == "RESPONSE c1 ann INVITE 408\n"
     expect (checkpoint().at - start) / 500 == 64
+    for _ in 0..11 { expect receive("bob", 5s) == ring.replace("RING", "CANCEL") }
     expect receive("bob", 1m) == ""
   })
 }
@@ -193,6 +196,8 @@ test "operators can read the counts, and each event is logged without its body" 
     branch = ring_bob()
     for _ in 0..4 { _ = send("eve", "REQUEST b1 eve PING\nprivate") }
     for _ in 0..3 { _ = send("bob", "RESPONSE {branch} ann RING 180\n") }
+    while receive("bob", 5s).ends_with(" RING\n") {}
+    _ = send("bob", "RESPONSE {branch} ann CANCEL 200\n")
     wait(5s)
     expect read_counts() == [
       "duplicate_requests 3",
@@ -276,6 +281,7 @@ fn Phone.play(self, script: Timeline, end: Int, ring_reply: Str? = none) -> Time
 // and checks all that they hear and then the counts. Any count that isn't listed has to be 0.
 data Case {
   ring_time: Text = "3s",
+  grace: Text = "2s",
   ann_sends: Timeline,
   bob_sends: Timeline = [],
   ring_reply: Text? = none,
@@ -286,8 +292,8 @@ data Case {
 }
 
 fn Case.check(self) {
-  flags = "--first-interval 100ms --ceiling 400ms --deadline 1s --ring-time {@ring_time} --grace 2s"
-  with_server(flags.split(' ').list(), () => {
+  timers: List<Str> = ["--first-interval", "100ms", "--ceiling", "400ms", "--deadline", "1s"]
+  with_server(timers + ["--ring-time", @ring_time, "--grace", @grace], () => {
     (ann, bob) = (Phone(), Phone())
     expect bob.play(at([0], "REQUEST r1 bob REGISTER\n"), 10).size == 1
     (ann_heard, bob_heard) =
@@ -300,6 +306,7 @@ fn Case.check(self) {
 
 const invite_bob = "REQUEST c1 ann INVITE\nbob"
 const ring_request = "REQUEST <B> ann RING\n"
+const cancel_request = "REQUEST <B> ann CANCEL\n"
 
 fn invite_gets(ending: Str) -> Text { "RESPONSE c1 ann INVITE {ending}" }
 fn ring_gets(ending: Str) -> Text { "RESPONSE <B> ann RING {ending}" }
@@ -326,8 +333,9 @@ test "a call that rings is given up after --ring-time" {
       (10, invite_gets("180\n")),
       (3000, invite_gets("408\n")),
     ],
-    bob_hears: at([0, 100, 300, 700, 1100, 1500, 1900, 2300, 2700], ring_request),
-    counts: ["retransmissions 8", "timeouts 1"],
+    bob_hears: at([0, 100, 300, 700, 1100, 1500, 1900, 2300, 2700], ring_request)
+      + at([3000, 3100, 3300, 3700], cancel_request),
+    counts: ["retransmissions 11", "timeouts 2"],
   }.check()
 }
 
@@ -336,8 +344,8 @@ test "a callee's 100 isn't passed on, and doesn't move the deadline" {
     ann_sends: at([0], invite_bob),
     bob_sends: at([10], ring_gets("100\nwait")),
     ann_hears: [(0, invite_gets("100\n")), (1000, invite_gets("408\n"))],
-    bob_hears: at([0, 100, 300, 700], ring_request),
-    counts: ["retransmissions 3", "timeouts 1"],
+    bob_hears: at([0, 100, 300, 700], ring_request) + at([1000, 1100, 1300, 1700], cancel_request),
+    counts: ["retransmissions 6", "timeouts 2"],
   }.check()
 }
 
@@ -351,8 +359,8 @@ test "a --ring-time that's shorter than --deadline doesn't cut a call short" {
       (10, invite_gets("180\n")),
       (1000, invite_gets("408\n")),
     ],
-    bob_hears: at([0, 100, 300, 700], ring_request),
-    counts: ["retransmissions 3", "timeouts 1"],
+    bob_hears: at([0, 100, 300, 700], ring_request) + at([1000, 1100, 1300, 1700], cancel_request),
+    counts: ["retransmissions 6", "timeouts 2"],
   }.check()
 }
 
@@ -365,7 +373,21 @@ test "each change of progress is passed on, and the ring time counts from the fi
     ann_hears: at([0], invite_gets("100\n"))
       + changes.map(((time, ending)) => (time, invite_gets(ending)))
       + at([3000], invite_gets("408\n")),
-    bob_hears: at([0, 100, 300, 700, 1100, 1500, 1900, 2300, 2700], ring_request),
-    counts: ["retransmissions 8", "timeouts 1"],
+    bob_hears: at([0, 100, 300, 700, 1100, 1500, 1900, 2300, 2700], ring_request)
+      + at([3000, 3100, 3300, 3700], cancel_request),
+    counts: ["retransmissions 11", "timeouts 2"],
+  }.check()
+}
+
+test "the callee's CANCEL has a deadline that never moves, and doesn't put off the INVITE's expiry" {
+  Case {
+    grace: "200ms",
+    ann_sends: at([0, 1150], invite_bob) + at([1250], "REQUEST c1 ann INVITE\nnobody"),
+    bob_sends: at([1050], "RESPONSE <B> ann CANCEL 180\n") + at([1060], ring_gets("200\n")),
+    ann_hears: at([0], invite_gets("100\n"))
+      + at([1000, 1150], invite_gets("408\n"))
+      + at([1250], invite_gets("404\n")),
+    bob_hears: at([0, 100, 300, 700], ring_request) + at([1000, 1100, 1300, 1700], cancel_request),
+    counts: ["duplicate_requests 1", "retransmissions 6", "timeouts 2"],
   }.check()
 }

@@ -21,6 +21,9 @@ pub type Status = Int where 100 <= it <= 699
 // The identity of a transaction.
 pub data Id { branch: Word, sender: Word, method: Word }
 
+// The request that has the same branch and sender. That's how a CANCEL names what it ends.
+pub fn Id.with_method(self, method: Word) -> Id { Id { ..self, method } }
+
 pub data Request { id: Id, body: Body = [] }
 pub data Response { status: Status, body: Body = [] }
 pub type Message = request(Request) | response(Id, Response)

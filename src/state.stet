@@ -2,12 +2,14 @@
 must only panic explicitly
 
 import tasks
+import ./calls { Answer, Notice, Ring }
 import ./message { Id, Response }
 import ./quota { Limits, Quota, Source }
 import ./table { HashKey }
 import ./transactions { Transaction, Transactions }
 
 const answer_arrived = tasks.Notify.new()
+pub const notice_added = tasks.Notify.new()
 
 pub shared port Shared = State {
   expire,
@@ -21,10 +23,18 @@ pub shared port Shared = State {
   progress,
   answer,
   finish_outgoing,
+  end_ring,
+  take_notice,
 }
 
 // The two directions are kept apart, so a phone's request can't take the id of one of the server's.
-pub type State { incoming: Transactions, outgoing: Transactions, quota: Quota }
+pub type State {
+  incoming: Transactions,
+  outgoing: Transactions,
+  quota: Quota,
+  notices: Deque<Notice> = Deque(),
+  cancels_in_progress: Int = 0,  // The server's own, which outlast their INVITEs.
+}
   // The table holds no more of the phones' requests than the limits allow.
   claim @incoming.size() <= @quota.limits.total
   claim every source: Source { @incoming.count_from(source) <= @quota.limits.per_source }
@@ -118,8 +128,11 @@ pub fn State.expire(edit self, now: MonotonicTime) {
   _ = @outgoing.expire(now)
 }
 
-// How many of the phones' requests the call logic is working on.
-pub fn State.in_progress(self) -> Int { @quota.total - @incoming.lingering_count() }
+// How many requests need a task: the phones' that the call logic is working on, and the server's
+// CANCELs.
+pub fn State.in_progress(self) -> Int {
+  @quota.total - @incoming.lingering_count() + @cancels_in_progress
+}
 
 spec fn State.has_room(self, source: Source) -> Bool {
   @incoming.size() < @quota.limits.total and @incoming.count_from(source) < @quota.limits.per_source
@@ -157,7 +170,14 @@ pub fn State.record_sent(edit self, id: Id, response: Response) -> Bool {
     other == id or @incoming.get(other) == (old @incoming).get(other)
   }
 
-  @incoming.record(id, response)
+  if not @incoming.record(id, response) { return false }
+  if id.method == "INVITE" and response.is_final() {
+    for notice in calls.cancels_for(@incoming.replace_answers(id, []), response) {
+      add_notice(edit @notices, notice)
+    }
+  }
+
+  true
 }
 
 pub fn State.last_sent(self, id: Id) -> Response? { @incoming.get(id)?.response }
@@ -181,7 +201,9 @@ pub fn State.begin_outgoing(edit self, id: Id) -> Bool {
     other == id or @outgoing.get(other) == (old @outgoing).get(other)
   }
 
-  @outgoing.begin(id)
+  if not @outgoing.begin(id) { return false }
+  if id.method == "CANCEL" { @cancels_in_progress += 1 }
+  true
 }
 
 // Wakes the task that's waiting for the answer to this request of the server's.
@@ -234,5 +256,28 @@ pub fn State.finish_outgoing(edit self, id: Id, now: MonotonicTime) {
     other == id or @outgoing.get(other) == (old @outgoing).get(other)
   }
 
+  if id.method == "CANCEL" and @outgoing.get(id) is some(cancel) and cancel.expires is none {
+    @cancels_in_progress -= 1
+  }
+
   @outgoing.finish(id, now)
 }
+
+// Deals with the callee of a RING that's no longer being sent. An answer that could still reach the
+// caller is kept until the INVITE ends. Any other callee is sent CANCEL.
+pub fn State.end_ring(edit self, invite: Id, ring: Ring) {
+  if @answer(ring.id) is some(response)
+      and @incoming.get(invite) is some(call)
+      and call.is_waiting() {
+    _ = @incoming.replace_answers(invite, call.answers + [Answer { ring, response }])
+  } else {
+    add_notice(edit @notices, :cancel(ring))
+  }
+}
+
+fn add_notice(edit notices: Deque<Notice>, notice: Notice) {
+  notices.push_back(notice)
+  notice_added.wake_all()
+}
+
+pub fn State.take_notice(edit self) -> Notice? { @notices.pop_front() }

@@ -2,6 +2,7 @@
 must not panic
 
 import addr
+import ./calls { Answer }
 import ./message { Id, Response }
 import ./table { BucketCount, HashKey, Table }
 
@@ -9,6 +10,7 @@ pub data Transaction {
   source: addr.Net?,               // Where the request came from, or none if it's the server's own.
   response: Response? = none,      // The latest one, which may be provisional.
   expires: MonotonicTime? = none,  // It's none until the transaction is finished.
+  answers: List<Answer> = [],      // What an INVITE's callees have answered, until it ends.
 }
 
 pub fn Transaction.final_response(self) -> read Response? {
@@ -18,7 +20,7 @@ pub fn Transaction.final_response(self) -> read Response? {
   if response.is_final() { response } else { none }
 }
 
-pub spec fn Transaction.is_waiting(self) -> Bool { @expires is none and @final_response() is none }
+pub fn Transaction.is_waiting(self) -> Bool { @expires is none and @final_response() is none }
 
 fn Transaction.is_finished(self) -> Bool { @expires is not none }
 
@@ -117,6 +119,21 @@ pub fn Transactions.record(edit self, id: Id, response: Response) -> Bool {
   if transaction.is_finished() or transaction.final_response() is not none { return false }
   @table.put(id, Transaction { ..transaction, response })
   true
+}
+
+// Replaces a transaction's answers, and returns the ones that it had.
+pub fn Transactions.replace_answers(edit self, id: Id, answers: List<Answer>) -> List<Answer> {
+  claim match (old self).get(id) {
+    some(was) => result == was.answers and @get(id) == Transaction { ..was, answers }
+    none => result.is_empty() and @get(id) is none
+  }
+
+  claim every other: Id { other == id or @get(other) == (old self).get(other) }
+
+  transaction = @get(id) else return []
+  earlier = copy transaction.answers
+  if earlier != answers { @table.put(id, Transaction { ..transaction, answers }) }
+  earlier
 }
 
 // Starts a transaction's grace period. Calling it again changes nothing.

@@ -105,11 +105,14 @@ fn call_a_silent_phone(port: net.Port) {
   check(Clock.monotonic() - start >= 5900ms, "the timeout isn't early")
 
   // It rings at 0, 200, 600, 1,400 and 3,000 ms.
-  rings = List.filled_by(6, _ => bob.receive(100ms))
+  rings = List.filled_by(6, _ => bob.receive(5s))
   check(rings[..5].all(ring => ring.ends_with(" ann RING\n") and ring == rings[0]), "it rings")
-  check(rings[5] == "", "it rings only five times")
-  check(read_count(port, "retransmissions") == 4, "each retransmission is counted")
-  check(read_count(port, "timeouts") == 1, "the timeout is counted")
+  cancel = rings[0].replace("RING", "CANCEL")
+  check(rings[5] == cancel, "it rings only five times, and then the callee is told")
+  for _ in 0..4 { check(bob.receive(20s) == cancel, "the CANCEL is resent") }
+  check(bob.receive(4s) == "", "the CANCEL is given up")
+  check(read_count(port, "retransmissions") == 8, "each retransmission is counted")
+  check(read_count(port, "timeouts") == 2, "each timeout is counted")
 }
 
 // There's room in the table for these calls, but not in memory for all of their tasks.

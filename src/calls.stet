@@ -1,0 +1,27 @@
+// What's owed to the phones of a call once its INVITE has ended.
+must not panic
+
+import net
+import ./message { Id, Response }
+
+// A RING that the server has sent.
+pub data Ring { id: Id, callee: net.Peer }
+
+// A callee's final response, which the call logic may or may not pass on to the caller.
+pub data Answer { ring: Ring, response: Response }
+
+// A datagram that a change to the table calls for. A task of its own sends it.
+pub type Notice = cancel(Ring)
+
+// Returns a CANCEL for each callee, except the one whose answer the caller gets. If several gave
+// that same answer, it's the first of them.
+pub fn cancels_for(answers: [Answer], final: Response) -> List<Notice> {
+  claim result == match answers.find_where(answer => answer.response == final) {
+    some(at) => (answers[..at] + answers[at + 1..]).map(answer => Notice.cancel(answer.ring))
+    none => answers.map(answer => Notice.cancel(answer.ring))
+  }
+
+  var cancels = answers.map(answer => Notice.cancel(answer.ring))
+  if answers.find_where(answer => answer.response == final) is some(at) { _ = cancels.remove(at) }
+  cancels
+}
