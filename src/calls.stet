@@ -4,6 +4,16 @@ must not panic
 import net
 import ./message { Id, Response }
 
+// The only final response of an INVITE that's been hung up.
+pub const hung_up = Response { status: 487 }
+
+// Answering a phone's CANCEL with 200 is what hangs up its INVITE.
+pub fn is_hang_up(id: Id, response: Response) -> Bool {
+  claim result == (id.method == "CANCEL" and response.status == 200)
+
+  response.status == 200 and id.method == "CANCEL"
+}
+
 // A RING that the server has sent.
 pub data Ring { id: Id, callee: net.Peer }
 
@@ -11,7 +21,7 @@ pub data Ring { id: Id, callee: net.Peer }
 pub data Answer { ring: Ring, response: Response }
 
 // A datagram that a change to the table calls for. A task of its own sends it.
-pub type Notice = cancel(Ring)
+pub type Notice = cancel(Ring) | hung_up(invite: Id, caller: net.Peer)
 
 // Returns a CANCEL for each callee, except the one whose answer the caller gets. If several gave
 // that same answer, it's the first of them.

@@ -13,6 +13,7 @@ pub table Event      | count_name: Str       | level: logging.Level | message: L
   retransmission     | "retransmissions"     | :info                | "request retransmitted"
   timeout            | "timeouts"            | :warn                | "request timed out"
   dropped_request    | "dropped_requests"    | :warn                | "request dropped for lack of room"
+  hangup             | "hangups"             | :info                | "call hung up"
 }
 
 pub shared port Counts = Tally { add, total, may_log }

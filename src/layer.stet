@@ -82,19 +82,37 @@ fn respond(socket: net.Socket, phone: net.Peer, id: Id, response: Response) -> B
   if not Shared.record_sent(id, response) { return false }
 
   // The task may have been canceled, by a shutdown or by a time limit in the call logic.
-  tasks.uncanceled(max_response_wait, () => send(socket, phone, response.encode(id)))
+  tasks.uncanceled(max_response_wait, () => {
+    if response.is_final() {
+      send(socket, phone, response.encode(id))
+    } else {
+      // If this is waiting for room at a hang-up, it mustn't go out after the 487.
+      tasks.cancel_on_wake(state.on_response(id), () => send(socket, phone, response.encode(id)))
+    }
+  })
+
   true
 }
 
-fn Exchange.respond(self, response: Response) {
-  claim respond.calls.size == 1 and respond(_, @phone, @request.id, response) returned true
+fn Exchange.respond(self, response: Response) -> Bool {
+  claim respond.calls.size == 1 and respond(_, @phone, @request.id, response) returned result
 
-  is_sent = respond(@layer.socket, @phone, @request.id, response)
-  if not is_sent { panic("the final response comes last") }
+  respond(@layer.socket, @phone, @request.id, response)
 }
 
-// Tells the phone that its request is being worked on.
-pub fn Exchange.report_progress(self, response: Provisional) { @respond(response) }
+// Tells the phone that its request is being worked on, unless it has hung up.
+pub fn Exchange.report_progress(self, response: Provisional) { _ = @respond(response) }
+
+// Sends the call logic's final response, unless the phone has hung up.
+fn Exchange.conclude(self, response: Final) {
+  if not calls.is_hang_up(@request.id, response) {
+    _ = @respond(response)
+  } else if @respond(Response { status: 200 }) {
+    events.report(:hangup, @request.id, Clock.monotonic())
+  } else {
+    _ = @respond(Response { status: 409 })
+  }
+}
 
 // The library's check counts the table, but not the tasks that run the call logic.
 fn has_memory_for_request() -> Bool {
@@ -112,10 +130,10 @@ fn Layer.receive_request(self, phone: net.Peer, id: Id, now: MonotonicTime) -> B
       and bytes == stored.encode(id)
   }
 
-  claim after Shared.admit(_, _, _) returned :duplicate(some(_)) { Udp.reply called }
+  claim after Shared.admit(_, _, _, _) returned :duplicate(some(_)) { Udp.reply called }
 
   endpoint = phone.endpoint() else panic("a UDP datagram has a sender")
-  match Shared.admit(id, quota.source_of(endpoint.address), has_memory_for_request()) {
+  match Shared.admit(id, quota.source_of(endpoint.address), has_memory_for_request(), phone) {
     :new => return true
     :duplicate(stored) => {
       events.report(:duplicate_request, id, now)
@@ -147,7 +165,7 @@ fn Layer.next_arrival(self) -> tasks.Next<Arrival> {
   }
 
   // What's due has just been expired, so a request is never taken for a duplicate of that.
-  claim before Shared.admit(_, _, _) {
+  claim before Shared.admit(_, _, _, _) {
     last Clock.monotonic returned now and last Shared.expire(now) returned _
   }
 
@@ -180,8 +198,16 @@ fn Layer.next_arrival(self) -> tasks.Next<Arrival> {
   }
 }
 
+// An INVITE that's right behind its CANCEL mustn't ring anyone while that's being decided.
+fn wait_for_earlier_cancel(invite: Id) {
+  cancel = invite.with_method("CANCEL")
+  _ = state.on_response(cancel).wait_until(forever, () => not Shared.is_waiting(cancel))
+}
+
 // A request whose logic panics still gets a final response, so its phone stops resending it.
 fn run_logic(exchange: Exchange, logic: concurrent fn(Exchange) -> Final) {
+  if exchange.request.id.method == "INVITE" { wait_for_earlier_cancel(exchange.request.id) }
+
   response = tasks.isolated(limits: tasks.request_limits, () => logic(exchange)) catch stop {
     logging.error(
       "the call logic was stopped",
@@ -190,11 +216,14 @@ fn run_logic(exchange: Exchange, logic: concurrent fn(Exchange) -> Final) {
     Response { status: 500 }
   }
 
-  exchange.respond(response)
+  exchange.conclude(response)
 }
 
 // Runs `logic` once for each new request, in a task of its own, and sends the response that it
 // returns. Returns once it's canceled, or if the socket fails.
+//
+// If `logic` returns 200 for a CANCEL, its INVITE is hung up, or if that has already ended, the
+// CANCEL gets 409 instead. An INVITE that's hung up gets 487 at once, whatever its logic returns.
 pub fn Layer.serve(self, logic: concurrent fn(Exchange) -> Final) {
   // The call logic is only started for a request that the table took as new.
   claim before run_logic(exchange, _) {
@@ -229,6 +258,7 @@ fn Layer.deliver_notices(self) {
     () => state.notice_added.wait_for_item(() => Shared.take_notice()),
     notice => match notice {
       :cancel(ring) => @cancel_ring(ring)
+      :hung_up(_, _) => tasks.uncanceled(max_response_wait, () => send_notice(@socket, notice))
     },
   )
 }
@@ -237,10 +267,12 @@ fn send_notice(socket: net.Socket, notice: Notice) {
   match notice {
     :cancel(ring) =>
       send(socket, ring.callee, Request { id: ring.id.with_method("CANCEL") }.encode())
+    :hung_up(invite, caller) => send(socket, caller, calls.hung_up.encode(invite))
   }
 }
 
-// How a request of the server's ended. It's `:canceled` if its task was, as at a shutdown.
+// How a request of the server's ended. It's `:canceled` if its task was, as at a shutdown, or if
+// it's a RING whose caller has hung up.
 pub type Outcome = answered(Response) | timed_out | canceled
 
 // Finishes a transaction of the server's, however its task ends.
@@ -305,6 +337,7 @@ unique type Ringing { invite: Id, ring: Ring } cleanup Shared.end_ring(invite, r
 pub fn Exchange.ring(self, callee: net.Peer) -> Outcome {
   require @request.id.method == "INVITE"
 
+  if tasks.is_canceled() or not Shared.is_waiting(@request.id) { return :canceled }
   id = new_id(@request.id.sender, "RING")
   _outgoing = begin_outgoing(id)
   _ringing = Ringing { invite: @request.id, ring: Ring { id, callee } }
@@ -343,17 +376,25 @@ fn Layer.transmit(
   Clock.monotonic()
 }
 
-// Also returns if a RING's progress is no longer what was `heard`.
+// A RING's wait also ends at a hang-up, or if its progress is no longer what was `heard`.
 fn wait_for_answer(id: Id, time: Duration, purpose: Purpose, heard: Response?) {
-  _ = state.on_answer(id).wait_until(
-    time,
-    () => Shared.answer(id) is not none or (purpose is :ring(_) and Shared.progress(id) != heard),
-  )
+  news = state.on_answer(id)
+  _ = if purpose is :ring(invite) {
+    tasks.cancel_on_wake(
+      state.on_response(invite.request.id),
+      () => news.wait_until(
+        time,
+        () => Shared.answer(id) is not none or Shared.progress(id) != heard,
+      ),
+    )
+  } else {
+    news.wait_until(time, () => Shared.answer(id) is not none)
+  }
 }
 
 // Tells the caller of a callee's progress, unless that's what they were last told.
 fn Exchange.pass_on(self, progress: Response) {
-  if Shared.last_sent(@request.id) != progress { @respond(progress) }
+  if Shared.last_sent(@request.id) != progress { _ = @respond(progress) }
 }
 
 // A request's deadline counts from the clock's first reading, just before its first copy.
@@ -430,6 +471,7 @@ fn Layer.transmit_until_answered(
       heard = progress
     }
 
+    if purpose is :ring(invite) and not Shared.is_waiting(invite.request.id) { return :canceled }
     if Shared.answer(id) is some(response) { return :answered(response) }
     if tasks.is_canceled() { return :canceled }
     now = Clock.monotonic()

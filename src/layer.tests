@@ -317,6 +317,7 @@ test "a phone hears each response that's stored, whatever cancels the call logic
   sim.allow_panics(1)
   server = Layer { socket: net.listen_udp("127.0.0.1", server_port), timers }
   phone = Phone()
+  peer = phone.as_seen_by(server)
   phone.send("REQUEST b1 ann GO\n")
   with Shared = new_state(grace, quota.Limits { total: 1, per_source: 1 }) {
     tasks.limit_waits(
@@ -326,7 +327,7 @@ test "a phone hears each response that's stored, whatever cancels the call logic
 
     id = Id { branch: "b1", sender: "ann", method: "GO" }
     ending = Response { status: if panics { 500 } else { 200 } }
-    expect Shared.admit(id, quota.source_of(addr.Addr.v4(0)), true) == :duplicate(ending)
+    expect Shared.admit(id, quota.source_of(addr.Addr.v4(0)), true, peer) == :duplicate(ending)
     for stage in stages {
       expect phone.receive() == stage.response.encode(id).utf8_lossy()
     }

@@ -205,6 +205,7 @@ test "operators can read the counts, and each event is logged without its body" 
       "retransmissions 3",
       "timeouts 1",
       "dropped_requests 0",
+      "hangups 0",
     ]
 
     for (message, id, times) in [
@@ -298,27 +299,32 @@ fn Case.check(self) {
     expect bob.play(at([0], "REQUEST r1 bob REGISTER\n"), 10).size == 1
     (ann_heard, bob_heard) =
       tasks.all(() => ann.play(@ann_sends, @end), () => bob.play(@bob_sends, @end, @ring_reply))
-    expect ann_heard == @ann_hears
+
+    // A CANCEL's 200 and its INVITE's 487 may come in either order.
+    expect ann_heard.sorted() == @ann_hears.sorted()
     expect bob_heard == @bob_hears
     expect read_counts().filter(line => not line.ends_with(" 0")) == @counts
   })
 }
 
 const invite_bob = "REQUEST c1 ann INVITE\nbob"
+const hang_up = "REQUEST c1 ann CANCEL\n"
 const ring_request = "REQUEST <B> ann RING\n"
 const cancel_request = "REQUEST <B> ann CANCEL\n"
 
 fn invite_gets(ending: Str) -> Text { "RESPONSE c1 ann INVITE {ending}" }
+fn cancel_gets(ending: Str) -> Text { "RESPONSE c1 ann CANCEL {ending}" }
 fn ring_gets(ending: Str) -> Text { "RESPONSE <B> ann RING {ending}" }
 
 test "a caller hears the ringing once, and the callee may pick up after the usual deadline" {
   Case {
-    ann_sends: at([0, 500, 2200], invite_bob),
+    ann_sends: at([0, 500], invite_bob) + at([2100], hang_up) + at([2200], invite_bob),
     bob_sends: at([2000], ring_gets("200\nhi")),
     ring_reply: ring_gets("180\ntone"),
     ann_hears: at([0], invite_gets("100\n"))
       + at([0, 500], invite_gets("180\ntone"))
-      + at([2000, 2200], invite_gets("200\nhi")),
+      + at([2000, 2200], invite_gets("200\nhi"))
+      + at([2100], cancel_gets("409\n")),
     bob_hears: at([0, 100, 300, 700, 1100, 1500, 1900], ring_request),
     counts: ["duplicate_requests 2", "retransmissions 6"],
   }.check()
@@ -390,4 +396,94 @@ test "the callee's CANCEL has a deadline that never moves, and doesn't put off t
     bob_hears: at([0, 100, 300, 700], ring_request) + at([1000, 1100, 1300, 1700], cancel_request),
     counts: ["duplicate_requests 1", "retransmissions 6", "timeouts 2"],
   }.check()
+}
+
+test "a hang-up ends the call at once, even if the callee picks up just after it" {
+  too_late = at([240], ring_gets("180\n")) + at([250], ring_gets("200\n"))
+  Case {
+    ann_sends: at([0], invite_bob) + at([200, 700], hang_up) + at([700], invite_bob),
+    bob_sends: each([], too_late) + at([600], "RESPONSE <B> ann CANCEL 200\n"),
+    ann_hears: at([0], invite_gets("100\n"))
+      + at([200, 700], cancel_gets("200\n"))
+      + at([200, 700], invite_gets("487\n")),
+    bob_hears: at([0, 100], ring_request) + at([200, 300, 500], cancel_request),
+    counts: ["duplicate_requests 2", "retransmissions 3", "hangups 1"],
+  }.check()
+}
+
+test "an INVITE that its hang-up overtook rings nobody, until that has expired" {
+  arrival = each(0, 500)
+  Case {
+    ann_sends: [
+      (0, hang_up),
+      (0, "REQUEST c2 ann CANCEL\n"),
+      (arrival, "REQUEST c1 ann INVITE\n{each("bob", "nobody", "")}"),
+      (2500, "REQUEST c2 ann INVITE\nbob"),
+    ],
+    ann_hears: [
+      (0, cancel_gets("200\n")),
+      (0, "RESPONSE c2 ann CANCEL 200\n"),
+      (arrival, invite_gets("487\n")),
+      (2500, "RESPONSE c2 ann INVITE 100\n"),
+    ],
+    bob_hears: at([2500], ring_request),
+    counts: ["hangups 2"],
+    end: 2550,
+  }.check()
+}
+
+test "a hang-up with another sender or branch leaves a call alone" {
+  Case {
+    ann_sends: [
+      (0, invite_bob),
+      (200, "REQUEST c1 eve CANCEL\n"),
+      (200, "REQUEST c9 ann CANCEL\n"),
+    ],
+    bob_sends: at([400], ring_gets("486\n")),
+    ann_hears: [
+      (0, invite_gets("100\n")),
+      (200, "RESPONSE c1 eve CANCEL 200\n"),
+      (200, "RESPONSE c9 ann CANCEL 200\n"),
+      (400, invite_gets("486\n")),
+    ],
+    bob_hears: at([0, 100, 300], ring_request),
+    counts: ["retransmissions 2", "hangups 2"],
+  }.check()
+}
+
+test "a hang-up that came too late doesn't stop a later INVITE with the same branch" {
+  Case {
+    ann_sends: [(0, "REQUEST c1 ann INVITE\nnobody"), (1500, hang_up), (2500, invite_bob)],
+    ann_hears: [
+      (0, invite_gets("404\n")),
+      (1500, cancel_gets("409\n")),
+      (2500, invite_gets("100\n")),
+    ],
+    bob_hears: at([2500], ring_request),
+    counts: [],
+    end: 2550,
+  }.check()
+}
+
+test "a hang-up may come from any address and have any body, and is logged like a duplicate" {
+  with_server(() => {
+    since = checkpoint()
+    _ = ring_bob()
+    expect send("eve", "{hang_up}private") == cancel_gets("200\n")
+    expect receive("ann") == invite_gets("487\n") and receive("eve") == ""
+    [line] =
+      since.log_lines().filter(each => each.contains("call hung up"))[..] else panic("not once")
+    expect line.contains(`"level":"info"`) and line.contains(`"branch":"c1","sender":"ann"`)
+    expect not since.was_logged("private")
+  })
+}
+
+test "a hang-up that finds no room in the table is dropped, and the call goes on" {
+  with_server(["--max-transactions", "2"], () => {
+    branch = ring_bob()
+    expect send("ann", hang_up) == ""
+    expect send("bob", "RESPONSE {branch} ann RING 200\n") == ""
+    expect receive("ann") == invite_gets("200\n")
+    expect read_counts()[4..] == ["dropped_requests 1", "hangups 0"]
+  })
 }

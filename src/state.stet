@@ -1,6 +1,7 @@
 // The state that the layer's tasks share. It's edited in place, where a panic would end the server.
 must only panic explicitly
 
+import net
 import tasks
 import ./calls { Answer, Notice, Ring }
 import ./message { Id, Response }
@@ -9,6 +10,7 @@ import ./table { HashKey }
 import ./transactions { Transaction, Transactions }
 
 const answer_arrived = tasks.Notify.new()
+const response_stored = tasks.Notify.new()
 pub const notice_added = tasks.Notify.new()
 
 pub shared port Shared = State {
@@ -17,6 +19,7 @@ pub shared port Shared = State {
   admit,
   record_sent,
   last_sent,
+  is_waiting,
   finish_incoming,
   begin_outgoing,
   record_received,
@@ -53,10 +56,19 @@ pub type State {
     }
   }
 
+  // While a CANCEL that was answered 200 is in the table, its INVITE is absent or has 487.
+  claim every cancel: Id {
+    if cancel.method == "CANCEL" and @incoming.get(cancel)?.response?.status == 200 {
+      if @incoming.get(cancel.with_method("INVITE")) is some(invite) {
+        invite.response == Response { status: 487 }
+      }
+    }
+  }
+
   // What a duplicate is given changes only when a new response is stored.
   claim every method except [expire, record_sent] {
     every id: Id {
-      @incoming.get(id)?.response == (old @incoming).get(id)?.response
+      if (old @incoming).get(id) is some(was) { @incoming.get(id)?.response == was.response }
     }
   }
 
@@ -141,12 +153,27 @@ spec fn State.has_room(self, source: Source) -> Bool {
 // A duplicate comes with the response to replay, if one has been sent.
 pub type Admission = new | duplicate(Response?) | no_room
 
+// Whether this is an INVITE whose hang-up has overtaken it.
+fn is_overtaken(incoming: Transactions, id: Id) -> Bool {
+  id.method == "INVITE" and incoming.get(id.with_method("CANCEL"))?.response?.status == 200
+}
+
 // Decides whether a phone's request goes to the call logic.
-pub fn State.admit(edit self, id: Id, source: Source, has_memory: Bool) -> Admission {
+pub fn State.admit(
+  edit self,
+  id: Id,
+  source: Source,
+  has_memory: Bool,
+  phone: net.Peer,
+) -> Admission {
   claim match (old @incoming).get(id) {
     some(known) => result == :duplicate(known.response) and @incoming.get(id) == known
     none if has_memory and (old self).has_room(source) => result is :new
-      and @incoming.get(id) == Transaction { source }
+      and @incoming.get(id) == Transaction {
+        source,
+        phone,
+        response: if is_overtaken(old @incoming, id) { Response { status: 487 } } else { none },
+      }
     none => result is :no_room and @incoming.get(id) is none
   }
 
@@ -157,27 +184,71 @@ pub fn State.admit(edit self, id: Id, source: Source, has_memory: Bool) -> Admis
 
   if @incoming.get(id) is some(known) { return :duplicate(known.response) }
   if not has_memory or not @quota.reserve(source) { return :no_room }
-  _ = @incoming.begin(id, source)
+  _ = @incoming.begin(id, source, phone)
+  if is_overtaken(@incoming, id) { hang_up(edit @incoming, edit @notices, id) }
   :new
 }
 
-// Stores a response that's about to be sent. Returns false if it's too late for another.
+// Stores a response that's about to be sent. Returns false if it's too late for another, or if it
+// would hang up an INVITE that has already ended.
 pub fn State.record_sent(edit self, id: Id, response: Response) -> Bool {
-  claim result == ((old @incoming).get(id) is some(was) and was.is_waiting())
+  spec invite = id.with_method("INVITE")
+  spec hangs_up = id.method == "CANCEL" and response.status == 200
+  spec has_invite = (old @incoming).get(invite) is not none
+  claim result
+    == ((old self).is_waiting(id)
+      and not (hangs_up and has_invite and not (old self).is_waiting(invite)))
   claim @incoming.get(id)?.response
     == if result { response } else { (old @incoming).get(id)?.response }
   claim every other: Id {
-    other == id or @incoming.get(other) == (old @incoming).get(other)
+    other == id
+      or (result and hangs_up and other == invite)
+      or @incoming.get(other) == (old @incoming).get(other)
   }
 
-  if not @incoming.record(id, response) { return false }
+  if calls.is_hang_up(id, response) and @is_waiting(id) {
+    call = id.with_method("INVITE")
+    if @incoming.get(call) is some(known) and not known.is_waiting() { return false }
+    hang_up(edit @incoming, edit @notices, call)
+  }
+
+  store(edit @incoming, edit @notices, id, response)
+}
+
+// Stores a response, unless it's too late. If that ends an INVITE, its callees' answers are
+// settled.
+fn store(
+  edit incoming: Transactions,
+  edit notices: Deque<Notice>,
+  id: Id,
+  response: Response,
+) -> Bool {
+  if not incoming.record(id, response) { return false }
+  if id.method == "INVITE" or id.method == "CANCEL" { on_response(id).wake_all() }
   if id.method == "INVITE" and response.is_final() {
-    for notice in calls.cancels_for(@incoming.replace_answers(id, []), response) {
-      add_notice(edit @notices, notice)
+    for notice in calls.cancels_for(incoming.replace_answers(id, []), response) {
+      add_notice(edit notices, notice)
     }
   }
 
   true
+}
+
+// Ends an INVITE with 487, if it's waiting. A notice sends that, since its call logic may be busy.
+fn hang_up(edit incoming: Transactions, edit notices: Deque<Notice>, invite: Id) {
+  if store(edit incoming, edit notices, invite, calls.hung_up)
+      and incoming.get(invite)?.phone is some(caller) {
+    add_notice(edit notices, :hung_up(invite, caller))
+  }
+}
+
+// Wakes the tasks that are watching this INVITE or CANCEL, when a response to it is stored. A peer
+// could make two keys collide, so a wake proves nothing.
+pub fn on_response(id: Id) -> tasks.Notify { response_stored.derive_from_text(id.joined()) }
+
+// Whether a phone's request is in the table, and has no final response yet.
+pub fn State.is_waiting(self, id: Id) -> Bool {
+  @incoming.get(id) is some(known) and known.is_waiting()
 }
 
 pub fn State.last_sent(self, id: Id) -> Response? { @incoming.get(id)?.response }

@@ -1,4 +1,17 @@
 import addr
+import fake_net
+
+with fake_net.Network = fake_net.new_fake_network(fake_net.no_faults), Udp = fake_net.FakeUdp {}
+
+// Only a datagram can make a Peer.
+fn some_peer() -> net.Peer {
+  :ok(server) = Udp.listen(net.any_host("127.0.0.1"), 5060) else panic("the port is free")
+  :ok(phone) = Udp.connect("127.0.0.1", 5060) else panic("a test has sockets to spare")
+  _ = Udp.write(phone, "hello")
+  var datagram = List<u8>()
+  :ok(_, peer) = Udp.receive(server, edit datagram, 100) else panic("nothing is lost here")
+  peer
+}
 
 type Branch = a | b | c | d
 type Address = home | office
@@ -34,17 +47,17 @@ test "requests are admitted as a plain list would, whatever the key" (
   key: HashKey,
   steps: List<Step>,
 ) {
-  start = Clock.monotonic()
+  (phone, start) = (some_peer(), Clock.monotonic())
   var state = State(key, 10s, Limits { total: 3, per_source: 2 }), rows = List<Row>(), second = 0
   for step in steps {
     match step {
       :ask(branch, address) => {
         expected = admit_row(edit rows, branch, address, true)
-        expect state.admit(branch.id(), address.source(), true) == expected
+        expect state.admit(branch.id(), address.source(), true, phone) == expected
       }
       :ask_without_memory(branch) => {
         expected = admit_row(edit rows, branch, :home, false)
-        expect state.admit(branch.id(), Address.home.source(), false) == expected
+        expect state.admit(branch.id(), Address.home.source(), false, phone) == expected
       }
       :finish(branch) => {
         _ = state.record_sent(branch.id(), Response { status: 200 })

@@ -3,6 +3,7 @@
 // - PING is answered with its own body.
 // - REGISTER remembers the sender's address. Anyone may register any name.
 // - INVITE, whose body is a name, sends RING to that phone and passes its answer back.
+// - CANCEL hangs up the INVITE that has the same branch and sender.
 import lru
 import net
 import ./layer { Exchange }
@@ -34,6 +35,7 @@ pub fn handle(exchange: Exchange) -> Final {
       Response { status: 200 }
     }
     "INVITE" => invite(exchange)
+    "CANCEL" => Response { status: 200 }  // This lets the layer hang up, or say that it's too late.
     else => Response { status: 501 }
   }
 }
@@ -45,6 +47,6 @@ fn invite(exchange: Exchange) -> Final {
   match exchange.ring(callee) {
     :answered(response) => response
     :timed_out => Response { status: 408 }
-    :canceled => Response { status: 503 }
+    :canceled => Response { status: 503 }  // A caller who has hung up already has 487.
   }
 }

@@ -2,12 +2,14 @@
 must not panic
 
 import addr
+import net
 import ./calls { Answer }
 import ./message { Id, Response }
 import ./table { BucketCount, HashKey, Table }
 
 pub data Transaction {
   source: addr.Net?,               // Where the request came from, or none if it's the server's own.
+  phone: net.Peer? = none,         // Where its responses go, except for replays.
   response: Response? = none,      // The latest one, which may be provisional.
   expires: MonotonicTime? = none,  // It's none until the transaction is finished.
   answers: List<Answer> = [],      // What an INVITE's callees have answered, until it ends.
@@ -90,9 +92,14 @@ pub fn Transactions.get(self, id: Id) -> read Transaction? { @table.get(id) }
 pub fn Transactions.lingering_count(self) -> Size { @lingering.size }
 
 // Returns false, and changes nothing, if there's already a transaction with this id.
-pub fn Transactions.begin(edit self, id: Id, source: addr.Net? = none) -> Bool {
+pub fn Transactions.begin(
+  edit self,
+  id: Id,
+  source: addr.Net? = none,
+  phone: net.Peer? = none,
+) -> Bool {
   claim result == ((old self).get(id) is none)
-  claim @get(id) == if result { Transaction { source } } else { (old self).get(id) }
+  claim @get(id) == if result { Transaction { source, phone } } else { (old self).get(id) }
   claim every other: Id { other == id or @get(other) == (old self).get(other) }
   claim @size() == (old self).size() + Int(result)
   claim every each: addr.Net? {
@@ -100,7 +107,7 @@ pub fn Transactions.begin(edit self, id: Id, source: addr.Net? = none) -> Bool {
   }
 
   if @get(id) is not none { return false }
-  @table.put(id, Transaction { source })
+  @table.put(id, Transaction { source, phone })
   true
 }
 
