@@ -485,6 +485,72 @@ test "an answer that comes in time is heard, whatever came before the buffer fil
     == :answered(Response { status: 200 })
 }
 
+// Has ann call bob, who says at 1 s that he's ringing, while the buffer is full from 400 ms until
+// `until`. Returns what each then hears, and when the server has stopped.
+fn call_with_full_buffer(
+  until: Duration,
+  hang_up_at: Duration?,
+  stop_at: Duration,
+  first_interval: Duration = 10s,
+) -> (List<Text>, List<Text>, Int) {
+  server = Layer {
+    socket: net.listen_udp("127.0.0.1", server_port),
+    timers: Timers { ..timers, first_interval, ceiling: 10s },
+  }
+
+  (ann, bob) = (Phone(), Phone())
+  callee = bob.as_seen_by(server)
+  start = Clock.monotonic()
+  with Shared = new_state(grace, quota.Limits { total: 2, per_source: 2 }),
+      Udp = FullBuffer { from: start + 400ms, until: start + until } {
+    (stopped_at, _) = tasks.all(
+      () => {
+        tasks.limit_waits(stop_at, () => server.serve(exchange => {
+          if exchange.request.id.method == "CANCEL" { return Response { status: 200 } }
+          if exchange.ring(callee) is :answered(answer) { answer } else { Response { status: 503 } }
+        }))
+
+        (Clock.monotonic() - start).ms()
+      },
+      () => {
+        ann.send("REQUEST c1 ann INVITE\n")
+        ring = bob.receive()
+        _ = tasks.sleep(1s)
+        bob.send(response_to(ring, 180))
+        if hang_up_at is some(time) {
+          _ = tasks.sleep(time - 1s)
+          ann.send("REQUEST c1 ann CANCEL\n")
+        }
+      },
+    )
+    (ann.endings(), bob.endings(), stopped_at)
+  }
+}
+
+// Returns what follows the sender in each datagram that arrives.
+fn Phone.endings(self) -> List<Text> {
+  @listen().map(event => "{event.text.cut_text(" ann ").1?.trim() else ""}")
+}
+
+test "progress that was waiting for room at a hang-up isn't sent after the 487" {
+  (ann, bob, _) = call_with_full_buffer(3s, 2s, 5s)
+  expect ann.sorted() == ["CANCEL 200", "INVITE 487"] and bob == ["CANCEL"]
+}
+
+test "a RING that was waiting for room at a hang-up isn't sent after the callee's CANCEL" {
+  (ann, bob, _) = call_with_full_buffer(3s, 2s, 3200ms, first_interval: 500ms)
+  expect ann.sorted() == ["CANCEL 200", "INVITE 487"] and bob == ["RING", "CANCEL"]
+}
+
+test "a shutdown waits for room to tell both phones of a hang-up" {
+  (ann, bob, stopped_at) = call_with_full_buffer(3s, 1500ms, 2s)
+  expect ann.sorted() == ["CANCEL 200", "INVITE 487"] and bob == ["CANCEL"] and stopped_at == 3000
+}
+
+test "a shutdown ends even if the buffer stays full" {
+  expect call_with_full_buffer(1h, none, 2s) == ([], [], 13_000)
+}
+
 test "the server's own requests expire even if no datagram arrives" {
   server = Layer { socket: net.listen_udp("127.0.0.1", server_port), timers }
   phone = Phone()

@@ -76,3 +76,74 @@ test "requests are admitted as a plain list would, whatever the key" (
     expect state.in_progress() == rows.count(row => row.finished_at is none)
   }
 }
+
+type Method = invite | cancel
+type CallStep = arrive(Method) | respond(Method, is_final: Bool) | finish(Method) | wait(Seconds)
+
+fn Method.id(self) -> Id {
+  Id { branch: "c1", sender: "ann", method: @name.upper_ascii() }
+}
+
+// The model holds one call's two requests, each with its latest status or 0.
+type Entry { status: Int = 0, finished_at: Int? = none }
+
+test "hang-ups follow a plain model, through expiries and requests that come again" (
+  steps: List<CallStep>,
+) {
+  (phone, start) = (some_peer(), Clock.monotonic())
+  var state = State([0; 16], 10s, Limits { total: 2, per_source: 2 })
+  var model = Map<Method, Entry>(), second = 0
+  for step in steps {
+    var hangs_up = false
+    match step {
+      :arrive(method) => {
+        is_new = state.admit(method.id(), Address.home.source(), true, phone) is :new
+        expect is_new == not model.has(method)
+        if is_new { model[method] = Entry {} }
+        hangs_up = is_new and method is :invite and model.get(:cancel)?.status == 200
+      }
+      :respond(method, is_final) => {
+        status = if is_final { 200 } else { 180 }
+        is_waiting = model.get(method) is some(entry) and entry.status < 200
+        is_hang_up = is_waiting and method is :cancel and is_final
+        is_too_late = is_hang_up and (model.get(:invite)?.status else 0) >= 200
+        expect state.record_sent(method.id(), Response { status })
+          == (is_waiting and not is_too_late)
+        if is_waiting and not is_too_late { model[method].status = status }
+        hangs_up = is_hang_up and not is_too_late and model.has(:invite)
+      }
+      :finish(method) => {
+        _ = state.record_sent(method.id(), Response { status: 500 })
+        state.finish_incoming(method.id(), start + second * 1s)
+        if edit model.get(method) is some(entry) and entry.finished_at is none {
+          if entry.status < 200 { entry.status = 500 }
+          entry.finished_at = second
+        }
+      }
+      :wait(seconds) => {
+        second += seconds
+        state.expire(start + second * 1s)
+        model.retain((_, entry) => not (entry.finished_at is some(at) and second >= at + 10))
+      }
+    }
+
+    if hangs_up {
+      model[:invite].status = 487
+      expect state.take_notice() == :hung_up(Method.invite.id(), phone)
+    }
+
+    expect state.take_notice() is none
+    for method in Method.all {
+      expect (state.last_sent(method.id())?.status else 0) == (model.get(method)?.status else 0)
+    }
+  }
+}
+
+test "a CANCEL of the server's counts as in progress until it's finished" {
+  var state = State([0; 16], 10s, Limits { total: 2, per_source: 2 })
+  expect state.begin_outgoing(Method.cancel.id()) and state.in_progress() == 1
+  for _ in 0..2 {
+    state.finish_outgoing(Method.cancel.id(), Clock.monotonic())
+    expect state.in_progress() == 0
+  }
+}
