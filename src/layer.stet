@@ -11,7 +11,7 @@ import ./quota
 import ./schedule { Schedule, Timers }
 import ./state { Shared, State }
 
-// A call that's ringing takes about half of this.
+// A call that's ringing takes about 11 KB, or 15 KB with the largest ringing response.
 const memory_per_request = 16 << 10
 
 // How long a response may wait for room in the socket's buffer, and so hold up a shutdown.

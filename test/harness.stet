@@ -1,0 +1,87 @@
+// Starts the built server and plays its phones, for the scripts beside this. They're run with the
+// program's path in PROGRAM, and a free port in PORT.
+import error
+import exec
+import net
+import settings
+import tasks
+
+pub const table_size = 100_000
+
+pub fn check(is_true: Bool, expectation: Str) {
+  if not is_true { panic("expected that {expectation}") }
+}
+
+// Starts the server, runs `scenario` on its port, and stops it. The counts are on the next port.
+pub fn with_server(
+  flags: [Text],
+  memory: Setting = "400M",
+  scenario: fn(net.Port) fails error.Error,
+) {
+  program = Env.get("PROGRAM") else panic("PROGRAM isn't set")
+  port = settings.port("PORT") else panic("PORT isn't set")
+  addresses: List<Text> = ["--listen", "127.0.0.1:{port}", "--status", "127.0.0.1:{port + 1}"]
+  start = exec.Start {
+    output: :pipe,
+    error: :inherit,
+    settings: [
+      exec.EnvVar { name: "STET_MEMORY", value: memory },
+      exec.EnvVar { name: "LOG_LEVEL", value: "error" },
+    ],
+  }
+
+  :started(server) = exec.start(exec.any_program(program, addresses + flags), start)
+    else panic("the server didn't start")
+  output = Exec.stream(server, :output) else panic("the output is a pipe")
+  var printed = List<u8>()
+  while not printed.contains("status on") {
+    printed.extend(output.next() else panic("the server didn't start"))
+  }
+
+  scenario(port)
+  check(exec.stop(server, :term, 10s) is :exited(0), "the server stops cleanly")
+}
+
+pub fn read_count(port: net.Port, name: Str) -> Int {
+  connection = net.connect("127.0.0.1", port + 1)
+  var counts = List<u8>()
+  while connection.next() is some(bytes) { counts.extend(bytes) }
+  for line in counts.split('\n') {
+    if line.strip_prefix("{name} ")?.to_int() is some(count) { return count }
+  }
+
+  panic("there's no such count")
+}
+
+pub type Phone { socket: net.Socket, pub readonly server_port: net.Port }
+
+pub fn Phone.new(server_port: net.Port, address: Str = "127.0.0.1") -> Phone {
+  :ok(socket) = Udp.listen(net.any_host(address), 0) else panic("there's no socket to spare")
+  Phone { socket, server_port }
+}
+
+pub fn Phone.send(self, datagram: Str) {
+  _ = Udp.send(@socket, "127.0.0.1", @server_port, datagram)
+}
+
+// Returns the next datagram, or "" if none arrives within the time limit.
+pub fn Phone.receive(self, limit: Duration) -> Text {
+  var datagram = List<u8>()
+  _ = tasks.limit_waits(limit, () => Udp.receive(@socket, edit datagram, 2000))
+  datagram.utf8_lossy()
+}
+
+pub fn Phone.ask(self, datagram: Str, limit: Duration = 10s) -> Text {
+  @send(datagram)
+  @receive(limit)
+}
+
+pub fn Phone.register(self, name: Str) {
+  reply = @ask("REQUEST r1 {name} REGISTER\n")
+  check(reply == "RESPONSE r1 {name} REGISTER 200\n", "a phone can register")
+}
+
+// Returns a phone's response to a request of the server's that has no body.
+pub fn response_to(request: Str, ending: Str) -> Text {
+  request.replace("REQUEST", "RESPONSE").replace("\n", " {ending}")
+}

@@ -1,0 +1,76 @@
+// Checks that the built server gives back the memory of whatever has expired.
+import net
+import tasks
+import ./harness { Phone, check, response_to, table_size, with_server }
+
+// The table is never near full, but most of its buckets get used.
+fn serve_a_steady_stream(port: net.Port) {
+  _ = tasks.map_index(20, first => {
+    phone = Phone(port)
+    for n in first..table_size by 20 {
+      reply = phone.ask("REQUEST b{n} ann PING\n")
+      check(reply == "RESPONSE b{n} ann PING 200\n", "expired requests leave room for new ones")
+    }
+  })
+}
+
+type Traffic = junk | answered_call | unanswered_call | hung_up_call
+
+// Every id that this sends is new to the server.
+fn make_traffic(phone: Phone, traffic: Traffic, name: Str, n: Int) {
+  registered = phone.ask("REQUEST r{n} {name} REGISTER\n")
+  check(registered == "RESPONSE r{n} {name} REGISTER 200\n", "the server still has room")
+
+  id = "c{n} {name} INVITE"
+  match traffic {
+    :junk => {
+      phone.send("nonsense {n}")
+      phone.send("RESPONSE {id} 200\n")
+      check(
+        phone.ask("REQUEST {id}\nnobody{n}") == "RESPONSE {id} 404\n",
+        "the server still has room",
+      )
+    }
+    :answered_call => {
+      check(phone.ask("REQUEST {id}\n{name}") == "RESPONSE {id} 100\n", "the server still has room")
+      answer = response_to(phone.receive(10s), "200\n")
+      check(phone.ask(answer) == "RESPONSE {id} 200\n", "the call is answered")
+    }
+    :unanswered_call => {
+      check(phone.ask("REQUEST {id}\nbob") == "RESPONSE {id} 100\n", "the server still has room")
+      check(phone.receive(10s) == "RESPONSE {id} 408\n", "the call times out")
+    }
+    :hung_up_call => {
+      check(phone.ask("REQUEST {id}\n{name}") == "RESPONSE {id} 100\n", "the server still has room")
+      ring = phone.receive(10s)
+      check(phone.ask(response_to(ring, "180\n")) == "RESPONSE {id} 180\n", "the call rings")
+      Phone(phone.server_port).send("REQUEST c{n} {name} CANCEL\n")
+      cancel = ring.replace("RING", "CANCEL")
+      heard: List<Text> = [phone.receive(10s), phone.receive(10s)]
+      check(heard.sorted() == [cancel, "RESPONSE {id} 487\n"], "both ends are told")
+      phone.send(response_to(cancel, "200\n"))
+    }
+  }
+}
+
+// Whatever has expired takes no memory, however it ended and wherever it came from. The server has
+// only a few MB to spare, so keeping 100 bytes from each round would fill it.
+fn keep_nothing_of(traffic: Traffic) {
+  deadline = if traffic is :unanswered_call { "1ms" } else { "1h" }
+  flags: List<Text> = ["--grace", "10ms", "--deadline", deadline, "--ceiling", "1h"]
+  with_server(flags + ["--first-interval", "1h"], memory: "20M", port => {
+    bob = Phone(port)
+    bob.register("bob")
+    _ = tasks.map_index(20, first => {
+      for n in first..table_size by 20 {
+        phone = Phone(port, "127.{1 + (n >> 16)}.{(n >> 8) & 255}.{n & 255}")
+        make_traffic(phone, traffic, "phone{first}", n)
+      }
+    })
+  })
+}
+
+fn main() {
+  with_server(["--grace", "10ms"], memory: "20M", serve_a_steady_stream)
+  for traffic in Traffic.all { keep_nothing_of(traffic) }
+}
