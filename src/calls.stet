@@ -31,6 +31,10 @@ pub fn cancels_for(answers: [Answer], final: Response) -> List<Notice> {
     none => answers.map(answer => Notice.cancel(answer.ring))
   }
 
+  // No callee whose answer the caller doesn't get is left out, and one is spared if any can be.
+  claim every answer in answers { answer.response == final or result.has(:cancel(answer.ring)) }
+  claim result.size == answers.size - Int(answers.any(answer => answer.response == final))
+
   var cancels = answers.map(answer => Notice.cancel(answer.ring))
   if answers.find_where(answer => answer.response == final) is some(at) { _ = cancels.remove(at) }
   cancels

@@ -105,6 +105,19 @@ pub fn Exchange.report_progress(self, response: Provisional) { _ = @respond(resp
 
 // Sends the call logic's final response, unless the phone has hung up.
 fn Exchange.conclude(self, response: Final) {
+  // A hang-up gets 200, or 409 if the table refuses that. Any other response is sent as it is.
+  spec hangs_up = @request.id.method == "CANCEL" and response.status == 200
+  claim Exchange.respond called
+  claim before Exchange.respond(_, sent) {
+    if not hangs_up {
+      sent == response
+    } else if Exchange.respond never called {
+      sent == Response { status: 200 }
+    } else {
+      sent == Response { status: 409 } and last Exchange.respond returned false
+    }
+  }
+
   if not calls.is_hang_up(@request.id, response) {
     _ = @respond(response)
   } else if @respond(Response { status: 200 }) {
@@ -122,6 +135,7 @@ fn has_memory_for_request() -> Bool {
 // Returns true if the request is new, and otherwise deals with it.
 fn Layer.receive_request(self, phone: net.Peer, id: Id, now: MonotonicTime) -> Bool {
   claim result == (Shared.admit(id: id) returned :new)
+  claim before Shared.admit(phone: from) { from == phone }
 
   // All that's sent here is the stored response, to whoever asked again.
   claim before Udp.reply(_, to, bytes) {
@@ -264,6 +278,15 @@ fn Layer.deliver_notices(self) {
 }
 
 fn send_notice(socket: net.Socket, notice: Notice) {
+  claim Udp.reply.calls.size == 1
+  claim before Udp.reply(_, to, bytes) {
+    match notice {
+      :cancel(ring) =>
+        to == ring.callee and bytes == Request { id: Id { ..ring.id, method: "CANCEL" } }.encode()
+      :hung_up(invite, caller) => to == caller and bytes == Response { status: 487 }.encode(invite)
+    }
+  }
+
   match notice {
     :cancel(ring) =>
       send(socket, ring.callee, Request { id: ring.id.with_method("CANCEL") }.encode())
@@ -337,6 +360,31 @@ unique type Ringing { invite: Id, ring: Ring } cleanup Shared.end_ring(invite, r
 pub fn Exchange.ring(self, callee: net.Peer) -> Outcome {
   require @request.id.method == "INVITE"
 
+  // It rings this phone for the caller, with a branch of 16 random bytes, and waits for that id.
+  claim before Layer.transmit_until_answered(_, to, id, datagram, purpose) {
+    to == callee
+      and datagram == Request { id }.encode()
+      and any Random.bytes(size) returned drawn {
+        size == 16
+          and id == Id { branch: codec.hex(drawn), sender: @request.id.sender, method: "RING" }
+      }
+      and purpose is :ring(invite)
+      and invite.request.id == @request.id
+      and Shared.begin_outgoing(id) returned true
+      and Shared.finish_outgoing never called
+  }
+
+  // Nobody is rung for an INVITE that has ended.
+  claim before Layer.transmit_until_answered { last Shared.is_waiting(@request.id) returned true }
+  claim Layer.transmit_until_answered.calls.size <= 1
+  claim result is :canceled or Layer.transmit_until_answered returned result
+
+  // Whoever is rung is dealt with once, after the last RING.
+  claim if succeeds { Shared.end_ring.calls.size <= 1 }
+  claim after Layer.transmit_until_answered(_, _, id) returned _ {
+    Shared.end_ring(@request.id, Ring { id, callee }) called
+  }
+
   if tasks.is_canceled() or not Shared.is_waiting(@request.id) { return :canceled }
   id = new_id(@request.id.sender, "RING")
   _outgoing = begin_outgoing(id)
@@ -345,6 +393,16 @@ pub fn Exchange.ring(self, callee: net.Peer) -> Outcome {
 }
 
 fn Layer.cancel_ring(self, ring: Ring) {
+  claim Layer.transmit_until_answered.calls.size == 1
+  claim before Layer.transmit_until_answered(_, to, id, datagram, purpose) {
+    to == ring.callee
+      and id == Id { ..ring.id, method: "CANCEL" }
+      and datagram == Request { id }.encode()
+      and purpose is :cancel
+      and Shared.begin_outgoing(id) returned true
+      and Shared.finish_outgoing never called
+  }
+
   id = ring.id.with_method("CANCEL")
   _outgoing = begin_outgoing(id)
   _ = @transmit_until_answered(ring.callee, id, Request { id }.encode(), :cancel)
@@ -394,6 +452,13 @@ fn wait_for_answer(id: Id, time: Duration, purpose: Purpose, heard: Response?) {
 
 // Tells the caller of a callee's progress, unless that's what they were last told.
 fn Exchange.pass_on(self, progress: Response) {
+  claim never uses Udp except [Exchange.respond]
+  claim before Exchange.respond(_, response) {
+    response == progress
+      and last Shared.last_sent(@request.id) returned latest
+      and latest != progress
+  }
+
   if Shared.last_sent(@request.id) != progress { _ = @respond(progress) }
 }
 
@@ -418,8 +483,21 @@ fn Layer.transmit_until_answered(
   claim before Layer.transmit(_, to, bytes) { to == phone and bytes == datagram }
   claim before Layer.transmit(now: now) { last Clock.monotonic returned reading and now == reading }
 
-  // Only a RING's own progress can move its deadline.
-  claim before Shared.progress(asked) { asked == id and purpose is :ring(_) }
+  // Only a RING's own progress is passed on, to its own caller, and so can move its deadline.
+  claim before Exchange.pass_on(caller, progress) {
+    purpose is :ring(invite)
+      and caller.request.id == invite.request.id
+      and last Shared.progress(id) returned some(latest)
+      and latest == progress
+  }
+
+  // A RING isn't resent once its INVITE is known to have ended, and that's checked for each copy.
+  claim before Layer.transmit {
+    if purpose is :ring(invite) {
+      after Layer.transmit returned _ { Shared.is_waiting(invite.request.id) returned true }
+        and Shared.is_waiting never returned false
+    }
+  }
 
   // The first copy sets the deadline. No other is sent after that, or once the answer is known.
   claim before Layer.transmit(now: now, deadline: deadline) {
@@ -448,7 +526,9 @@ fn Layer.transmit_until_answered(
 
   // The caller isn't told of a timeout early, or given any answer but this request's.
   claim if result is :timed_out {
-    last Clock.monotonic returned now and now >= deadline_in_force(@timers)
+    Layer.transmit called
+      and last Clock.monotonic returned now
+      and now >= deadline_in_force(@timers)
   }
 
   claim if result is :answered(response) {

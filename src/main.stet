@@ -62,6 +62,10 @@ claim never uses State.finish_incoming except [layer.finish_incoming]
 // Only its own caller ends a request of the server's.
 claim never uses State.finish_outgoing except [Layer.request, Exchange.ring, Layer.cancel_ring]
 
+// Only a RING that has ended leads to a CANCEL, and only the server's loop takes one to send.
+claim never uses State.end_ring except [Exchange.ring]
+claim never uses State.take_notice except [Layer.serve]
+
 // Every datagram leaves through one of four functions, whose claims say what it may be.
 claim never uses Udp except [Udp.listen, Udp.receive, Udp.reply]
 

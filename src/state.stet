@@ -36,7 +36,7 @@ pub type State {
   outgoing: Transactions,
   quota: Quota,
   notices: Deque<Notice> = Deque(),
-  cancels_in_progress: Int = 0,  // The server's own, which outlast their INVITEs.
+  cancels_in_progress: Size = 0,  // The server's own, which outlast their INVITEs.
 }
   // The table holds no more of the phones' requests than the limits allow.
   claim @incoming.size() <= @quota.limits.total
@@ -66,9 +66,27 @@ pub type State {
   }
 
   // What a duplicate is given changes only when a new response is stored.
-  claim every method except [expire, record_sent] {
+  claim every method except [expire, admit, record_sent] {
     every id: Id {
-      if (old @incoming).get(id) is some(was) { @incoming.get(id)?.response == was.response }
+      @incoming.get(id)?.response == (old @incoming).get(id)?.response
+    }
+  }
+
+  // No callee's answer is still being kept once the INVITE has ended.
+  claim every id: Id {
+    if id.method == "INVITE" and @incoming.get(id) is some(known) and not known.answers.is_empty() {
+      known.final_response() is none
+    }
+  }
+
+  // Only these methods, whose claims say how, add or remove a notice or a kept answer.
+  claim every method except [admit, record_sent, end_ring, take_notice] {
+    @notices.items() == (old @notices).items()
+  }
+
+  claim every method except [expire, record_sent, end_ring] {
+    every id: Id {
+      if (old @incoming).get(id) is some(was) { @incoming.get(id)?.answers == was.answers }
     }
   }
 
@@ -155,6 +173,11 @@ pub type Admission = new | duplicate(Response?) | no_room
 
 // Whether this is an INVITE whose hang-up has overtaken it.
 fn is_overtaken(incoming: Transactions, id: Id) -> Bool {
+  claim result
+    == (id.method == "INVITE"
+      and incoming.get(Id { ..id, method: "CANCEL" })?.response is some(sent)
+      and sent.status == 200)
+
   id.method == "INVITE" and incoming.get(id.with_method("CANCEL"))?.response?.status == 200
 }
 
@@ -182,11 +205,27 @@ pub fn State.admit(
     other == id or @incoming.get(other) == (old @incoming).get(other)
   }
 
+  claim @notices.items()
+    == (old @notices).items()
+      + if result is :new and is_overtaken(old @incoming, id) {
+        [Notice.hung_up(id, phone)]
+      } else {
+        []
+      }
+
   if @incoming.get(id) is some(known) { return :duplicate(known.response) }
   if not has_memory or not @quota.reserve(source) { return :no_room }
   _ = @incoming.begin(id, source, phone)
-  if is_overtaken(@incoming, id) { hang_up(edit @incoming, edit @notices, id) }
+  if is_overtaken(@incoming, id) {
+    _ = @incoming.record(id, calls.hung_up)
+    add_notices(edit @notices, [:hung_up(id, phone)])
+  }
+
   :new
+}
+
+spec fn hang_up_notice(invite: Id, phone: net.Peer?) -> [Notice] {
+  if phone is some(caller) { [Notice.hung_up(invite, caller)] } else { [] }
 }
 
 // Stores a response that's about to be sent. Returns false if it's too late for another, or if it
@@ -206,7 +245,21 @@ pub fn State.record_sent(edit self, id: Id, response: Response) -> Bool {
       or @incoming.get(other) == (old @incoming).get(other)
   }
 
-  if calls.is_hang_up(id, response) and @is_waiting(id) {
+  // When an INVITE ends, each callee whose answer was kept is owed a CANCEL, unless it's this one.
+  claim @notices.items()
+    == (old @notices).items() + match (old @incoming).get(invite) {
+      some(was) if result and hangs_up =>
+        calls.cancels_for(was.answers, Response { status: 487 }) + hang_up_notice(invite, was.phone)
+      some(was) if result and id == invite and response.status >= 200 =>
+        calls.cancels_for(was.answers, response)
+      else => []
+    }
+
+  claim if not result or response.status < 200 {
+    @incoming.get(id)?.answers == (old @incoming).get(id)?.answers
+  }
+
+  if calls.is_hang_up(id, response) and @incoming.get(id) is some(cancel) and cancel.is_waiting() {
     call = id.with_method("INVITE")
     if @incoming.get(call) is some(known) and not known.is_waiting() { return false }
     hang_up(edit @incoming, edit @notices, call)
@@ -226,9 +279,7 @@ fn store(
   if not incoming.record(id, response) { return false }
   if id.method == "INVITE" or id.method == "CANCEL" { on_response(id).wake_all() }
   if id.method == "INVITE" and response.is_final() {
-    for notice in calls.cancels_for(incoming.replace_answers(id, []), response) {
-      add_notice(edit notices, notice)
-    }
+    add_notices(edit notices, calls.cancels_for(incoming.replace_answers(id, []), response))
   }
 
   true
@@ -238,7 +289,7 @@ fn store(
 fn hang_up(edit incoming: Transactions, edit notices: Deque<Notice>, invite: Id) {
   if store(edit incoming, edit notices, invite, calls.hung_up)
       and incoming.get(invite)?.phone is some(caller) {
-    add_notice(edit notices, :hung_up(invite, caller))
+    add_notices(edit notices, [:hung_up(invite, caller)])
   }
 }
 
@@ -248,6 +299,8 @@ pub fn on_response(id: Id) -> tasks.Notify { response_stored.derive_from_text(id
 
 // Whether a phone's request is in the table, and has no final response yet.
 pub fn State.is_waiting(self, id: Id) -> Bool {
+  claim if result { (@incoming.get(id)?.response?.status else 100) < 200 }
+
   @incoming.get(id) is some(known) and known.is_waiting()
 }
 
@@ -328,7 +381,8 @@ pub fn State.finish_outgoing(edit self, id: Id, now: MonotonicTime) {
   }
 
   if id.method == "CANCEL" and @outgoing.get(id) is some(cancel) and cancel.expires is none {
-    @cancels_in_progress -= 1
+    @cancels_in_progress =
+      Size.of(@cancels_in_progress - 1) else panic("it was counted as it began")
   }
 
   @outgoing.finish(id, now)
@@ -337,18 +391,45 @@ pub fn State.finish_outgoing(edit self, id: Id, now: MonotonicTime) {
 // Deals with the callee of a RING that's no longer being sent. An answer that could still reach the
 // caller is kept until the INVITE ends. Any other callee is sent CANCEL.
 pub fn State.end_ring(edit self, invite: Id, ring: Ring) {
+  claim if (old self).answer(ring.id) is some(response) and (old self).is_waiting(invite) {
+    @notices.items() == (old @notices).items()
+      and (old @incoming).get(invite) is some(was)
+      and @incoming.get(invite)
+        == Transaction { ..was, answers: was.answers + [Answer { ring, response }] }
+  } else {
+    @notices.items() == (old @notices).items() + [Notice.cancel(ring)]
+      and @incoming.get(invite) == (old @incoming).get(invite)
+  }
+
+  claim every other: Id {
+    other == invite or @incoming.get(other) == (old @incoming).get(other)
+  }
+
   if @answer(ring.id) is some(response)
       and @incoming.get(invite) is some(call)
       and call.is_waiting() {
     _ = @incoming.replace_answers(invite, call.answers + [Answer { ring, response }])
   } else {
-    add_notice(edit @notices, :cancel(ring))
+    add_notices(edit @notices, [:cancel(ring)])
   }
 }
 
-fn add_notice(edit notices: Deque<Notice>, notice: Notice) {
-  notices.push_back(notice)
-  notice_added.wake_all()
+fn add_notices(edit notices: Deque<Notice>, added: [Notice]) {
+  claim notices.items() == (old notices).items() + added
+
+  for at, notice in added {
+    invariant notices.items() == (old notices).items() + added[..at]
+
+    notices.push_back(notice)
+    notice_added.wake_all()
+  }
 }
 
-pub fn State.take_notice(edit self) -> Notice? { @notices.pop_front() }
+pub fn State.take_notice(edit self) -> Notice? {
+  claim match result {
+    some(notice) => (old @notices).items() == [notice] + @notices.items()
+    none => (old @notices).is_empty() and @notices.is_empty()
+  }
+
+  @notices.pop_front()
+}
