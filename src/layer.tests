@@ -45,6 +45,8 @@ fn logic(exchange: Exchange) -> Final {
   if id.method == "HASTY" { exchange.report_progress(text_response(200, "")) }
   if id.method == "ASK" { return ask_back(exchange) }
   if id.method == "HURRY" { return tasks.limit_waits(1s, () => ask_back(exchange)) }
+  if id.method == "DIAL" { _ = exchange.ring(exchange.phone) }
+  if id.method == "CANCEL" and id.sender == "eve" { return text_response(403, "") }
   if id.method == "STUCK" { _ = tasks.sleep(1h) }
   if id.method == "SLOW" {
     for status in [100, 180] {
@@ -614,6 +616,39 @@ test "each of the server's requests has a branch of its own, made of 16 random b
       expect phone.ask("REQUEST {id} ann ASK\n") == "REQUEST {codec.hex(drawn)} server QUESTION\n"
     }
   })
+}
+
+test "call logic that rings a phone for anything but an INVITE is answered with 500" {
+  sim.allow_panics(1)
+  with_layer(() => {
+    phone = Phone()
+    expect phone.ask("REQUEST b1 ann DIAL\n") == "RESPONSE b1 ann DIAL 500\n"
+    expect phone.listen().is_empty()
+  })
+}
+
+test "call logic can refuse a hang-up, and the INVITE then gets its own response" {
+  with_layer(() => {
+    phone = Phone()
+    expect phone.ask("REQUEST b1 eve CANCEL\n") == "RESPONSE b1 eve CANCEL 403\n"
+    expect phone.ask("REQUEST b1 eve INVITE\n") == "RESPONSE b1 eve INVITE 200\nrun 1"
+  })
+
+  expect Counts.total(:hangup) == 0
+}
+
+test "a hang-up and the INVITE that it overtook each reach the call logic once" {
+  with_layer(() => {
+    phone = Phone()
+    for _ in 0..2 {
+      expect phone.ask("REQUEST b1 ann CANCEL\n") == "RESPONSE b1 ann CANCEL 200\n"
+      expect phone.ask("REQUEST b1 ann INVITE\n") == "RESPONSE b1 ann INVITE 487\n"
+    }
+
+    expect phone.listen().is_empty()
+  })
+
+  expect Handled.add.calls.size == 2 and Counts.total(:hangup) == 1
 }
 
 test "call logic that mixes up provisional and final responses is answered with 500" {
