@@ -29,6 +29,7 @@ None.
 - If the call logic panics or its task is stopped, the request's final response is 500, which is
   sent and replayed like any other.
 - A shutdown cancels the call logic's waits, and sends each response that it then returns, once.
+  The callees' CANCELs go when all of the logic has returned, and share 4 s to find room.
 - If the socket's buffer is full, a new response waits up to 4 s for room, and a replay doesn't wait
   at all. Either then counts as sent and lost, and the phone's next resend gets it. An INVITE's
   provisional response also stops waiting once a newer one is stored.
@@ -43,8 +44,7 @@ None.
 - A copy of a RING that's waiting on a full buffer at a hang-up may still go out, and the callee's
   CANCEL follows it. A copy of that CANCEL waits up to 4 s for room, even at a shutdown.
 - A RING that's passing a callee's progress on through a full buffer may time out up to 4 s late.
-- An INVITE that's been hung up in advance still reaches the call logic once. One that arrives while
-  the call logic is deciding on its CANCEL waits for that decision.
+- An INVITE that arrives while the call logic is deciding on its CANCEL waits for that decision.
 - Only a CANCEL that was answered 200 hangs up a later INVITE, and one that got 409 doesn't.
 - At the very moment of the deadline, a request times out and isn't retransmitted.
 - When the table is full, its address has used its share, or memory is short, a new request is

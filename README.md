@@ -2,7 +2,8 @@
 
 A UDP server that makes lossy datagrams dependable for a switchboard's call logic. It hands each new
 request to the call logic once, and answers a resend by replaying the stored response. It resends
-its own requests on a doubling timer, until they're answered or their deadline passes.
+its own requests on a doubling timer, until they're answered or their deadline passes. It lets a call
+ring, and its caller hang up.
 
 ## Running it
 
@@ -27,24 +28,45 @@ Then read the counts, which the status port sends to any TCP client:
     retransmissions 0
     timeouts 0
     dropped_requests 0
+    hangups 0
 
-The same events are logged to standard error as JSON. `LOG_LEVEL=warn` leaves out duplicates and
-retransmissions.
+`hangups` counts the CANCELs that were answered 200. The same events are logged to standard error as
+JSON. `LOG_LEVEL=warn` leaves out duplicates, retransmissions and hang-ups.
 
 | Option | Default | What it sets |
 |-|-|-|
 | `--first-interval` | 500ms | The time before a request is first retransmitted |
 | `--ceiling` | 4s | The longest interval between retransmissions |
 | `--deadline` | 32s | The time before a request is abandoned |
+| `--ring-time` | 120s | The same for a RING whose callee says that it's ringing, if that's longer |
 | `--grace` | 32s | How long a finished transaction absorbs duplicates |
 | `--max-transactions` | 100000 | The most requests from phones that the table holds |
 | `--max-per-address` | 10000 | The most of those from one address |
 
 A request keeps its place through its grace period, so the defaults allow about 3,000 new requests
-a second, and 300 from one address. A finished one takes up to 2 KB, or 4 KB if it rang a phone, and
-a ringing call about 9 KB. Besides those, the empty table takes 48 bytes for each of
-`--max-transactions`, and the sample's directory up to 30 MB. New requests are dropped once 70% of
-the memory limit (`STET_MEMORY`, or the container's) is in use, so leave room for all of these.
+a second, and 300 from one address. A finished one takes up to 2 KB, or 4 KB if it rang a phone. A
+ringing call takes 11 to 15 KB, and a CANCEL that a callee hasn't answered yet about 5 KB. Besides
+those, the empty table takes 48 bytes for each of `--max-transactions`, and the sample's directory
+up to 30 MB. New requests are dropped once 70% of the memory limit (`STET_MEMORY`, or the
+container's) is in use, so leave room for all of these.
+
+## Limits
+
+- **"Exactly once" doesn't outlast a restart.** The table is in memory, so a resend that reaches the
+  next run is handled as new, and a hang-up that came early is forgotten. Stop the server with
+  SIGTERM, which tells both phones of each ringing call, and wait `--grace` before you start it
+  again, by when phones have stopped resending. Call logic whose work mustn't be repeated can also
+  save the ids that it has handled.
+- **The network has to be a trusted one.** Senders and their addresses are taken on trust. A peer
+  that guesses an id can read its response or hang up its call, and one that forges addresses can
+  fill the table or aim datagrams at someone else. Anyone can register any name in the sample, or
+  read the counts. Listen on a private network, a VPN or behind a firewall, and keep `--status` on
+  the loopback address.
+- **A few addresses can use up the server.** By default, ten can fill the table, and with a memory
+  limit of 256 MB or less, one address's ringing calls can use up the memory. Other phones' new
+  requests are then dropped, hang-ups included. Watch `dropped_requests`, and raise
+  `--max-transactions` and the memory limit together, or lower `--max-per-address`, which also holds
+  back a gateway that has many phones behind it.
 
 ## The protocol
 
@@ -58,6 +80,25 @@ and one from 200 to 699 is final.
 A phone resends its request until it gets a final response. A copy that arrives more than `--grace`
 after that response was first sent counts as a new request, so a phone has to give up before then.
 
+**Ringing.** For an INVITE, the server sends the callee `REQUEST <new branch> <caller> RING`, and
+resends it until there's a final response. A response of 101 to 199 goes to the caller, unless it's
+what they were last told, and if several come at once, earlier ones may be skipped. The first moves
+the RING's deadline to `--ring-time` after its first copy, if that's later. A 100 is ignored.
+
+**Hanging up.** `REQUEST <branch> <sender> CANCEL` hangs up the INVITE with that branch and sender,
+from any address. Its body is ignored, and these responses have none:
+
+| If the INVITE | The CANCEL gets | The INVITE gets |
+|-|-|-|
+| Has no final response | 200 | 487, at once |
+| Has a final response | 409 | Nothing new |
+| Isn't in the table | 200 | 487 and rings nobody, if it arrives while that CANCEL is in the table |
+
+**Telling the callee.** A callee whose final response doesn't go to the caller is sent
+`REQUEST <the RING's branch> <caller> CANCEL`. It's resent like any request, until its own
+`--deadline`, and at a shutdown it may be sent only once. A later response to the RING changes
+nothing.
+
 ## The call logic
 
 Call logic is a function from an `Exchange` to a final response, which you pass to `Layer.serve`.
@@ -69,34 +110,79 @@ response, and `exchange.layer.request` sends a request to a phone and returns `:
 |-|-|
 | `PING` | 200, with the request's body |
 | `REGISTER` | 200. The sender can now be called at this address |
-| `INVITE`, with a name as its body | 100, while that phone is sent `RING`. Then its final response, 408 if that timed out, or 503 at a shutdown. It's 404 for an unknown name, and 400 if the body isn't a name |
+| `INVITE`, with a name as its body | 100, and then that phone's progress, while it's rung. Then its final response, 408 if that timed out, 487 at a hang-up, or 503 at a shutdown. It's 404 for an unknown name, and 400 if the body isn't a name |
+| `CANCEL` | 200, or 409 if it's too late |
 | Any other | 501 |
 
+Your own logic gets the rules for calls by doing two things. It rings a phone with `exchange.ring`,
+and it returns 200 for a CANCEL. This one tries a second phone if the first doesn't pick up:
+
+    fn handle(exchange: Exchange, desk: net.Peer, mobile: net.Peer) -> Final {
+      if exchange.request.id.method == "CANCEL" { return Response { status: 200 } }
+      if exchange.request.id.method != "INVITE" { return Response { status: 501 } }
+
+      exchange.report_progress(Response { status: 100 })
+      for phone in [desk, mobile] {
+        match exchange.ring(phone) {
+          :answered(response) if response.status == 200 => return response
+          :answered(_) | :timed_out => {}
+          :canceled => return Response { status: 503 }
+        }
+      }
+
+      Response { status: 480 }
+    }
+
+- **`exchange.ring(phone)`** is for an INVITE's logic. It passes the callee's progress on, applies
+  `--ring-time`, and returns as `layer.request` does. You may ring several phones, in turn or at
+  once. A RING that you send with `layer.request` gets none of these rules.
+- **To connect a callee, return their response unchanged.** Every other phone that you rang is sent
+  CANCEL, even if your logic panics. One that hasn't answered is sent it as soon as its `ring` ends.
+- **Returning 200 for a CANCEL hangs up its INVITE.** The layer sends the 487, or sends 409 instead
+  of your 200 if it's too late. Any other response refuses the hang-up, and the call goes on.
+- **After a hang-up,** `exchange.ring` returns `:canceled` at once, and whatever the INVITE's logic
+  reports or returns is dropped. Its other waits go on. An INVITE that was hung up before it arrived
+  is handed to your logic in that state.
+
 src/layer.stet drives the socket and the clock. Its rules are in state.stet, transactions.stet,
-table.stet, schedule.stet and quota.stet, and the format is in message.stet.
+calls.stet, table.stet, schedule.stet and quota.stet, and the format is in message.stet.
 
 ## What's proved
 
 Each rule is followed by where its proof stops. What lies beyond that is only tested.
 
-- **The options are the ones in force.** `--grace`, the two limits and the three timers each reach
+- **The options are the ones in force.** `--grace`, the two limits and the four timers each reach
   the part that they're named for. Their defaults are only tested.
 - **The server backs off.** The first interval is `--first-interval`, and each later one is double
   the previous one or `--ceiling`, whichever is smaller. An interval counts from the end of a send,
   and no copy is sent before it's over. The time to wait is worked out to end by the next copy and
   the deadline. That the wait is then given that time, and ends on time, is only tested.
 - **The server gives up on time.** A retransmission is begun only if the clock, read just before, is
-  short of `--deadline` after the first copy, and no answer is known. A timeout is never reported
-  before that deadline. Cutting off a send that's still waiting on a full buffer is only tested.
+  short of the deadline, and no answer is known. A timeout is never reported before the deadline.
+  That's `--deadline` after the first copy, or `--ring-time` if that's longer and the request is a
+  RING whose own response of 101 to 199 has been noticed. That each such response is noticed and
+  passed on, and cutting off a send that's still waiting on a full buffer, are only tested.
 - **No request is acted on twice.** A request that's in the table is never taken as new. One that
   isn't is taken as new whenever the limits and memory allow. Each one that's taken as new is handed
   to the pool of tasks, which starts the call logic for no other. That the pool and its task then
   run the logic exactly once is only tested.
 - **A phone that resends gets the same answer.** A response is stored before it's sent, and a send
-  is begun for each one that's stored. A duplicate is sent the stored response, encoded the same
-  way, and a final response never changes. The server sends no datagrams but these and its own
-  requests. The encoding, that a send goes through even after a cancel, and that the response is the
-  one that the call logic returned, are only tested.
+  is begun for each one that's stored, except that a hang-up's 487 is put in a queue to be sent. A
+  duplicate is sent the stored response, encoded the same way, and a final response never changes.
+  The server sends no datagrams but these and its own requests. The encoding, that the queue is
+  worked through, that a send goes through even after a cancel, and that the response is the one
+  that the call logic returned, are only tested.
+- **A call that's hung up never connects.** While the table holds a CANCEL that was answered 200,
+  its INVITE is either absent or has 487, which it then keeps. That 200 is refused only if the
+  INVITE has already ended. No copy of a RING is begun unless the table has said, since the previous
+  copy, that its INVITE has no final response. That a refused 200 is followed by 409, that a hang-up
+  wakes the call at once, and that an INVITE waits for an undecided CANCEL, are only tested.
+- **No phone is left ringing.** When `exchange.ring` returns, the callee it rang is either queued
+  for a CANCEL or has their answer kept. When the INVITE ends, each kept answer's callee is queued
+  too, except the first whose answer is the INVITE's final response. Nobody else is queued, and a
+  CANCEL is sent to its RING's address, with its branch and sender. That the queue is worked
+  through, even at a shutdown, and what happens if the logic is stopped in the middle of a ring,
+  are only tested.
 - **A resent request finds its entry.** An id's slot is the SipHash of its text under the table's
   key, whatever is added or removed, and an entry is found again until it's removed. That different
   ids have different texts is only tested.
@@ -122,6 +208,7 @@ Each rule is followed by where its proof stops. What lies beyond that is only te
 
 - A simulation checks at every step that the call logic never runs twice, while several phones lose
   answers and resend over a network that drops, repeats and reorders datagrams.
+- Whole calls under nine kinds of call logic, while pick-ups, hang-ups and shutdowns cross.
 - That retransmissions and timeouts really come when they're due, and that the server's own requests
   linger for `--grace`.
 - That a full socket buffer doesn't keep the server from hearing an answer.
@@ -133,4 +220,4 @@ Each rule is followed by where its proof stops. What lies beyond that is only te
 ## What's checked at run time
 
 The call logic's last response has to be final, and its earlier ones provisional. If they aren't,
-the phone gets 500.
+the phone gets 500. So it does if `exchange.ring` is called for anything but an INVITE.
