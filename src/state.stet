@@ -417,9 +417,7 @@ pub fn State.end_ring(edit self, invite: Id, ring: Ring) {
 fn add_notices(edit notices: Deque<Notice>, added: [Notice]) {
   claim notices.items() == (old notices).items() + added
 
-  for at, notice in added {
-    invariant notices.items() == (old notices).items() + added[..at]
-
+  for notice in added {
     notices.push_back(notice)
     notice_added.wake_all()
   }
