@@ -200,7 +200,8 @@ Each rule is followed by where its proof stops. What lies beyond that is only te
   gives its place back. Working out a datagram's address is only tested.
 - **An answer is the request's own.** The first final response that has the id of a waiting request
   of the server's is its answer, and nothing else is. The id that's waited for is the one that was
-  sent, and no other request or response can stop it waiting. Waking the caller is only tested.
+  sent, and no other request or response can change its entry. Waking the caller, and that a RING
+  stops early only for its own hang-up or a cancel of its task, are only tested.
 - **No datagram can make the parser panic.** That each one is read correctly, and passed on to the
   table, is only tested. So the rules above start where a message reaches the table.
 

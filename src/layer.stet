@@ -244,6 +244,10 @@ pub fn Layer.serve(self, logic: concurrent fn(Exchange) -> Final) {
     Shared.admit(id: exchange.request.id) returned :new
   } except [logic]
 
+  // No 487 or CANCEL is sent that the table didn't call for.
+  claim before send_notice(_, notice) { Shared.take_notice returned some(notice) }
+  claim before Layer.cancel_ring(_, ring) { Shared.take_notice returned some(:cancel(ring)) }
+
   tasks.cancel_when(() => @handle_requests(logic), () => @deliver_notices())
 
   // What's left is for the calls that the shutdown ended, and is only sent once.
@@ -265,16 +269,22 @@ fn Layer.handle_requests(self, logic: concurrent fn(Exchange) -> Final) {
   )
 }
 
+fn next_notice() -> tasks.Next<Notice> {
+  claim if result is :ok(notice) { Shared.take_notice returned some(notice) }
+
+  loop {
+    if tasks.is_canceled() { return :done }
+    if Shared.take_notice() is some(notice) { return :ok(notice) }
+    if state.notice_added.wait() is not :woke { return :done }
+  }
+}
+
 // Each notice has a task of its own, so no call waits for one.
 fn Layer.deliver_notices(self) {
-  tasks.workers<Notice>(
-    max_tasks: tasks.unlimited,
-    () => state.notice_added.wait_for_item(() => Shared.take_notice()),
-    notice => match notice {
-      :cancel(ring) => @cancel_ring(ring)
-      :hung_up(_, _) => tasks.uncanceled(max_response_wait, () => send_notice(@socket, notice))
-    },
-  )
+  tasks.workers<Notice>(max_tasks: tasks.unlimited, next_notice, notice => match notice {
+    :cancel(ring) => @cancel_ring(ring)
+    :hung_up(_, _) => tasks.uncanceled(max_response_wait, () => send_notice(@socket, notice))
+  })
 }
 
 fn send_notice(socket: net.Socket, notice: Notice) {

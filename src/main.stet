@@ -65,6 +65,8 @@ claim never uses State.finish_outgoing except [Layer.request, Exchange.ring, Lay
 // Only a RING that has ended leads to a CANCEL, and only the server's loop takes one to send.
 claim never uses State.end_ring except [Exchange.ring]
 claim never uses State.take_notice except [Layer.serve]
+claim never uses layer.send_notice except [Layer.serve]
+claim never uses Layer.cancel_ring except [Layer.serve]
 
 // Every datagram leaves through one of four functions, whose claims say what it may be.
 claim never uses Udp except [Udp.listen, Udp.receive, Udp.reply]
