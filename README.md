@@ -2,8 +2,8 @@
 
 A UDP server that makes lossy datagrams dependable for a switchboard's call logic. It hands each new
 request to the call logic once, and answers a resend by replaying the stored response. It resends
-its own requests on a doubling timer, until they're answered or their deadline passes. It lets a call
-ring, and its caller hang up.
+its own requests on a doubling timer, until they're answered or their deadline passes. It lets a
+call ring, and its caller hang up.
 
 ## Running it
 

@@ -259,9 +259,11 @@ pub fn State.record_sent(edit self, id: Id, response: Response) -> Bool {
     @incoming.get(id)?.answers == (old @incoming).get(id)?.answers
   }
 
-  if calls.is_hang_up(id, response) and @incoming.get(id) is some(cancel) and cancel.is_waiting() {
+  if calls.is_hang_up(id, response)
+      and @incoming.get(id) is some(cancel)
+      and not cancel.has_ended() {
     call = id.with_method("INVITE")
-    if @incoming.get(call) is some(known) and not known.is_waiting() { return false }
+    if @incoming.get(call) is some(known) and known.has_ended() { return false }
     hang_up(edit @incoming, edit @notices, call)
   }
 
@@ -299,9 +301,10 @@ pub fn on_response(id: Id) -> tasks.Notify { response_stored.derive_from_text(id
 
 // Whether a phone's request is in the table, and has no final response yet.
 pub fn State.is_waiting(self, id: Id) -> Bool {
+  claim result == (@incoming.get(id) is some(known) and known.is_waiting())
   claim if result { (@incoming.get(id)?.response?.status else 100) < 200 }
 
-  @incoming.get(id) is some(known) and known.is_waiting()
+  @incoming.get(id) is some(known) and not known.has_ended()
 }
 
 pub fn State.last_sent(self, id: Id) -> Response? { @incoming.get(id)?.response }
@@ -407,7 +410,7 @@ pub fn State.end_ring(edit self, invite: Id, ring: Ring) {
 
   if @answer(ring.id) is some(response)
       and @incoming.get(invite) is some(call)
-      and call.is_waiting() {
+      and not call.has_ended() {
     _ = @incoming.replace_answers(invite, call.answers + [Answer { ring, response }])
   } else {
     add_notices(edit @notices, [:cancel(ring)])

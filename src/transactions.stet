@@ -22,7 +22,13 @@ pub fn Transaction.final_response(self) -> read Response? {
   if response.is_final() { response } else { none }
 }
 
-pub fn Transaction.is_waiting(self) -> Bool { @expires is none and @final_response() is none }
+pub spec fn Transaction.is_waiting(self) -> Bool { @expires is none and @final_response() is none }
+
+pub fn Transaction.has_ended(self) -> Bool {
+  claim result == not @is_waiting()
+
+  @is_finished() or @final_response() is not none
+}
 
 fn Transaction.is_finished(self) -> Bool { @expires is not none }
 
@@ -123,7 +129,7 @@ pub fn Transactions.record(edit self, id: Id, response: Response) -> Bool {
   claim every other: Id { other == id or @get(other) == (old self).get(other) }
 
   transaction = @get(id) else return false
-  if transaction.is_finished() or transaction.final_response() is not none { return false }
+  if transaction.has_ended() { return false }
   @table.put(id, Transaction { ..transaction, response })
   true
 }
