@@ -19,6 +19,11 @@ None.
    holds either request, the INVITE's only final response is 487, and no further RING is begun.
 8. **No phone is left ringing.** A callee who was rung either has their final response passed to the
    caller or is sent CANCEL, and never both, however the two phones' datagrams cross.
+9. **A caller can always hang up a call that's still waiting,** however full the server is. A new
+   CANCEL whose INVITE is in the table with no final response is never dropped for lack of room,
+   and counts toward neither limit.
+10. **Hang-ups are no way round the limits.** No other request is let in beyond them, and no flood
+    of CANCELs makes the server's memory grow without bound.
 
 ## Other rules
 - A duplicate's body is ignored, and the replay goes to the address that the duplicate came from.
@@ -47,6 +52,11 @@ None.
 - An INVITE that arrives while the call logic is deciding on its CANCEL waits for that decision.
 - Only a CANCEL that was answered 200 hangs up a later INVITE, and one that got 409 doesn't.
 - At the very moment of the deadline, a request times out and isn't retransmitted.
-- When the table is full, its address has used its share, or memory is short, a new request is
-  dropped with no reply, so that its phone resends it. An IPv6 /48 counts as one address.
+- When the table is full, its address has used its share, or memory is short, a new request that
+  rule 9 doesn't cover is dropped with no reply, so that its phone resends it. An IPv6 /48 counts as
+  one address.
+- Whether a CANCEL counts toward the limits is settled as it arrives. One for a waiting call never
+  counts, even if it's then refused, gets 409 or outlasts its INVITE. The memory check does count it.
+- A CANCEL with the id of one that's in the table is a duplicate, and so hangs up nothing, even if
+  the first was refused or was for an earlier INVITE with that branch.
 - At most 1,000 events of each kind are logged in a second. The counts include them all.
