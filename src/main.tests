@@ -235,7 +235,8 @@ test "a repeated response is absorbed until its transaction expires" {
 // The tests below are timed to the millisecond, so their phones have sockets of their own.
 type Phone { socket: net.Socket }
 
-fn Phone.new() -> Phone {
+fn Phone.new(address: Str) -> Phone {
+  fake_net.at(address)
   :ok(socket) = Udp.connect("127.0.0.1", 8090) else panic("a test has sockets to spare")
   Phone { socket }
 }
@@ -283,6 +284,7 @@ fn Phone.play(self, script: Timeline, end: Int, ring_reply: Str? = none) -> Time
 data Case {
   ring_time: Text = "3s",
   grace: Text = "2s",
+  limits: List<Text> = [],
   ann_sends: Timeline,
   bob_sends: Timeline = [],
   ring_reply: Text? = none,
@@ -294,8 +296,9 @@ data Case {
 
 fn Case.check(self) {
   timers: List<Str> = ["--first-interval", "100ms", "--ceiling", "400ms", "--deadline", "1s"]
-  with_server(timers + ["--ring-time", @ring_time, "--grace", @grace], () => {
-    (ann, bob) = (Phone(), Phone())
+  flags = timers + ["--ring-time", @ring_time, "--grace", @grace] + @limits.map(flag => flag[..])
+  with_server(flags, () => {
+    (ann, bob) = (Phone("127.0.0.2"), Phone("127.0.0.1"))
     expect bob.play(at([0], "REQUEST r1 bob REGISTER\n"), 10).size == 1
     (ann_heard, bob_heard) =
       tasks.all(() => ann.play(@ann_sends, @end), () => bob.play(@bob_sends, @end, @ring_reply))
@@ -478,12 +481,102 @@ test "a hang-up may come from any address and have any body, and is logged like 
   })
 }
 
-test "a hang-up that finds no room in the table is dropped, and the call goes on" {
+fn ping(time: Int) -> Timeline { at([time], "REQUEST p{time} ann PING\n") }
+fn pong(time: Int) -> Timeline { at([time], "RESPONSE p{time} ann PING 200\n") }
+
+// What ann sends and hears when she calls bob and hangs up at 200.
+fn call_and_hang_up() -> Timeline { [(0, invite_bob), (200, hang_up)] }
+
+fn call_is_hung_up() -> Timeline {
+  [(0, invite_gets("100\n")), (200, cancel_gets("200\n")), (200, invite_gets("487\n"))]
+}
+
+const cancel_is_answered = "RESPONSE <B> ann CANCEL 200\n"
+
+test "a hang-up gets through a full table, and nothing else does" {
+  Case {
+    limits: ["--max-transactions", "2"],
+    ann_sends: (call_and_hang_up() + ping(150) + ping(250)).sorted(),
+    ann_hears: call_is_hung_up(),
+    bob_hears: at([0, 100], ring_request) + at([200, 300, 500, 900], cancel_request),
+    counts: ["retransmissions 4", "timeouts 1", "dropped_requests 2", "hangups 1"],
+  }.check()
+}
+
+test "a hang-up gets through from any address that has used its share" {
+  (request, reply) = (at([200], hang_up), at([200], cancel_gets("200\n")))
+  is_from_bob = each(false, true)
+  Case {
+    limits: ["--max-per-address", "1"],
+    ann_sends: at([0], invite_bob) + if is_from_bob { [] } else { request },
+    bob_sends: at([10], ring_gets("180\n"))
+      + (if is_from_bob { request } else { [] })
+      + at([250], ring_gets("200\n")),
+    ann_hears: [(0, invite_gets("100\n")), (10, invite_gets("180\n")), (200, invite_gets("487\n"))]
+      + if is_from_bob { [] } else { reply },
+    bob_hears: at([0, 100], ring_request)
+      + (if is_from_bob { reply } else { [] })
+      + at([200, 300, 500, 900], cancel_request),
+    counts: ["retransmissions 4", "timeouts 1", "hangups 1"],
+  }.check()
+}
+
+test "a hang-up takes no room, even when there's room to take" {
+  Case {
+    limits: each<List<Text>>(["--max-transactions", "3"], ["--max-per-address", "2"]),
+    ann_sends: call_and_hang_up() + ping(300) + ping(350),
+    bob_sends: at([210], cancel_is_answered),
+    ann_hears: call_is_hung_up() + pong(300),
+    bob_hears: at([0, 100], ring_request) + at([200], cancel_request),
+    counts: ["retransmissions 1", "dropped_requests 1", "hangups 1"],
+  }.check()
+}
+
+test "a CANCEL for no call, or for one that has ended, is dropped if there's no room" {
+  Case {
+    limits: ["--max-transactions", "2"],
+    ann_sends: [
+      (0, invite_bob),
+      (150, "REQUEST c9 ann CANCEL\n"),
+      (150, "REQUEST c1 eve CANCEL\n"),
+      (500, hang_up),
+    ],
+    bob_sends: at([400], ring_gets("486\n")),
+    ann_hears: [(0, invite_gets("100\n")), (400, invite_gets("486\n"))],
+    bob_hears: at([0, 100, 300], ring_request),
+    counts: ["retransmissions 2", "dropped_requests 3"],
+  }.check()
+}
+
+test "a CANCEL for no call takes a place" {
+  Case {
+    limits: ["--max-transactions", "2"],
+    ann_sends: at([0], "REQUEST c9 ann CANCEL\n") + ping(100),
+    ann_hears: at([0], "RESPONSE c9 ann CANCEL 200\n"),
+    bob_hears: [],
+    counts: ["dropped_requests 1", "hangups 1"],
+  }.check()
+}
+
+test "a call that was hung up gives back its own place, and no more" {
+  Case {
+    limits: ["--max-transactions", "2"],
+    ann_sends: call_and_hang_up() + ping(2500) + ping(2550) + ping(2600),
+    bob_sends: at([210], cancel_is_answered),
+    ann_hears: call_is_hung_up() + pong(2500) + pong(2550),
+    bob_hears: at([0, 100], ring_request) + at([200], cancel_request),
+    counts: ["retransmissions 1", "dropped_requests 1", "hangups 1"],
+  }.check()
+}
+
+test "on a full table, a hang-up is logged and its resend is replayed, as on an idle one" {
   with_server(["--max-transactions", "2"], () => {
-    branch = ring_bob()
-    expect send("ann", hang_up) == ""
-    expect send("bob", "RESPONSE {branch} ann RING 200\n") == ""
-    expect receive("ann") == invite_gets("200\n")
-    expect read_counts()[4..] == ["dropped_requests 1", "hangups 0"]
+    since = checkpoint()
+    _ = ring_bob()
+    for _ in 0..2 { expect send("eve", hang_up) == cancel_gets("200\n") }
+    expect since.log_lines().count(line => line.contains("call hung up")) == 1
+    expect not since.was_logged("dropped")
+    expect read_counts().filter(line => not line.ends_with(" 0"))
+      == ["duplicate_requests 1", "hangups 1"]
   })
 }

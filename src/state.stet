@@ -35,15 +35,20 @@ pub type State {
   incoming: Transactions,
   outgoing: Transactions,
   quota: Quota,
+  exempt_count: Size = 0,  // Hang-ups of waiting calls, which have no place in the quota.
   notices: Deque<Notice> = Deque(),
   cancels_in_progress: Size = 0,  // The server's own, which outlast their INVITEs.
 }
-  // The table holds no more of the phones' requests than the limits allow.
-  claim @incoming.size() <= @quota.limits.total
+  // Only a CANCEL can be exempt, and the table holds no more other requests than the limits allow.
+  claim every id: Id {
+    if @incoming.get(id) is some(known) and known.source is none { id.method == "CANCEL" }
+  }
+
+  claim @counted() <= @quota.limits.total
   claim every source: Source { @incoming.count_from(source) <= @quota.limits.per_source }
 
-  // Each of them has one place, and nothing else has any, so a place is neither lost nor shared.
-  claim @quota.total == @incoming.size() and @incoming.count_from(none) == 0
+  // Each that counts has one place, and nothing else has any, so none is lost or shared.
+  claim @quota.total == @counted() and @exempt_count == @incoming.count_from(none)
   claim every source: Source { @quota.held_by(source) == @incoming.count_from(source) }
 
   // Only an expiry forgets a phone's request, and its final response never changes.
@@ -115,6 +120,9 @@ pub type State {
       and @quota.limits == (old @quota).limits
   }
 
+// How many of the phones' requests count toward the limits.
+spec fn State.counted(self) -> Int { @incoming.size() - @incoming.count_from(none) }
+
 pub spec fn State.has_key(self, key: [u8]) -> Bool {
   @incoming.secret_key()[..] == key and @outgoing.secret_key()[..] == key
 }
@@ -146,13 +154,17 @@ pub fn State.expire(edit self, now: MonotonicTime) {
 
   freed = @incoming.expire(now)
   for at, source in freed {
-    invariant @quota.total == @incoming.size() + freed.size - at
+    invariant @quota.total + @exempt_count == @incoming.size() + freed.size - at
+    invariant @exempt_count == @incoming.count_from(none) + freed[at..].count(each => each == none)
     invariant every holder: Source {
       @quota.held_by(holder)
         == @incoming.count_from(holder) + freed[at..].count(each => each == holder)
     }
 
-    @quota.release(source)
+    match source {
+      some(holder) => @quota.release(holder)
+      none => @exempt_count -= 1
+    }
   }
 
   _ = @outgoing.expire(now)
@@ -161,11 +173,11 @@ pub fn State.expire(edit self, now: MonotonicTime) {
 // How many requests need a task: the phones' that the call logic is working on, and the server's
 // CANCELs.
 pub fn State.in_progress(self) -> Int {
-  @quota.total - @incoming.lingering_count() + @cancels_in_progress
+  @quota.total + @exempt_count - @incoming.lingering_count() + @cancels_in_progress
 }
 
 spec fn State.has_room(self, source: Source) -> Bool {
-  @incoming.size() < @quota.limits.total and @incoming.count_from(source) < @quota.limits.per_source
+  @counted() < @quota.limits.total and @incoming.count_from(source) < @quota.limits.per_source
 }
 
 // A duplicate comes with the response to replay, if one has been sent.
@@ -181,6 +193,17 @@ fn is_overtaken(incoming: Transactions, id: Id) -> Bool {
   id.method == "INVITE" and incoming.get(id.with_method("CANCEL"))?.response?.status == 200
 }
 
+// Whether this is a CANCEL for a call that's still waiting, which needs no room. Only one id names
+// each call, so any more CANCELs for it are duplicates.
+fn State.is_exempt(self, id: Id) -> Bool {
+  claim result
+    == (id.method == "CANCEL"
+      and @incoming.get(Id { ..id, method: "INVITE" }) is some(invite)
+      and invite.is_waiting())
+
+  id.method == "CANCEL" and @is_waiting(id.with_method("INVITE"))
+}
+
 // Decides whether a phone's request goes to the call logic.
 pub fn State.admit(
   edit self,
@@ -191,6 +214,8 @@ pub fn State.admit(
 ) -> Admission {
   claim match (old @incoming).get(id) {
     some(known) => result == :duplicate(known.response) and @incoming.get(id) == known
+    none if (old self).is_exempt(id) => result is :new
+      and @incoming.get(id) == Transaction { source: none, phone }
     none if has_memory and (old self).has_room(source) => result is :new
       and @incoming.get(id) == Transaction {
         source,
@@ -198,6 +223,12 @@ pub fn State.admit(
         response: if is_overtaken(old @incoming, id) { Response { status: 487 } } else { none },
       }
     none => result is :no_room and @incoming.get(id) is none
+  }
+
+  // The caller of a waiting call is never ignored, and their hang-up takes nobody's room.
+  claim if id.method == "CANCEL" and (old self).is_waiting(Id { ..id, method: "INVITE" }) {
+    result is not :no_room
+      and every anyone: Source { @has_room(anyone) == (old self).has_room(anyone) }
   }
 
   // Nothing is evicted to make room, since a duplicate of it would then reach the call logic.
@@ -214,6 +245,12 @@ pub fn State.admit(
       }
 
   if @incoming.get(id) is some(known) { return :duplicate(known.response) }
+  if @is_exempt(id) {
+    _ = @incoming.begin(id, source: none, phone: phone)
+    @exempt_count += 1
+    return :new
+  }
+
   if not has_memory or not @quota.reserve(source) { return :no_room }
   _ = @incoming.begin(id, source, phone)
   if is_overtaken(@incoming, id) {

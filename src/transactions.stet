@@ -8,7 +8,7 @@ import ./message { Id, Response }
 import ./table { BucketCount, HashKey, Table }
 
 pub data Transaction {
-  source: addr.Net?,               // Where the request came from, or none if it's the server's own.
+  source: addr.Net?,               // Whose place it holds in the quota, if it holds one.
   phone: net.Peer? = none,         // Where its responses go, except for replays.
   response: Response? = none,      // The latest one, which may be provisional.
   expires: MonotonicTime? = none,  // It's none until the transaction is finished.
@@ -168,14 +168,14 @@ pub fn Transactions.finish(edit self, id: Id, now: MonotonicTime) {
   @lingering.push_back(id)
 }
 
-// Removes the transactions whose grace period is over, and returns the sources that they came from.
-pub fn Transactions.expire(edit self, now: MonotonicTime) -> List<addr.Net> {
+// Removes the transactions whose grace period is over, and returns each one's source.
+pub fn Transactions.expire(edit self, now: MonotonicTime) -> List<addr.Net?> {
   claim keeps_unexpired(old self, self, now)
   claim if @lingering.first() is some(id) { @get(id)?.expires is some(expires) and now < expires }
   claim if (old self).is_in_order() { @has_none_overdue(now) }
   claim lists_removed(result, old self, self)
 
-  var sources = List<addr.Net>()
+  var sources = List<addr.Net?>()
   while @lingering.first() is some(id) {
     invariant keeps_unexpired(old self, self, now)
     invariant if (old self).is_in_order() { @is_in_order() }
@@ -185,7 +185,7 @@ pub fn Transactions.expire(edit self, now: MonotonicTime) -> List<addr.Net> {
 
     oldest = @table.get(id) else panic("whatever lingers is in the table")
     if not oldest.has_expired(now) { break }
-    if oldest.source is some(source) { sources.push(source) }
+    sources.push(oldest.source)
     forget(edit @table, id)
     @lingering.pop_front()
   }
@@ -238,11 +238,8 @@ pub spec fn keeps_unexpired(before: Transactions, after: Transactions, now: Mono
 }
 
 // `sources` has the source of each transaction that's gone, and nothing else.
-pub spec fn lists_removed(sources: [addr.Net], before: Transactions, after: Transactions) -> Bool {
-  every source: addr.Net {
+pub spec fn lists_removed(sources: [addr.Net?], before: Transactions, after: Transactions) -> Bool {
+  every source: addr.Net? {
     sources.count(each => each == source) == before.count_from(source) - after.count_from(source)
-  }
-    and if before.count_from(none) == 0 {
-      after.count_from(none) == 0 and sources.size == before.size() - after.size()
-    }
+  } and sources.size == before.size() - after.size()
 }
