@@ -135,12 +135,12 @@ fn Callee.play(self, phone: Phone, name: Str, start: MonotonicTime) -> List<Hear
 }
 
 // Returns what ann, bob and cy hear. A shutdown comes after ann's INVITE has arrived.
-fn Story.play(self) -> (List<Heard>, List<Heard>, List<Heard>) {
+fn Story.play(self, places: quota.Limit = 2) -> (List<Heard>, List<Heard>, List<Heard>) {
   server = Layer { socket: net.listen_udp("127.0.0.1", server_port), timers }
   (ann, bob, cy) = (Phone(server), Phone(server), Phone(server))
   start = Clock.monotonic()
   run_time = @stop_at.map(tenths => (@invite_at + tenths + 1) * 100ms) else 5s
-  with Shared = layer.new_state(10s, Limits { total: 2, per_source: 2 }) {
+  with Shared = layer.new_state(10s, Limits { total: places, per_source: places }) {
     (ann_heard, bob_heard, cy_heard, _, _, _) = tasks.all(
       () => ann.hear_all(start),
       () => @bob.play(bob, "bob", start),
@@ -175,8 +175,8 @@ fn requests(heard: [Heard], method: Str) -> List<(Int, Id)> {
   })
 }
 
-fn Story.check(self) {
-  (ann, bob, cy) = @play()
+fn Story.check(self, places: quota.Limit = 2) {
+  (ann, bob, cy) = @play(places)
   [(ended_at, final)] = finals(ann, "INVITE")[..] else panic("there's one final response")
   hang_up = finals(ann, "CANCEL").first()
   expect hang_up is not none or @cancel_at is none or @stop_at is not none
@@ -216,6 +216,21 @@ test "whatever the call logic, a hung-up call never connects and no phone is lef
   sim.allow_panics(1)
   sim.set_max_delay(0ms)
   story.check()
+}
+
+test "the same holds for a hang-up when its call has filled the table" {
+  sim.allow_panics(1)
+  sim.set_max_delay(0ms)
+  callee = Callee { rings: true, answers_after: 2 }
+  story = Story {
+    logic: each(Logic.all),
+    cancel_at: 1,
+    cancel_takes: each(0, 4),
+    bob: callee,
+    cy: callee,
+  }
+
+  story.check(places: 1)
 }
 
 test "the same holds in any order, when a pick-up crosses a hang-up or a shutdown" {

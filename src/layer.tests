@@ -47,7 +47,10 @@ fn logic(exchange: Exchange) -> Final {
   if id.method == "HURRY" { return tasks.limit_waits(1s, () => ask_back(exchange)) }
   if id.method == "DIAL" { _ = exchange.ring(exchange.phone) }
   if id.method == "CANCEL" and id.sender == "eve" { return text_response(403, "") }
-  if id.method == "STUCK" { _ = tasks.sleep(1h) }
+  if id.method == "STUCK" or (id.method == "INVITE" and id.branch == "stuck") {
+    _ = tasks.sleep(1h)
+  }
+
   if id.method == "SLOW" {
     for status in [100, 180] {
       _ = tasks.sleep(1s)
@@ -635,6 +638,48 @@ test "call logic can refuse a hang-up, and the INVITE then gets its own response
   })
 
   expect Counts.total(:hangup) == 0
+}
+
+test "call logic can refuse a hang-up on a full server, and is asked again after the grace period" {
+  with_layer(quota.Limits { total: 1, per_source: 1 }, () => {
+    phone = Phone()
+    expect phone.ask("REQUEST stuck eve INVITE\n") == ""
+    for asked in 1..=3 {
+      for _ in 0..2 {
+        expect phone.ask("REQUEST stuck eve CANCEL\n") == "RESPONSE stuck eve CANCEL 403\n"
+      }
+
+      expect Handled.add.calls.size == 1 + asked
+      _ = tasks.sleep(grace)
+      expect phone.ask("REQUEST b1 eve GO\n") == ""
+    }
+
+    expect phone.receive(1h) == "RESPONSE stuck eve INVITE 200\nrun 1"
+  })
+
+  expect Counts.total(:hangup) == 0 and Counts.total(:dropped_request) == 3
+}
+
+test "of many phones' CANCELs at once, a full server takes just one for each waiting call" {
+  sim.set_max_delay(0ms)
+  with_layer(quota.Limits { total: 2, per_source: 2 }, () => {
+    caller = Phone()
+    for sender in ["ann", "bob"] { expect caller.ask("REQUEST stuck {sender} INVITE\n") == "" }
+    phones = List.filled_by(3, n => Phone("192.0.2.{n + 1}"))
+    simulate(only: [], () => {
+      _ = tasks.map(phones, phone => {
+        for id in ["stuck cy", "stuck ann", "b1 ann", "stuck bob"] {
+          phone.send("REQUEST {id} CANCEL\n")
+        }
+      })
+    })
+
+    expect caller.listen().map(event => event.text).sorted()
+      == ["RESPONSE stuck ann INVITE 487\n", "RESPONSE stuck bob INVITE 487\n"]
+  })
+
+  expect Handled.add.calls.size == 4 and Counts.total(:hangup) == 2
+  expect Counts.total(:duplicate_request) == 4 and Counts.total(:dropped_request) == 6
 }
 
 test "a hang-up and the INVITE that it overtook each reach the call logic once" {

@@ -13,33 +13,51 @@ fn some_peer() -> net.Peer {
   peer
 }
 
-type Branch = a | b | c | d
+table Name | branch: Str | method: Str {
+  a        | "a"         | "GO"
+  b        | "b"         | "GO"
+  call_a   | "a"         | "INVITE"
+  call_b   | "b"         | "INVITE"
+  cancel_a | "a"         | "CANCEL"
+  cancel_b | "b"         | "CANCEL"
+}
+
 type Address = home | office
 type Seconds = Int where 0 <= it <= 12
-type Step = ask(Branch, Address) | ask_without_memory(Branch) | finish(Branch) | wait(Seconds)
 
-fn Branch.id(self) -> Id { Id { branch: @name, sender: "ann", method: "GO" } }
+type Step =
+  | ask(Name, Address)
+  | ask_without_memory(Name)
+  | answer(Name)
+  | finish(Name)
+  | wait(Seconds)
+
+fn Name.id(self) -> Id { Id { branch: @branch, sender: "ann", method: @method } }
 
 fn Address.source(self) -> Source { quota.source_of(addr.Addr.v4(u32(Int(self)))) }
 
+// No request changes another here, since each hang-up is refused.
+const refusal = Response { status: 403 }
+
 // The model keeps no counts. It looks through its rows each time.
-type Row { branch: Branch, address: Address, finished_at: Int? = none }
-
-fn admit_row(
-  edit rows: List<Row>,
-  branch: Branch,
+type Row {
+  name: Name,
   address: Address,
-  has_memory: Bool,
-) -> Admission {
-  if rows.first_where(row => row.branch == branch) is some(row) {
-    return :duplicate(row.finished_at.map(_ => Response { status: 200 }))
-  }
+  counts: Bool,
+  response: Response? = none,
+  finished_at: Int? = none,
+}
 
-  if not has_memory or rows.size == 3 or rows.count(row => row.address == address) == 2 {
-    return :no_room
-  }
+fn admit_row(edit rows: List<Row>, name: Name, address: Address, has_memory: Bool) -> Admission {
+  if rows.first_where(row => row.name == name) is some(row) { return :duplicate(row.response) }
 
-  rows.push(Row { branch, address })
+  waiting_calls = rows.filter(row => row.name.method == "INVITE" and row.response is none)
+  counts = name.method != "CANCEL" or not waiting_calls.any(row => row.name.branch == name.branch)
+  counted = rows.filter(row => row.counts)
+  is_full = counted.size == 3 or counted.count(row => row.address == address) == 2
+  if counts and (is_full or not has_memory) { return :no_room }
+
+  rows.push(Row { name, address, counts })
   :new
 }
 
@@ -51,19 +69,20 @@ test "requests are admitted as a plain list would, whatever the key" (
   var state = State(key, 10s, Limits { total: 3, per_source: 2 }), rows = List<Row>(), second = 0
   for step in steps {
     match step {
-      :ask(branch, address) => {
-        expected = admit_row(edit rows, branch, address, true)
-        expect state.admit(branch.id(), address.source(), true, phone) == expected
+      :ask(name, address) => {
+        expected = admit_row(edit rows, name, address, true)
+        expect state.admit(name.id(), address.source(), true, phone) == expected
       }
-      :ask_without_memory(branch) => {
-        expected = admit_row(edit rows, branch, :home, false)
-        expect state.admit(branch.id(), Address.home.source(), false, phone) == expected
+      :ask_without_memory(name) => {
+        expected = admit_row(edit rows, name, :home, false)
+        expect state.admit(name.id(), Address.home.source(), false, phone) == expected
       }
-      :finish(branch) => {
-        _ = state.record_sent(branch.id(), Response { status: 200 })
-        state.finish_incoming(branch.id(), start + second * 1s)
-        for edit row in rows {
-          if row.branch == branch and row.finished_at is none { row.finished_at = second }
+      :answer(name) | :finish(name) => {
+        _ = state.record_sent(name.id(), refusal)
+        if step is :finish(_) { state.finish_incoming(name.id(), start + second * 1s) }
+        if edit rows.first_where(row => row.name == name) is some(row) {
+          row.response = refusal
+          if step is :finish(_) and row.finished_at is none { row.finished_at = second }
         }
       }
       :wait(seconds) => {
@@ -75,6 +94,29 @@ test "requests are admitted as a plain list would, whatever the key" (
 
     expect state.in_progress() == rows.count(row => row.finished_at is none)
   }
+}
+
+test "hang-ups that outlast their calls take no place, but the memory check sees them until they end" {
+  (phone, start) = (some_peer(), Clock.monotonic())
+  (home, limits) = (Address.home.source(), Limits { total: 1, per_source: 1 })
+  var state = State([0; 16], 10s, limits)
+  calls = List.filled_by(5, n => Id { branch: "c{n}", sender: "ann", method: "INVITE" })
+  for n, call in calls {
+    expect state.admit(call, home, true, phone) is :new
+    expect state.admit(call.with_method("CANCEL"), home, false, phone) is :new
+    expect state.record_sent(call, refusal)
+    state.finish_incoming(call, start + n * 10s)
+    state.expire(start + (n + 1) * 10s)
+    expect state.in_progress() == n + 1
+  }
+
+  for call in calls {
+    state.finish_incoming(call.with_method("CANCEL"), start + 1m)
+  }
+
+  expect state.in_progress() == 0
+  state.expire(start + 1m + 10s)
+  expect state == State([0; 16], 10s, limits)
 }
 
 type Method = invite | cancel
