@@ -37,7 +37,7 @@ fn hang_up_until_memory_is_short(port: net.Port) {
   var calls = 0
   loop {
     if ann.ask("REQUEST c{calls} ann INVITE\nbob", 5s).is_empty() { break }
-    if ann.ask("REQUEST c{calls} ann CANCEL\n", 5s).is_empty() { break }
+    check(not ann.ask("REQUEST c{calls} ann CANCEL\n").is_empty(), "no hang-up is dropped")
     check(not ann.receive(10s).is_empty(), "both requests are answered")
     ring = bob.receive(10s)
     check(bob.receive(10s) == ring.replace("RING", "CANCEL"), "each callee is told")
