@@ -50,6 +50,10 @@ those, the empty table takes 48 bytes for each of `--max-transactions`, and the 
 up to 30 MB. New requests are dropped once 70% of the memory limit (`STET_MEMORY`, or the
 container's) is in use, so leave room for all of these.
 
+A hang-up for a call that's still waiting is the exception. It's never dropped for lack of room, and
+counts toward neither limit, though its INVITE still does. It takes memory like any other request,
+about 10 KB while its call logic waits, and when memory is short that comes out of the other 30%.
+
 ## Limits
 
 - **"Exactly once" doesn't outlast a restart.** The table is in memory, so a resend that reaches the
@@ -64,9 +68,9 @@ container's) is in use, so leave room for all of these.
   the loopback address.
 - **A few addresses can use up the server.** By default, ten can fill the table, and with a memory
   limit of 256 MB or less, one address's ringing calls can use up the memory. Other phones' new
-  requests are then dropped, hang-ups included. Watch `dropped_requests`, and raise
-  `--max-transactions` and the memory limit together, or lower `--max-per-address`, which also holds
-  back a gateway that has many phones behind it.
+  requests are then dropped, though a waiting call can still be hung up. Watch `dropped_requests`,
+  and raise `--max-transactions` and the memory limit together, or lower `--max-per-address`, which
+  also holds back a gateway that has many phones behind it.
 
 ## The protocol
 
@@ -93,6 +97,9 @@ from any address. Its body is ignored, and these responses have none:
 | Has no final response | 200 | 487, at once |
 | Has a final response | 409 | Nothing new |
 | Isn't in the table | 200 | 487 and rings nobody, if it arrives while that CANCEL is in the table |
+
+In the first case the CANCEL gets through however full the server is. In the other two it counts
+toward both limits, and is dropped with no reply if there's no room.
 
 **Telling the callee.** A callee whose final response doesn't go to the caller is sent
 `REQUEST <the RING's branch> <caller> CANCEL`. It's resent like any request, until its own
@@ -139,7 +146,9 @@ and it returns 200 for a CANCEL. This one tries a second phone if the first does
 - **To connect a callee, return their response unchanged.** Every other phone that you rang is sent
   CANCEL, even if your logic panics. One that hasn't answered is sent it as soon as its `ring` ends.
 - **Returning 200 for a CANCEL hangs up its INVITE.** The layer sends the 487, or sends 409 instead
-  of your 200 if it's too late. Any other response refuses the hang-up, and the call goes on.
+  of your 200 if it's too late. Any other response refuses the hang-up, and the call goes on. Keep
+  this logic quick and small: every waiting call may be hung up at once, and if hang-ups outlast
+  their calls, only the memory check stops the new calls that would add to them.
 - **After a hang-up,** `exchange.ring` returns `:canceled` at once, and whatever the INVITE's logic
   reports or returns is dropped. Its other waits go on. An INVITE that was hung up before it arrived
   is handed to your logic in that state.
@@ -177,6 +186,10 @@ Each rule is followed by where its proof stops. What lies beyond that is only te
   INVITE has already ended. No copy of a RING is begun unless the table has said, since the previous
   copy, that its INVITE has no final response. That a refused 200 is followed by 409, that a hang-up
   wakes the call at once, and that an INVITE waits for an undecided CANCEL, are only tested.
+- **A waiting call's hang-up always finds room, and takes none.** A new CANCEL whose INVITE is in
+  the table and still waiting is taken as new, whatever the limits, its address and the memory check
+  say, and leaves every address the room that it had. That there's then enough memory to handle it
+  is only tested.
 - **No phone is left ringing.** When `exchange.ring` returns, the callee it rang is either queued
   for a CANCEL or has their answer kept. When the INVITE ends, each kept answer's callee is queued
   too, except the first whose answer is the INVITE's final response. Nobody else is queued, and a
@@ -195,9 +208,11 @@ Each rule is followed by where its proof stops. What lies beyond that is only te
 - **It then expires.** If transactions finished in the order of their times, an expiry leaves none
   that's overdue, and one runs before each request is looked up. That order follows from a clock
   that never goes backward, which isn't part of the proof.
-- **The table keeps to its limits.** It never holds more of the phones' requests than
-  `--max-transactions`, or more than `--max-per-address` for one address, and each one that leaves
-  gives its place back. Working out a datagram's address is only tested.
+- **The table keeps to its limits.** Apart from CANCELs that arrived for a waiting call, it never
+  holds more of the phones' requests than `--max-transactions`, or more than `--max-per-address` for
+  one address, and takes none that the memory check refuses. Each one that leaves gives back its
+  place, if it had one. Working out a datagram's address, and that the memory check counts those
+  CANCELs and so bounds them, are only tested.
 - **An answer is the request's own.** The first final response that has the id of a waiting request
   of the server's is its answer, and nothing else is. The id that's waited for is the one that was
   sent, and no other request or response can change its entry. Waking the caller, and that a RING
@@ -215,8 +230,8 @@ Each rule is followed by where its proof stops. What lies beyond that is only te
 - That a full socket buffer doesn't keep the server from hearing an answer.
 - That ids crafted for one key are spread out under another.
 - The counts, the log and the sample switchboard.
-- A full table, running short of memory, and that expired transactions give their memory back, on
-  the built program.
+- A full table, running short of memory, hanging up every call in either state, a flood of CANCELs,
+  and that expired transactions give their memory back, on the built program.
 
 ## What's checked at run time
 
