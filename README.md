@@ -99,7 +99,8 @@ from any address. Its body is ignored, and these responses have none:
 | Isn't in the table | 200 | 487 and rings nobody, if it arrives while that CANCEL is in the table |
 
 In the first case the CANCEL gets through however full the server is. In the other two it counts
-toward both limits, and is dropped with no reply if there's no room.
+toward both limits, and is dropped with no reply if there's no room. An INVITE that comes after
+its CANCEL needs room too, and gets no 487 without it.
 
 **Telling the callee.** A callee whose final response doesn't go to the caller is sent
 `REQUEST <the RING's branch> <caller> CANCEL`. It's resent like any request, until its own
@@ -158,67 +159,70 @@ calls.stet, table.stet, schedule.stet and quota.stet, and the format is in messa
 
 ## What's proved
 
-Each rule is followed by where its proof stops. What lies beyond that is only tested.
+The proofs cover what the server decides, from the point where a message reaches the table. For all
+of the rules below, these parts are only tested:
+
+- Reading a datagram, working out which address it counts toward, and passing it on to the table.
+- The memory check. The proofs take its answer as given, and don't show that memory never runs out.
+- That a send which is begun goes out, correctly encoded, even from a task that's been canceled.
+- That the 487s and CANCELs that are queued are then sent, even at a shutdown.
+- That a wait ends on time, or as soon as its answer or hang-up comes.
+
+Each rule ends with any other gap that it has.
 
 - **The options are the ones in force.** `--grace`, the two limits and the four timers each reach
   the part that they're named for. Their defaults are only tested.
 - **The server backs off.** The first interval is `--first-interval`, and each later one is double
   the previous one or `--ceiling`, whichever is smaller. An interval counts from the end of a send,
-  and no copy is sent before it's over. The time to wait is worked out to end by the next copy and
-  the deadline. That the wait is then given that time, and ends on time, is only tested.
-- **The server gives up on time.** A retransmission is begun only if the clock, read just before, is
-  short of the deadline, and no answer is known. A timeout is never reported before the deadline.
-  That's `--deadline` after the first copy, or `--ring-time` if that's longer and the request is a
-  RING whose own response of 101 to 199 has been noticed. That each such response is noticed and
-  passed on, and cutting off a send that's still waiting on a full buffer, are only tested.
+  and no copy is sent before it's over.
+- **The server gives up on time.** It begins no retransmission once it has seen the deadline pass or
+  the answer come, and never reports a timeout early. The deadline is `--deadline` after the first
+  copy. For a RING it becomes `--ring-time`, if that's longer, once the server has noticed a
+  response of 101 to 199. Noticing each of those and passing it on is only tested, and so is cutting
+  off a send that's still waiting on a full buffer at the deadline.
 - **No request is acted on twice.** A request that's in the table is never taken as new. One that
-  isn't is taken as new whenever the limits and memory allow. Each one that's taken as new is handed
-  to the pool of tasks, which starts the call logic for no other. That the pool and its task then
-  run the logic exactly once is only tested.
-- **A phone that resends gets the same answer.** A response is stored before it's sent, and a send
-  is begun for each one that's stored, except that a hang-up's 487 is put in a queue to be sent. A
-  duplicate is sent the stored response, encoded the same way, and a final response never changes.
-  The server sends no datagrams but these and its own requests. The encoding, that the queue is
-  worked through, that a send goes through even after a cancel, and that the response is the one
-  that the call logic returned, are only tested.
-- **A call that's hung up never connects.** While the table holds a CANCEL that was answered 200,
-  its INVITE is either absent or has 487, which it then keeps. That 200 is refused only if the
-  INVITE has already ended. No copy of a RING is begun unless the table has said, since the previous
-  copy, that its INVITE has no final response. That a refused 200 is followed by 409, that a hang-up
-  wakes the call at once, and that an INVITE waits for an undecided CANCEL, are only tested.
-- **A waiting call's hang-up always finds room, and takes none.** A new CANCEL whose INVITE is in
-  the table and still waiting is taken as new, whatever the limits, its address and the memory check
-  say, and leaves every address the room that it had. That there's then enough memory to handle it
-  is only tested.
-- **No phone is left ringing.** When `exchange.ring` returns, the callee it rang is either queued
-  for a CANCEL or has their answer kept. When the INVITE ends, each kept answer's callee is queued
-  too, except the first whose answer is the INVITE's final response. Nobody else is queued, and a
-  CANCEL is sent to its RING's address, with its branch and sender. That the queue is worked
-  through, even at a shutdown, and what happens if the logic is stopped in the middle of a ring,
-  are only tested.
+  isn't is taken as new whenever the limits and the memory check allow. The call logic is started
+  only for a request that was taken as new. That it then runs exactly once is only tested.
+- **A phone that resends gets the same answer.** A response is stored before it's sent, and each one
+  that's stored is sent, or queued if it's a hang-up's 487. A duplicate is sent the stored response,
+  and a final response never changes. The server sends no datagrams but these and its own requests.
+  That the stored response is the one that the call logic returned is only tested.
+- **A call that's hung up doesn't connect while its CANCEL is in the table.** If that CANCEL was
+  answered 200, its INVITE either has 487, which it keeps, or isn't in the table. The layer refuses
+  the call logic's 200 only if the INVITE has already ended. Before each copy of a RING, it checks
+  that the INVITE is still waiting. That a refused 200 becomes 409, and that an INVITE waits while
+  its CANCEL is being decided, are only tested. An INVITE that's dropped for lack of room doesn't
+  get its 487, and can still connect if it's resent after the CANCEL has expired.
+- **A waiting call's hang-up is never dropped for lack of room.** A new CANCEL whose INVITE is in
+  the table and still waiting is always taken, and counts toward neither limit. It does take memory.
+  A CANCEL isn't new, and hangs up nothing, if the table still holds one with its branch and sender,
+  such as one that was refused or was for an earlier call.
+- **No phone is left ringing.** When `exchange.ring` returns, either a CANCEL is queued for its
+  callee, or their answer is kept. When the INVITE ends, a CANCEL is queued for each callee whose
+  answer was kept, except the first whose answer goes to the caller. No other CANCEL is queued, and
+  each has its RING's address, branch and sender. What happens if the logic is stopped in the middle
+  of a ring is only tested.
 - **A resent request finds its entry.** An id's slot is the SipHash of its text under the table's
   key, whatever is added or removed, and an entry is found again until it's removed. That different
   ids have different texts is only tested.
 - **The key and the server's branch ids are each 16 random bytes.** The key never changes, and has
   no effect on whether a request is taken, replayed or dropped. That it's never sent or logged is
-  only tested. Nothing checks how long a reply takes.
-- **A request isn't forgotten early.** A phone's request leaves the table only once the clock has
-  moved on by `--grace` since it was marked as finished. That it's marked only when its task ends is
+  only tested. Nothing checks whether the time that a reply takes gives the key away.
+- **A request isn't forgotten early.** A phone's request leaves the table only once `--grace` has
+  passed since it was marked as finished. That it's marked when its task ends, and no sooner, is
   only tested.
-- **It then expires.** If transactions finished in the order of their times, an expiry leaves none
-  that's overdue, and one runs before each request is looked up. That order follows from a clock
-  that never goes backward, which isn't part of the proof.
+- **It then expires.** Whatever is overdue is removed before each request is looked up. This assumes
+  that requests finish in the order of their clock readings, as they do if the clock never goes
+  backward.
 - **The table keeps to its limits.** Apart from CANCELs that arrived for a waiting call, it never
   holds more of the phones' requests than `--max-transactions`, or more than `--max-per-address` for
-  one address, and takes none that the memory check refuses. Each one that leaves gives back its
-  place, if it had one. Working out a datagram's address, and that the memory check counts those
-  CANCELs and so bounds them, are only tested.
-- **An answer is the request's own.** The first final response that has the id of a waiting request
-  of the server's is its answer, and nothing else is. The id that's waited for is the one that was
-  sent, and no other request or response can change its entry. Waking the caller, and that a RING
-  stops early only for its own hang-up or a cancel of its task, are only tested.
-- **No datagram can make the parser panic.** That each one is read correctly, and passed on to the
-  table, is only tested. So the rules above start where a message reaches the table.
+  one address. Each one that leaves gives back its place, if it had one. That those CANCELs can't
+  pile up without bound rests on the memory check, and so is only tested.
+- **An answer is the request's own.** A request of the server's is answered by the first final
+  response that has its id and comes while it's waiting, from any address. No other request or
+  response can answer it or disturb it. That a RING stops early only at its own hang-up, or when its
+  task is canceled, is only tested.
+- **No datagram can make the parser panic.**
 
 ## What else is only tested
 
@@ -230,8 +234,8 @@ Each rule is followed by where its proof stops. What lies beyond that is only te
 - That a full socket buffer doesn't keep the server from hearing an answer.
 - That ids crafted for one key are spread out under another.
 - The counts, the log and the sample switchboard.
-- A full table, running short of memory, hanging up every call in either state, a flood of CANCELs,
-  and that expired transactions give their memory back, on the built program.
+- On the built program: filling the table, running short of memory, hanging up every call in both of
+  those cases, a flood of CANCELs, and that expired transactions give their memory back.
 
 ## What's checked at run time
 
