@@ -580,3 +580,29 @@ test "on a full table, a hang-up is logged and its resend is replayed, as on an 
       == ["duplicate_requests 1", "hangups 1"]
   })
 }
+
+fn later(timeline: Timeline, delay: Int) -> Timeline {
+  timeline.map(((time, datagram)) => (time + delay, datagram))
+}
+
+test "an INVITE that was hung up before it found room gets 487, and rings nobody" {
+  // A table with one place has to wait for bob's REGISTER to expire.
+  (flag, delay) = each<(Text, Int)>(("--max-per-address", 0), ("--max-transactions", 2100))
+  sends = ping(0)
+    + [(1700, invite_bob), (2100, hang_up), (3700, invite_bob)]
+    + at([3900], "REQUEST c2 ann INVITE\nbob")
+    + at([4300, 5500], invite_bob)
+    + ping(6000)
+    + ping(6100)
+  hears = pong(0)
+    + at([2100], cancel_gets("200\n"))
+    + at([3700, 4300, 5500], invite_gets("487\n"))
+    + pong(6000)
+  Case {
+    limits: [flag, "1"],
+    ann_sends: later(sends, delay),
+    ann_hears: later(hears, delay),
+    bob_hears: [],
+    counts: ["duplicate_requests 2", "dropped_requests 3", "hangups 1"],
+  }.check()
+}
