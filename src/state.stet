@@ -231,6 +231,12 @@ pub fn State.admit(
       and every anyone: Source { @has_room(anyone) == (old self).has_room(anyone) }
   }
 
+  // A caller who was told that they'd hung up isn't left resending the call, which could then ring.
+  claim if id.method == "INVITE"
+      and (old @incoming).get(Id { ..id, method: "CANCEL" })?.response?.status == 200 {
+    result is not :no_room and @incoming.get(id)?.response == Response { status: 487 }
+  }
+
   // Nothing is evicted to make room, since a duplicate of it would then reach the call logic.
   claim every other: Id {
     other == id or @incoming.get(other) == (old @incoming).get(other)
