@@ -16,14 +16,16 @@ None.
 6. **The server gives up on time.** Nothing is retransmitted after its deadline, and the caller is
    then told that the request timed out. Only a RING's deadline moves, and only once.
 7. **A call that's hung up never connects.** Once a CANCEL is answered 200, and while the table
-   holds either request, the INVITE's only final response is 487, and no further RING is begun.
+   holds either request, the INVITE's only final response is 487, and no further RING is begun. An
+   INVITE that arrives while that CANCEL is in the table gets its 487 however full the server is.
 8. **No phone is left ringing.** A callee who was rung either has their final response passed to the
    caller or is sent CANCEL, and never both, however the two phones' datagrams cross.
 9. **A caller can always hang up a call that's still waiting,** however full the server is. A new
    CANCEL whose INVITE is in the table with no final response is never dropped for lack of room,
    and counts toward neither limit.
-10. **Hang-ups are no way round the limits.** No other request is let in beyond them, and no flood
-    of CANCELs makes the server's memory grow without bound.
+10. **Hang-ups are no way round the limits.** No other request is let in beyond them or gains any
+    room, and no flood of CANCELs and their INVITEs stops the server or makes its memory grow without
+    bound.
 
 ## Other rules
 - A duplicate's body is ignored, and the replay goes to the address that the duplicate came from.
@@ -49,12 +51,15 @@ None.
 - A copy of a RING that's waiting on a full buffer at a hang-up may still go out, and the callee's
   CANCEL follows it. A copy of that CANCEL waits up to 4 s for room, even at a shutdown.
 - A RING that's passing a callee's progress on through a full buffer may time out up to 4 s late.
-- An INVITE that arrives while the call logic is deciding on its CANCEL waits for that decision.
+- An INVITE that arrives while the call logic is deciding on its CANCEL waits for that decision. If
+  there's no room for it, it's dropped, and its next resend gets the 487.
+- An INVITE that gets 487 with no room counts toward neither limit, and its CANCEL expires as usual.
+  Like a replay, that 487 doesn't wait for room in the socket's buffer.
 - Only a CANCEL that was answered 200 hangs up a later INVITE, and one that got 409 doesn't.
 - At the very moment of the deadline, a request times out and isn't retransmitted.
 - When the table is full, its address has used its share, or memory is short, a new request that
-  rule 9 doesn't cover is dropped with no reply, so that its phone resends it. An IPv6 /48 counts as
-  one address.
+  rules 7 and 9 don't cover is dropped with no reply, so that its phone resends it. An IPv6 /48
+  counts as one address.
 - Whether a CANCEL counts toward the limits is settled as it arrives. One for a waiting call never
   counts, even if it's then refused, gets 409 or outlasts its INVITE. The memory check does count it.
 - A CANCEL with the id of one that's in the table is a duplicate, and so hangs up nothing, even if

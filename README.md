@@ -53,6 +53,7 @@ container's) is in use, so leave room for all of these.
 A hang-up for a call that's still waiting is the exception. It's never dropped for lack of room, and
 counts toward neither limit, though its INVITE still does. It takes memory like any other request,
 about 10 KB while its call logic waits, and when memory is short that comes out of the other 30%.
+Nor is an INVITE dropped whose CANCEL has already got 200, since memory was kept for it then.
 
 ## Limits
 
@@ -99,8 +100,9 @@ from any address. Its body is ignored, and these responses have none:
 | Isn't in the table | 200 | 487 and rings nobody, if it arrives while that CANCEL is in the table |
 
 In the first case the CANCEL gets through however full the server is. In the other two it counts
-toward both limits, and is dropped with no reply if there's no room. An INVITE that comes after
-its CANCEL needs room too, and gets no 487 without it.
+toward both limits, and is dropped with no reply if there's no room. An INVITE that arrives while
+its CANCEL is in the table with 200 gets its 487 however full the server is, and its resends get
+that for `--grace` from then.
 
 **Telling the callee.** A callee whose final response doesn't go to the caller is sent
 `REQUEST <the RING's branch> <caller> CANCEL`. It's resent like any request, until its own
@@ -152,7 +154,7 @@ and it returns 200 for a CANCEL. This one tries a second phone if the first does
   their calls, only the memory check stops the new calls that would add to them.
 - **After a hang-up,** `exchange.ring` returns `:canceled` at once, and whatever the INVITE's logic
   reports or returns is dropped. Its other waits go on. An INVITE that was hung up before it arrived
-  is handed to your logic in that state.
+  is handed to your logic in that state, or not at all if there's no room for it.
 
 src/layer.stet drives the socket and the clock. Its rules are in state.stet, transactions.stet,
 calls.stet, table.stet, schedule.stet and quota.stet, and the format is in message.stet.
@@ -191,8 +193,8 @@ Each rule ends with any other gap that it has.
   answered 200, its INVITE either has 487, which it keeps, or isn't in the table. The layer refuses
   the call logic's 200 only if the INVITE has already ended. Before each copy of a RING, it checks
   that the INVITE is still waiting. That a refused 200 becomes 409, and that an INVITE waits while
-  its CANCEL is being decided, are only tested. An INVITE that's dropped for lack of room doesn't
-  get its 487, and can still connect if it's resent after the CANCEL has expired.
+  its CANCEL is being decided, are only tested. An INVITE that arrives while that CANCEL is in the
+  table is never dropped for lack of room: it's stored with 487, and makes no room for any other.
 - **A waiting call's hang-up is never dropped for lack of room.** A new CANCEL whose INVITE is in
   the table and still waiting is always taken, and counts toward neither limit. It does take memory.
   A CANCEL isn't new, and hangs up nothing, if the table still holds one with its branch and sender,
@@ -214,10 +216,11 @@ Each rule ends with any other gap that it has.
 - **It then expires.** Whatever is overdue is removed before each request is looked up. This assumes
   that requests finish in the order of their clock readings, as they do if the clock never goes
   backward.
-- **The table keeps to its limits.** Apart from CANCELs that arrived for a waiting call, it never
-  holds more of the phones' requests than `--max-transactions`, or more than `--max-per-address` for
-  one address. Each one that leaves gives back its place, if it had one. That those CANCELs can't
-  pile up without bound rests on the memory check, and so is only tested.
+- **The table keeps to its limits.** Apart from CANCELs that arrived for a waiting call, and
+  INVITEs that got 487 with no room, it never holds more of the phones' requests than
+  `--max-transactions`, or more than `--max-per-address` for one address. Each one that leaves gives
+  back its place, if it had one. That those two kinds can't pile up without bound rests on the
+  memory check, and so is only tested.
 - **An answer is the request's own.** A request of the server's is answered by the first final
   response that has its id and comes while it's waiting, from any address. No other request or
   response can answer it or disturb it. That a RING stops early only at its own hang-up, or when its

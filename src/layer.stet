@@ -14,6 +14,9 @@ import ./state { Shared, State }
 // A call that's ringing takes about 11 KB, or 15 KB with the largest ringing response.
 const memory_per_request = 16 << 10
 
+// The most that the table takes for an INVITE that has its 487.
+const memory_per_hung_up_invite = 600
+
 // How long a response may wait for room in the socket's buffer, and so hold up a shutdown.
 const max_response_wait = 4s
 
@@ -127,9 +130,13 @@ fn Exchange.conclude(self, response: Final) {
   }
 }
 
-// The library's check counts the table, but not the tasks that run the call logic.
+// The library's check counts the table, but not the tasks that run the call logic. Memory is also
+// kept for each CANCEL's INVITE, which has to be let in however short it is by then.
 fn has_memory_for_request() -> Bool {
-  config.has_memory_for_growth(Shared.in_progress() * memory_per_request)
+  config.has_memory_for_growth(
+    Shared.in_progress() * memory_per_request
+      + Shared.lingering_cancels() * memory_per_hung_up_invite
+  )
 }
 
 // Returns true if the request is new, and otherwise deals with it.
@@ -139,12 +146,26 @@ fn Layer.receive_request(self, phone: net.Peer, id: Id, now: MonotonicTime) -> B
 
   // All that's sent here is the stored response, to whoever asked again.
   claim before Udp.reply(_, to, bytes) {
-    last Shared.admit(id: id) returned :duplicate(some(stored))
-      and to == phone
-      and bytes == stored.encode(id)
+    last Shared.admit(id: id) returned admission and to == phone and match admission {
+      :duplicate(some(stored)) => bytes == stored.encode(id)
+      :hung_up => bytes == Response { status: 487 }.encode(id)
+      else => false
+    }
   }
 
   claim after Shared.admit(_, _, _, _) returned :duplicate(some(_)) { Udp.reply called }
+
+  // An INVITE that gets no task is still sent its 487, and its grace period starts now.
+  claim after Shared.admit(_, _, _, _) returned :hung_up {
+    Udp.reply called and Shared.finish_incoming(id) called
+  }
+
+  claim before Shared.finish_incoming(finished, at) {
+    finished == id
+      and last Shared.admit(id: id) returned :hung_up
+      and last Clock.monotonic returned reading
+      and at == reading
+  }
 
   endpoint = phone.endpoint() else panic("a UDP datagram has a sender")
   match Shared.admit(id, quota.source_of(endpoint.address), has_memory_for_request(), phone) {
@@ -154,6 +175,12 @@ fn Layer.receive_request(self, phone: net.Peer, id: Id, now: MonotonicTime) -> B
 
       // Nothing is read until this returns, so a wait here could make an answered call time out.
       if stored is some(response) { send_without_waiting(@socket, phone, response.encode(id)) }
+    }
+
+    // There may be no memory for a task, so this can't wait either.
+    :hung_up => {
+      Shared.finish_incoming(id, Clock.monotonic())
+      send_without_waiting(@socket, phone, calls.hung_up.encode(id))
     }
 
     // A refusal that isn't stored could reach the phone after a resend had been admitted, and

@@ -57,7 +57,7 @@ claim never uses State.record_sent except [layer.respond]
 
 // A grace period is measured by the clock, so nothing is expired by a time that's yet to come.
 claim before State.expire(_, now) { Clock.monotonic returned now }
-claim never uses State.finish_incoming except [layer.finish_incoming]
+claim never uses State.finish_incoming except [layer.finish_incoming, Layer.receive_request]
 
 // Only its own caller ends a request of the server's.
 claim never uses State.finish_outgoing except [Layer.request, Exchange.ring, Layer.cancel_ring]

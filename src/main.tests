@@ -606,3 +606,16 @@ test "an INVITE that was hung up before it found room gets 487, and rings nobody
     counts: ["duplicate_requests 2", "dropped_requests 3", "hangups 1"],
   }.check()
 }
+
+test "an INVITE that got 487 with no room expires on time, and so does its CANCEL" {
+  Case {
+    limits: ["--max-per-address", "1"],
+    ann_sends: [(0, hang_up), (1000, invite_bob)]
+      + ping(1900)
+      + [(2100, hang_up), (2900, invite_bob), (3100, invite_bob)],
+    ann_hears: [(0, cancel_gets("200\n")), (2100, cancel_gets("409\n"))]
+      + at([1000, 2900], invite_gets("487\n")),
+    bob_hears: [],
+    counts: ["duplicate_requests 1", "dropped_requests 2", "hangups 1"],
+  }.check()
+}

@@ -16,6 +16,7 @@ pub const notice_added = tasks.Notify.new()
 pub shared port Shared = State {
   expire,
   in_progress,
+  lingering_cancels,
   admit,
   record_sent,
   last_sent,
@@ -35,13 +36,16 @@ pub type State {
   incoming: Transactions,
   outgoing: Transactions,
   quota: Quota,
-  exempt_count: Size = 0,  // Hang-ups of waiting calls, which have no place in the quota.
+  exempt_count: Size = 0,  // Requests that a hang-up let in, which have no place in the quota.
   notices: Deque<Notice> = Deque(),
   cancels_in_progress: Size = 0,  // The server's own, which outlast their INVITEs.
 }
-  // Only a CANCEL can be exempt, and the table holds no more other requests than the limits allow.
+  // Only a CANCEL or a hung-up INVITE can be exempt, and the table holds no more other requests
+  // than the limits allow.
   claim every id: Id {
-    if @incoming.get(id) is some(known) and known.source is none { id.method == "CANCEL" }
+    if @incoming.get(id) is some(known) and known.source is none {
+      id.method == "CANCEL" or (id.method == "INVITE" and known.response?.status == 487)
+    }
   }
 
   claim @counted() <= @quota.limits.total
@@ -176,12 +180,16 @@ pub fn State.in_progress(self) -> Int {
   @quota.total + @exempt_count - @incoming.lingering_count() + @cancels_in_progress
 }
 
+// How many of the phones' CANCELs are finished, and still in the table.
+pub fn State.lingering_cancels(self) -> Size { @incoming.lingering_cancels }
+
 spec fn State.has_room(self, source: Source) -> Bool {
   @counted() < @quota.limits.total and @incoming.count_from(source) < @quota.limits.per_source
 }
 
-// A duplicate comes with the response to replay, if one has been sent.
-pub type Admission = new | duplicate(Response?) | no_room
+// A duplicate comes with the response to replay, if one has been sent. `:hung_up` is an INVITE that
+// has been given its 487 although there's no room for it, and doesn't go to the call logic.
+pub type Admission = new | duplicate(Response?) | hung_up | no_room
 
 // Whether this is an INVITE whose hang-up has overtaken it.
 fn is_overtaken(incoming: Transactions, id: Id) -> Bool {
@@ -222,6 +230,9 @@ pub fn State.admit(
         phone,
         response: if is_overtaken(old @incoming, id) { Response { status: 487 } } else { none },
       }
+    none if is_overtaken(old @incoming, id) => result is :hung_up
+      and @incoming.get(id)
+        == Transaction { source: none, phone, response: Response { status: 487 } }
     none => result is :no_room and @incoming.get(id) is none
   }
 
@@ -236,6 +247,9 @@ pub fn State.admit(
       and (old @incoming).get(Id { ..id, method: "CANCEL" })?.response?.status == 200 {
     result is not :no_room and @incoming.get(id)?.response == Response { status: 487 }
   }
+
+  // No request makes room for another.
+  claim every anyone: Source { (old self).has_room(anyone) or not @has_room(anyone) }
 
   // Nothing is evicted to make room, since a duplicate of it would then reach the call logic.
   claim every other: Id {
@@ -257,7 +271,14 @@ pub fn State.admit(
     return :new
   }
 
-  if not has_memory or not @quota.reserve(source) { return :no_room }
+  if not has_memory or not @quota.reserve(source) {
+    if not is_overtaken(@incoming, id) { return :no_room }
+    _ = @incoming.begin(id, source: none, phone: phone)
+    _ = @incoming.record(id, calls.hung_up)
+    @exempt_count += 1
+    return :hung_up
+  }
+
   _ = @incoming.begin(id, source, phone)
   if is_overtaken(@incoming, id) {
     _ = @incoming.record(id, calls.hung_up)

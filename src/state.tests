@@ -120,7 +120,12 @@ test "hang-ups that outlast their calls take no place, but the memory check sees
 }
 
 type Method = invite | cancel
-type CallStep = arrive(Method) | respond(Method, is_final: Bool) | finish(Method) | wait(Seconds)
+
+type CallStep =
+  | arrive(Method, has_memory: Bool)
+  | respond(Method, is_final: Bool)
+  | finish(Method)
+  | wait(Seconds)
 
 fn Method.id(self) -> Id {
   Id { branch: "c1", sender: "ann", method: @name.upper_ascii() }
@@ -138,11 +143,22 @@ test "hang-ups follow a plain model, through expiries and requests that come aga
   for step in steps {
     var hangs_up = false
     match step {
-      :arrive(method) => {
-        is_new = state.admit(method.id(), Address.home.source(), true, phone) is :new
-        expect is_new == not model.has(method)
-        if is_new { model[method] = Entry {} }
-        hangs_up = is_new and method is :invite and model.get(:cancel)?.status == 200
+      :arrive(method, has_memory) => {
+        admission = state.admit(method.id(), Address.home.source(), has_memory, phone)
+        is_overtaken = method is :invite and model.get(:cancel)?.status == 200
+        is_for_waiting_call = model.get(:invite) is some(invite) and invite.status < 200
+        if model.has(method) {
+          expect admission is :duplicate(_)
+        } else if has_memory or is_for_waiting_call {
+          expect admission is :new
+          model[method] = Entry {}
+          hangs_up = is_overtaken
+        } else if is_overtaken {
+          expect admission is :hung_up
+          model[method] = Entry { status: 487 }
+        } else {
+          expect admission is :no_room
+        }
       }
       :respond(method, is_final) => {
         status = if is_final { 200 } else { 180 }
@@ -175,6 +191,7 @@ test "hang-ups follow a plain model, through expiries and requests that come aga
     }
 
     expect state.take_notice() is none
+    expect state.lingering_cancels() == Int(model.get(:cancel)?.finished_at is not none)
     for method in Method.all {
       expect (state.last_sent(method.id())?.status else 0) == (model.get(method)?.status else 0)
     }

@@ -40,8 +40,10 @@ fn Transaction.has_expired(self, now: MonotonicTime) -> Bool {
 pub type Transactions {
   table: Table<Transaction>,
   lingering: Deque<Id> = Deque(),
+  pub readonly lingering_cancels: Size = 0,
   pub readonly grace: Duration,
 }
+  claim @lingering_cancels == @lingering.items().count(id => id.method == "CANCEL")
   claim every i in 0..@lingering.size { @table.get(@lingering.items()[i])?.expires is not none }
   claim every id: Id {
     @table.get(id)?.expires is none or @lingering.items().has(id)
@@ -166,6 +168,7 @@ pub fn Transactions.finish(edit self, id: Id, now: MonotonicTime) {
   if transaction.is_finished() { return }
   @table.put(id, Transaction { ..transaction, expires: now + @grace })
   @lingering.push_back(id)
+  if id.method == "CANCEL" { @lingering_cancels += 1 }
 }
 
 // Removes the transactions whose grace period is over, and returns each one's source.
@@ -186,6 +189,7 @@ pub fn Transactions.expire(edit self, now: MonotonicTime) -> List<addr.Net?> {
     oldest = @table.get(id) else panic("whatever lingers is in the table")
     if not oldest.has_expired(now) { break }
     sources.push(oldest.source)
+    if id.method == "CANCEL" { @lingering_cancels -= 1 }
     forget(edit @table, id)
     @lingering.pop_front()
   }
