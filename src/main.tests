@@ -1,7 +1,8 @@
 // These tests run the real main on a simulated network and clock.
 import fake_net
 import server/scenarios {
-  checkpoint, close, connect_to, send_sigterm, start_command, udp_connect_to, wait, write_bytes,
+  checkpoint, close, connect_to, main_host, send_sigterm, start_command, udp_connect_to, wait,
+  write_bytes,
 }
 
 with scenarios
@@ -285,6 +286,7 @@ data Case {
   ring_time: Text = "3s",
   grace: Text = "2s",
   limits: List<Text> = [],
+  stall: (Int, Int)? = none,
   ann_sends: Timeline,
   bob_sends: Timeline = [],
   ring_reply: Text? = none,
@@ -294,14 +296,34 @@ data Case {
   end: Int = 10_000,
 }
 
-fn Case.check(self) {
-  timers: List<Str> = ["--first-interval", "100ms", "--ceiling", "400ms", "--deadline", "1s"]
-  flags = timers + ["--ring-time", @ring_time, "--grace", @grace] + @limits.map(flag => flag[..])
-  with_server(flags, () => {
+// Pauses the server between two times, which are in milliseconds from now.
+fn stall_between(from: Int, until: Int) {
+  _ = tasks.sleep(from * 1ms)
+  main_host().pause((until - from) * 1ms)
+}
+
+const short_timers: List<Text> = [
+  "--first-interval", "100ms", "--ceiling", "400ms", "--deadline", "1s",
+]
+
+fn with_short_timers(flags: [Text], scenario: fn(Phone, Phone)) {
+  with_server((short_timers + flags).map(flag => flag[..]), () => {
     (ann, bob) = (Phone("127.0.0.2"), Phone("127.0.0.1"))
     expect bob.play(at([0], "REQUEST r1 bob REGISTER\n"), 10).size == 1
-    (ann_heard, bob_heard) =
-      tasks.all(() => ann.play(@ann_sends, @end), () => bob.play(@bob_sends, @end, @ring_reply))
+    scenario(ann, bob)
+  })
+}
+
+fn Case.check(self) {
+  flags: List<Text> = ["--ring-time", @ring_time, "--grace", @grace]
+  with_short_timers(flags + @limits, (ann, bob) => {
+    (ann_heard, bob_heard, _) = tasks.all(
+      () => ann.play(@ann_sends, @end),
+      () => bob.play(@bob_sends, @end, @ring_reply),
+      () => {
+        if @stall is some((from, until)) { stall_between(from, until) }
+      },
+    )
 
     // A CANCEL's 200 and its INVITE's 487 may come in either order.
     expect ann_heard.sorted() == @ann_hears.sorted()
@@ -618,4 +640,52 @@ test "an INVITE that got 487 with no room expires on time, and so does its CANCE
     bob_hears: [],
     counts: ["duplicate_requests 1", "dropped_requests 2", "hangups 1"],
   }.check()
+}
+
+test "a resend that came during a stall is replayed, even if the grace period has passed since" {
+  sends: Timeline = [(0, "first"), (500, "second"), (5000, "third")]
+  hears: Timeline = [(0, "first"), (2500, "first"), (5000, "third")]
+  Case {
+    stall: (100, 2500),
+    ann_sends: sends.map(((time, body)) => (time, "REQUEST p ann PING\n{body}")),
+    ann_hears: hears.map(((time, body)) => (time, "RESPONSE p ann PING 200\n{body}")),
+    bob_hears: [],
+    counts: ["duplicate_requests 1"],
+  }.check()
+}
+
+test "with no stall, a resend after the grace period is new, however quiet the server was" {
+  copies: Timeline = [(0, "first"), (2200, "second")]
+  Case {
+    ann_sends: copies.map(((time, body)) => (time, "REQUEST p ann PING\n{body}")),
+    ann_hears: copies.map(((time, body)) => (time, "RESPONSE p ann PING 200\n{body}")),
+    bob_hears: [],
+    counts: [],
+  }.check()
+}
+
+// Returns all that arrives within this time.
+fn Phone.listen(self, time: Duration) -> List<Text> {
+  until = Clock.monotonic() + time
+  var heard = List<Text>()
+  while @receive(until) is some(text) { heard.push(text) }
+  heard
+}
+
+test "calls that were picked up during a stall connect, even if their deadline has passed since" {
+  with_short_timers([], (ann, bob) => {
+    for n in 0..101 { ann.send("REQUEST c{n} ann INVITE\nbob") }
+    rings = bob.listen(50ms)
+    expect rings.size == 101 and ann.listen(1ms).size == 101
+    stall_between(0, 1450)
+    expect bob.listen(150ms).is_empty()
+    for ring in rings[..100] {
+      bob.send(ring.replace("REQUEST", "RESPONSE").replace("\n", " 200\n"))
+    }
+
+    endings = ann.listen(2300ms)
+    expect endings.size == 101 and endings.count(text => text.ends_with(" INVITE 200\n")) == 100
+    expect endings.count(text => text.ends_with(" INVITE 408\n")) == 1
+    expect Set.of(bob.listen(1ms)).keys() == [rings[100].replace("RING", "CANCEL")]
+  })
 }

@@ -18,6 +18,15 @@ pub fn with_server(
   memory: Setting = "400M",
   scenario: fn(net.Port) fails error.Error,
 ) {
+  with_process(flags, memory, (port, _) => scenario(port))
+}
+
+// The same, for a scenario that sends the server signals.
+pub fn with_process(
+  flags: [Text],
+  memory: Setting = "400M",
+  scenario: fn(net.Port, exec.Child) fails error.Error,
+) {
   program = Env.get("PROGRAM") else panic("PROGRAM isn't set")
   port = settings.port("PORT") else panic("PORT isn't set")
   addresses: List<Text> = ["--listen", "127.0.0.1:{port}", "--status", "127.0.0.1:{port + 1}"]
@@ -38,7 +47,7 @@ pub fn with_server(
     printed.extend(output.next() else panic("the server didn't start"))
   }
 
-  scenario(port)
+  scenario(port, server)
   check(exec.stop(server, :term, 10s) is :exited(0), "the server stops cleanly")
 }
 
