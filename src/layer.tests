@@ -45,6 +45,7 @@ fn logic(exchange: Exchange) -> Final {
   if id.method == "HASTY" { exchange.report_progress(text_response(200, "")) }
   if id.method == "ASK" { return ask_back(exchange) }
   if id.method == "HURRY" { return tasks.limit_waits(1s, () => ask_back(exchange)) }
+  if id.method == "COMPUTE" { sim.block_core(20s) }
   if id.method == "DIAL" { _ = exchange.ring(exchange.phone) }
   if id.method == "CANCEL" and id.sender == "eve" { return text_response(403, "") }
   if id.method == "STUCK" or (id.method == "INVITE" and id.branch == "stuck") {
@@ -701,5 +702,28 @@ test "call logic that mixes up provisional and final responses is answered with 
   with_layer(() => {
     id = "b1 ann {each("UNFINISHED", "HASTY")}"
     expect Phone().ask("REQUEST {id}\n") == "RESPONSE {id} 500\n"
+  })
+}
+
+type Stalls = Int where 1 <= it <= 4
+
+test "however long call logic computes, what's waiting behind it counts as having come in time" (
+  stalls: Stalls,
+  between: Burst,
+) {
+  with_layer(() => {
+    (ann, eve) = (Phone(), Phone())
+    question = ann.ask("REQUEST q ann ASK\n")
+    expect ann.ask("REQUEST g ann GO\n") == "RESPONSE g ann GO 200\nrun 1"
+    for n in 0..stalls {
+      eve.send("REQUEST c{n} eve COMPUTE\n")
+      for datagram in between { eve.send(datagram.text) }
+    }
+
+    ann.send(response_to(question, 486))
+    ann.send("REQUEST g ann GO\n")
+    _ = tasks.sleep(2m)
+    expect ann.listen().map(event => event.text).sorted()
+      == ["RESPONSE g ann GO 200\nrun 1", "RESPONSE q ann ASK 200\nanswered 486"]
   })
 }

@@ -689,3 +689,72 @@ test "calls that were picked up during a stall connect, even if their deadline h
     expect Set.of(bob.listen(1ms)).keys() == [rings[100].replace("RING", "CANCEL")]
   })
 }
+
+// Each way that a datagram can race a timer. ann's first request starts one that runs out at 1000.
+type Race = pick_up | ringing | hang_up | resend | overtaken_invite | late_hang_up
+
+// Returns what ann and bob send, with the racing datagram at `time`, and the last responses that
+// ann should then get.
+fn Race.script(self, time: Int) -> (Timeline, Timeline, List<Text>) {
+  call = at([0], invite_bob)
+  match self {
+    :pick_up => (call, at([time], ring_gets("200\n")), [invite_gets("200\n")])
+    :ringing =>
+      (call, [(time, ring_gets("180\n")), (2900, ring_gets("200\n"))], [invite_gets("200\n")])
+    :hang_up => (call + at([time], hang_up), [], [cancel_gets("200\n"), invite_gets("487\n")])
+    :resend => (
+      [(0, "REQUEST c1 ann PING\nfirst"), (time, "REQUEST c1 ann PING\nsecond")],
+      [],
+      List.filled(2, "RESPONSE c1 ann PING 200\nfirst"),
+    )
+    :overtaken_invite =>
+      ([(0, hang_up), (time, invite_bob)], [], [cancel_gets("200\n"), invite_gets("487\n")])
+    :late_hang_up => (
+      [(0, "REQUEST c1 ann INVITE\nnobody"), (time, hang_up)],
+      [],
+      [cancel_gets("409\n"), invite_gets("404\n")],
+    )
+  }
+}
+
+// What else eve may send just ahead of the racing datagram. She registers as cy, and calls herself.
+table Noise | text: Str {
+  register  | "REQUEST e1 cy REGISTER\n"
+  call      | "REQUEST e2 eve INVITE\ncy"
+  hang_up   | "REQUEST e2 eve CANCEL\n"
+  stray     | "RESPONSE e3 eve RING 200\n"
+  nonsense  | "hello"
+}
+
+type Noises = List<Noise> where it.size <= 20
+type Tenths = Int where 0 <= it <= 8
+data Stall { after: Tenths, length: Tenths }
+type Stalls = List<Stall> where it.size <= 3
+
+test "whenever the server stalls, a datagram that came in time has the effect that it would have had" (
+  race: Race,
+  sent_after: Tenths,
+  noise: Noises,
+  stalls: Stalls,
+) {
+  time = 100 + sent_after * 100
+  (ann_sends, bob_sends, endings) = race.script(time)
+  with_short_timers(["--ring-time", "3s", "--grace", "1s"], (ann, bob) => {
+    eve = Phone("127.0.0.3")
+    (heard, _, _, _) = tasks.all(
+      () => ann.play(ann_sends, 20_000),
+      () => bob.play(bob_sends, 20_000),
+      () => eve.play(noise.map(each => (time - 1, "{each.text}")), time),
+      () => {
+        _ = tasks.sleep(50ms)
+        for stall in stalls {
+          (from, length) = (stall.after * 100, (stall.length + 1) * 500)
+          stall_between(from, from + length)
+          _ = tasks.sleep((length + 1) * 1ms)
+        }
+      },
+    )
+    progress = [invite_gets("100\n"), invite_gets("180\n")]
+    expect heard.map(((_, text)) => text).filter(text => not progress.has(text)).sorted() == endings
+  })
+}
