@@ -1,7 +1,9 @@
 # Notes
 
 ## Open questions
-None.
+1. **Which gives way when a flood and slow call logic follow a stall?** Rule 11 has the server read
+   all that was waiting, and rule 12 gives it a second. Both can't hold if each request computes for
+   more than about 0.1 ms. For a deadline or an expiry that passed during a stall, rule 11 is kept.
 
 ## Rules that must always hold
 1. **No request is acted on twice.** A duplicate of a request that's still in the table never
@@ -26,6 +28,9 @@ None.
 10. **Hang-ups are no way round the limits.** No other request is let in beyond them or gains any
     room, and no flood of CANCELs and their INVITEs stops the server or makes its memory grow without
     bound.
+11. **A stall makes nothing late.** The server never times out a request whose answer waited through
+    a stall to be read, or acts twice on one that was resent in time.
+12. **A flood doesn't keep anything waiting.** It puts off no timeout or expiry by more than a second.
 
 ## Other rules
 - A duplicate's body is ignored, and the replay goes to the address that the duplicate came from.
@@ -56,7 +61,10 @@ None.
 - An INVITE that gets 487 with no room counts toward neither limit, and its CANCEL expires as usual.
   Like a replay, that 487 doesn't wait for room in the socket's buffer.
 - Only a CANCEL that was answered 200 hangs up a later INVITE, and one that got 409 doesn't.
-- At the very moment of the deadline, a request times out and isn't retransmitted.
+- At the very moment of the deadline, a request isn't retransmitted. A datagram that's waiting at
+  the very moment of a deadline or an expiry counts as having come before it.
+- A new request that waited through a stall doesn't get the room of one that expired during it.
+- A time limit that the call logic sets for itself goes by the clock alone, even after a stall.
 - When the table is full, its address has used its share, or memory is short, a new request that
   rules 7 and 9 don't cover is dropped with no reply, so that its phone resends it. An IPv6 /48
   counts as one address.

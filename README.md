@@ -72,6 +72,13 @@ Nor is an INVITE dropped whose CANCEL has already got 200, since memory was kept
   requests are then dropped, though a waiting call can still be hung up. Watch `dropped_requests`,
   and raise `--max-transactions` and the memory limit together, or lower `--max-per-address`, which
   also holds back a gateway that has many phones behind it.
+- **Call logic that computes holds up every call,** as a paused server does, since all of it runs on
+  one core. After such a stall, whatever is waiting counts as having come before any deadline or
+  expiry that passed during it, though nothing is retransmitted after its deadline. What overflows
+  the socket's buffer meanwhile is lost. On Linux that holds about 2,500 small datagrams, or about
+  250 if `net.core.rmem_max` is 208 KB, as it often is.
+- **A flood can put off a timeout or an expiry,** by less than a second. After a stall the server
+  first reads up to 4,096 datagrams, which takes longer than that if the call logic is slow.
 
 ## The protocol
 
@@ -157,7 +164,8 @@ and it returns 200 for a CANCEL. This one tries a second phone if the first does
   is handed to your logic in that state, or not at all if there's no room for it.
 
 src/layer.stet drives the socket and the clock. Its rules are in state.stet, transactions.stet,
-calls.stet, table.stet, schedule.stet and quota.stet, and the format is in message.stet.
+calls.stet, table.stet, schedule.stet, backlog.stet and quota.stet, and the format is in
+message.stet.
 
 ## What's proved
 
@@ -213,9 +221,11 @@ Each rule ends with any other gap that it has.
 - **A request isn't forgotten early.** A phone's request leaves the table only once `--grace` has
   passed since it was marked as finished. That it's marked when its task ends, and no sooner, is
   only tested.
-- **It then expires.** Whatever is overdue is removed before each request is looked up. This assumes
-  that requests finish in the order of their clock readings, as they do if the clock never goes
-  backward.
+- **It then expires.** Before each request is looked up, whatever was due by the time that the
+  server has caught up to is removed. This assumes that requests finish in the order of their clock
+  readings, as they do if the clock never goes backward. That it catches up promptly is only tested.
+- **Nothing times out or expires until the server has caught up with that time.** That catching up
+  reads everything that waited through a stall, and that it ends in a flood, are only tested.
 - **The table keeps to its limits.** Apart from CANCELs that arrived for a waiting call, and
   INVITEs that got 487 with no room, it never holds more of the phones' requests than
   `--max-transactions`, or more than `--max-per-address` for one address. Each one that leaves gives
@@ -234,11 +244,13 @@ Each rule ends with any other gap that it has.
 - Whole calls under nine kinds of call logic, while pick-ups, hang-ups and shutdowns cross.
 - That retransmissions and timeouts really come when they're due, and that the server's own requests
   linger for `--grace`.
+- Stalls at any time, around each kind of answer and resend, and timers in a flood.
 - That a full socket buffer doesn't keep the server from hearing an answer.
 - That ids crafted for one key are spread out under another.
 - The counts, the log and the sample switchboard.
 - On the built program: filling the table, running short of memory, hanging up every call in both of
-  those cases, a flood of CANCELs, and that expired transactions give their memory back.
+  those cases, floods of CANCELs and their INVITEs, pausing it, and that expired transactions give
+  their memory back.
 
 ## What's checked at run time
 

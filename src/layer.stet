@@ -4,6 +4,7 @@ import logging
 import net
 import tasks
 import server/config
+import ./backlog { Reading }
 import ./calls { Notice, Ring }
 import ./events
 import ./message { Body, Final, Id, Provisional, Request, Response, Word }
@@ -19,6 +20,9 @@ const memory_per_hung_up_invite = 600
 
 // How long a response may wait for room in the socket's buffer, and so hold up a shutdown.
 const max_response_wait = 4s
+
+// No UDP datagram is larger.
+const max_udp_size = 65_535
 
 pub data Layer { socket: net.Socket, timers: Timers }
 
@@ -197,6 +201,49 @@ fn receive_response(id: Id, response: Response, now: MonotonicTime) {
   }
 }
 
+// Removes the transactions whose grace period is over, unless a resend may be waiting to be read.
+fn expire(now: MonotonicTime) { Shared.expire(Reading.heard_until(now)) }
+
+// Reads a datagram, and returns its sender. Without a timer, a datagram that came after an expiry
+// would look like one that had waited through a stall, so this also returns when one is due.
+fn Layer.read(self, edit datagram: List<u8>) -> tasks.Next<net.Peer> {
+  // The socket only counts as empty at a time that was read before it was found to be.
+  claim before Reading.note_empty(since) {
+    last Udp.receive_now returned :empty and last Clock.monotonic returned now and since == now
+  }
+
+  claim before Clock.monotonic { Udp.receive_now never called }
+
+  if Reading.is_sweeping() and not tasks.yield_now() { return :done }
+  (now, expiry) = (Clock.monotonic(), Shared.next_expiry())
+  if expiry <= now { Reading.catch_up(expiry, now) }
+  if Reading.is_sweeping() {
+    // With a lower limit, a run of datagrams that are over it would pass for an empty socket.
+    match Udp.receive_now(@socket, edit datagram, max_udp_size) {
+      :ok(_, sender) => return :ok(sender)
+      :empty => Reading.note_empty(now)
+      :refused => {}
+      :closed => return :done
+    }
+  } else {
+    received = tasks.cancel_on_wake(
+      backlog.reader_needed,
+      () => tasks.limit_waits(
+        expiry - now,
+        () => Udp.receive(@socket, edit datagram, message.max_datagram_size),
+      ),
+    )
+
+    match received {
+      :ok(_, sender) => return :ok(sender)
+      :refused | :timed_out | :canceled => {}
+      :closed | :malformed => return :done
+    }
+  }
+
+  if tasks.is_canceled() { :done } else { :not_yet }
+}
+
 // Deals with datagrams until one is a new request. Returns `:done` if the task was canceled or the
 // socket failed.
 fn Layer.next_arrival(self) -> tasks.Next<Arrival> {
@@ -207,7 +254,9 @@ fn Layer.next_arrival(self) -> tasks.Next<Arrival> {
 
   // What's due has just been expired, so a request is never taken for a duplicate of that.
   claim before Shared.admit(_, _, _, _) {
-    last Clock.monotonic returned now and last Shared.expire(now) returned _
+    last Clock.monotonic returned now
+      and last Reading.heard_until(now) returned heard
+      and last Shared.expire(heard) returned _
   }
 
   // And none that it takes as new is left behind.
@@ -216,15 +265,16 @@ fn Layer.next_arrival(self) -> tasks.Next<Arrival> {
   var datagram = List<u8>()
   loop {
     datagram.clear()
-    phone = match Udp.receive(@socket, edit datagram, message.max_datagram_size) {
-      :ok(_, sender) => sender
-      :refused | :timed_out => return :not_yet
-      :closed | :canceled | :malformed => return :done
+    sender = @read(edit datagram)
+    if sender is :done {
+      Reading.stop()
+      return :done
     }
 
-    // Expiring before each use of the table is exact, and needs no timer.
     now = Clock.monotonic()
-    Shared.expire(now)
+    if sender is :ok(_) { Reading.note_datagram(now) }
+    expire(now)
+    :ok(phone) = sender else continue
 
     // Only requests are answered. Two servers that replied to each other's errors would never stop.
     match message.parse(datagram) {
@@ -275,7 +325,15 @@ pub fn Layer.serve(self, logic: concurrent fn(Exchange) -> Final) {
   claim before send_notice(_, notice) { Shared.take_notice returned some(notice) }
   claim before Layer.cancel_ring(_, ring) { Shared.take_notice returned some(:cancel(ring)) }
 
-  tasks.cancel_when(() => @handle_requests(logic), () => @deliver_notices())
+  // At a cancel, the pool may not call `next_arrival` again, which would note that it has stopped.
+  Reading.start()
+  tasks.cancel_when(
+    () => @handle_requests(logic),
+    () => {
+      @deliver_notices()
+      Reading.stop()
+    },
+  )
 
   // What's left is for the calls that the shutdown ended, and is only sent once.
   tasks.uncanceled(max_response_wait, () => {
@@ -346,7 +404,7 @@ fn new_id(sender: Word, method: Word) -> Id {
 
 fn begin_outgoing(id: Id) -> Outgoing {
   // The server may send many requests while it hears nothing, and they have to expire too.
-  Shared.expire(Clock.monotonic())
+  expire(Clock.monotonic())
 
   if not Shared.begin_outgoing(id) { panic("a request of the server's has a new id") }
   Outgoing { id }
@@ -553,12 +611,17 @@ fn Layer.transmit_until_answered(
         and now - previous >= @timers.interval_after(Layer.transmit.calls.size))
   }
 
-  // No wait is set to run past the next copy or the deadline.
+  // No wait is set to run past the next copy or the deadline. After that, it only waits while
+  // something that came in time may be unread.
   claim before wait_for_answer(_, time) {
     last Clock.monotonic returned now
-      and last Layer.transmit returned previous
-      and now + time <= previous + @timers.interval_after(Layer.transmit.calls.size)
-      and now + time <= deadline_in_force(@timers)
+      and if now < deadline_in_force(@timers) {
+        last Layer.transmit returned previous
+          and now + time <= previous + @timers.interval_after(Layer.transmit.calls.size)
+          and now + time <= deadline_in_force(@timers)
+      } else {
+        last Reading.heard_until returned until and until < deadline_in_force(@timers)
+      }
   }
 
   // The caller isn't told of a timeout early, or given any answer but this request's.
@@ -566,6 +629,13 @@ fn Layer.transmit_until_answered(
     Layer.transmit called
       and last Clock.monotonic returned now
       and now >= deadline_in_force(@timers)
+  }
+
+  // Nor while its answer may be waiting to be read.
+  claim if result is :timed_out {
+    last Reading.heard_until returned until
+      and until >= deadline_in_force(@timers)
+      and last Shared.answer(id) returned none
   }
 
   claim if result is :answered(response) {
@@ -598,6 +668,13 @@ fn Layer.transmit_until_answered(
         events.report(:retransmission, id, now)
       }
       :wait(time) => wait_for_answer(id, time, purpose, heard)
+      :give_up if Reading.heard_until(now) < schedule.deadline => {
+        Reading.catch_up(schedule.deadline, now)
+        tasks.cancel_on_wake(
+          backlog.sweep_ended,
+          () => wait_for_answer(id, forever, purpose, heard),
+        )
+      }
       :give_up => {
         events.report(:timeout, id, now)
         return :timed_out

@@ -269,7 +269,7 @@ test "a full table still replays and takes responses, and has room again after a
     bob.send(response_to(question, 200))
     expect bob.receive() == "RESPONSE b1 bob ASK 200\nanswered 200"
 
-    _ = tasks.sleep(grace)
+    _ = tasks.sleep(grace + 1ms)
     for id in ["b2 ann GO", "b3 ann GO"] {
       expect ann.ask("REQUEST {id}\n") == "RESPONSE {id} 200\nrun 1"
     }
@@ -705,11 +705,13 @@ test "call logic that mixes up provisional and final responses is answered with 
   })
 }
 
+// All of them together fit in a simulated socket's buffer, which holds 256 datagrams.
 type Stalls = Int where 1 <= it <= 4
+type Traffic = List<Datagram> where it.size <= 60
 
 test "however long call logic computes, what's waiting behind it counts as having come in time" (
   stalls: Stalls,
-  between: Burst,
+  between: Traffic,
 ) {
   with_layer(() => {
     (ann, eve) = (Phone(), Phone())
@@ -726,4 +728,52 @@ test "however long call logic computes, what's waiting behind it counts as havin
     expect ann.listen().map(event => event.text).sorted()
       == ["RESPONSE g ann GO 200\nrun 1", "RESPONSE q ann ASK 200\nanswered 486"]
   })
+}
+
+test "a flood of requests that compute puts off a timeout and an expiry by less than a second" {
+  server = Layer {
+    socket: net.listen_udp("127.0.0.1", server_port),
+    timers: Timers { ..timers, deadline: 1s },
+  }
+
+  (ann, eve) = (Phone(), Phone())
+  peer = ann.as_seen_by(server)
+  start = Clock.monotonic()
+  work = each(1ms, 15ms)
+  ann.send("REQUEST b1 ann GO\n")
+  with Shared = new_state(1100ms, quota.Limits { total: 10_000, per_source: 10_000 }) {
+    tasks.cancel_when(
+      () => {
+        expect server.request(peer, "server", "QUESTION") == :timed_out
+        expect 1s < Clock.monotonic() - start < 2s
+        _ = tasks.sleep(start + 2100ms - Clock.monotonic())
+        expect Shared.last_sent(Id { branch: "b1", sender: "ann", method: "GO" }) is none
+      },
+      // Each request has another sent, so the socket is never empty.
+      () => server.serve(exchange => {
+        eve.send("REQUEST b{Handled.add.calls.size} eve GO\n")
+        Handled.add(exchange.request.id)
+        sim.block_core(work)
+        Response { status: 200 }
+      }),
+    )
+  }
+}
+
+test "a request still times out once the socket has failed" {
+  server = Layer { socket: net.listen_udp("127.0.0.1", server_port), timers }
+  phone = Phone()
+  phone.send("REQUEST b1 ann ASK\n")
+  with Shared = new_state(grace, quota.Limits { total: 2, per_source: 2 }) {
+    _ = tasks.all(
+      () => server.serve(logic),
+      () => {
+        _ = tasks.sleep(1s)
+        Udp.receive.answer_next(:closed)
+        phone.send("hello")
+      },
+    )
+  }
+
+  expect phone.listen().last()?.text == "RESPONSE b1 ann ASK 200\ntimed out"
 }

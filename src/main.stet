@@ -5,6 +5,7 @@ import logging
 import net
 import serving
 import tasks
+import ./backlog { Reading }
 import ./events { Counts, Tally }
 import ./layer { Exchange, Layer }
 import ./quota { Limit, Limits }
@@ -56,8 +57,12 @@ claim never uses State.admit except [Layer.next_arrival]
 claim never uses State.record_sent except [layer.respond]
 
 // A grace period is measured by the clock, so nothing is expired by a time that's yet to come.
-claim before State.expire(_, now) { Clock.monotonic returned now }
+claim before Reading.heard_until(now) { Clock.monotonic returned now }
 claim never uses State.finish_incoming except [layer.finish_incoming, Layer.receive_request]
+
+// Nor by one before which a resend may have come that's still waiting to be read.
+claim before State.expire(_, time) { Reading.heard_until returned time }
+claim never uses Reading.note_empty except [Layer.read]
 
 // Only its own caller ends a request of the server's.
 claim never uses State.finish_outgoing except [Layer.request, Exchange.ring, Layer.cancel_ring]
@@ -69,7 +74,7 @@ claim never uses layer.send_notice except [Layer.serve]
 claim never uses Layer.cancel_ring except [Layer.serve]
 
 // Every datagram leaves through one of four functions, whose claims say what it may be.
-claim never uses Udp except [Udp.listen, Udp.receive, Udp.reply]
+claim never uses Udp except [Udp.listen, Udp.receive, Udp.receive_now, Udp.reply]
 
 claim never uses Udp.reply except [
   layer.respond,

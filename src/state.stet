@@ -3,6 +3,7 @@ must only panic explicitly
 
 import net
 import tasks
+import ./backlog
 import ./calls { Answer, Notice, Ring }
 import ./message { Id, Response }
 import ./quota { Limits, Quota, Source }
@@ -15,6 +16,7 @@ pub const notice_added = tasks.Notify.new()
 
 pub shared port Shared = State {
   expire,
+  next_expiry,
   in_progress,
   lingering_cancels,
   admit,
@@ -172,6 +174,15 @@ pub fn State.expire(edit self, now: MonotonicTime) {
   }
 
   _ = @outgoing.expire(now)
+}
+
+pub fn State.next_expiry(self) -> MonotonicTime {
+  min(@incoming.next_expiry(), @outgoing.next_expiry())
+}
+
+// Has the reader wait for the expiry of a transaction that's finishing, unless one comes earlier.
+fn announce_expiry(among: Transactions) {
+  if among.lingering_count() == 0 { backlog.reader_needed.wake_all() }
 }
 
 // How many requests need a task: the phones' that the call logic is working on, and the server's
@@ -383,6 +394,7 @@ pub fn State.finish_incoming(edit self, id: Id, now: MonotonicTime) {
     other == id or @incoming.get(other) == (old @incoming).get(other)
   }
 
+  announce_expiry(@incoming)
   @incoming.finish(id, now)
 }
 
@@ -452,6 +464,7 @@ pub fn State.finish_outgoing(edit self, id: Id, now: MonotonicTime) {
       Size.of(@cancels_in_progress - 1) else panic("it was counted as it began")
   }
 
+  announce_expiry(@outgoing)
   @outgoing.finish(id, now)
 }
 

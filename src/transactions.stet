@@ -99,6 +99,11 @@ pub fn Transactions.get(self, id: Id) -> read Transaction? { @table.get(id) }
 
 pub fn Transactions.lingering_count(self) -> Size { @lingering.size }
 
+pub fn Transactions.next_expiry(self) -> MonotonicTime {
+  oldest = @lingering.first() else return MonotonicTime.distant_future()
+  @get(oldest)?.expires else panic("whatever lingers is finished")
+}
+
 // Returns false, and changes nothing, if there's already a transaction with this id.
 pub fn Transactions.begin(
   edit self,

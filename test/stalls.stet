@@ -1,8 +1,9 @@
-// Checks that the built server loses nothing that's waiting when it's paused.
+// Checks that the built server loses nothing that's waiting when it's paused, and that a flood
+// doesn't hold up its timers.
 import exec
 import net
 import tasks
-import ./harness { Phone, check, response_to, with_process }
+import ./harness { Phone, check, response_to, with_process, with_server }
 
 // Runs `meanwhile` with the server paused, and lets it go on once `time` has passed.
 fn stall(server: exec.Child, time: Duration, meanwhile: fn()) {
@@ -44,10 +45,33 @@ fn resend_during_a_stall(port: net.Port, server: exec.Child) {
   ann = Phone(port)
   (request, reply) = ("REQUEST p ann PING\n", "RESPONSE p ann PING 200\n")
   check(ann.ask("{request}first") == "{reply}first", "the request is answered")
+
+  // A pause right after that reply could come before its grace period has started.
+  check(not ann.ask("REQUEST q ann PING\n").is_empty(), "the server has moved on")
   stall(server, 2400ms, () => ann.send("{request}second"))
   check(ann.receive(10s) == "{reply}first", "the resend is replayed")
   _ = tasks.sleep(1s)
   check(ann.ask("{request}third") == "{reply}third", "the request then expires")
+}
+
+// Other phones resend one PING as fast as they can, until ann's call has ended.
+fn time_out_in_a_flood(port: net.Port) {
+  (ann, bob) = (Phone(port, "127.0.0.2"), Phone(port))
+  bob.register("bob")
+  start = Clock.monotonic()
+  check(ann.ask("REQUEST c1 ann INVITE\nbob").ends_with(" 100\n"), "the call starts")
+  ending = tasks.cancel_when(
+    () => ann.receive(10s),
+    () => {
+      phones = List.filled_by(4, _ => Phone(port))
+      while tasks.yield_now() {
+        for phone in phones { phone.send("REQUEST p eve PING\n") }
+      }
+    },
+  )
+
+  check(ending == "RESPONSE c1 ann INVITE 408\n", "the call times out")
+  check(1s <= Clock.monotonic() - start < 2s, "that's less than a second late")
 }
 
 fn main() {
@@ -60,4 +84,5 @@ fn main() {
   }
 
   with_process(["--grace", "2s"], resend_during_a_stall)
+  with_server(["--deadline", "1s"], time_out_in_a_flood)
 }
