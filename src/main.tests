@@ -758,3 +758,33 @@ test "whenever the server stalls, a datagram that came in time has the effect th
     expect heard.map(((_, text)) => text).filter(text => not progress.has(text)).sorted() == endings
   })
 }
+
+// Starts the server on this address, checks that it serves, and returns the warnings that it
+// logged.
+fn warnings_when_listening_on(address: Str, reached_at: net.Host) -> List<Text> {
+  var warnings = List<Text>()
+  scenarios.run(main, autostart: false, () => {
+    server = start_command("--listen {address}")
+    wait(1s)
+    :ok(socket) = Udp.connect(reached_at, 5060) else panic("a test has sockets to spare")
+    expect Phone { socket }.play(ping(0), 100) == pong(0)
+    warnings = server.stderr().lines().filter_map(line => {
+      if line.contains(`"level":"warn"`) { "{line}" } else { none }
+    })
+  })
+
+  warnings
+}
+
+test "a wildcard address works, and one warning says to use the exact one" {
+  warnings = warnings_when_listening_on(each("0.0.0.0:5060", ":5060", "[::]:5060"), "127.0.0.1")
+  expect warnings.size == 1 and warnings[0].contains("--listen") and warnings[0].contains("exact")
+}
+
+test "an exact address gets no warning" {
+  expect warnings_when_listening_on("127.0.0.1:5060", "127.0.0.1").is_empty()
+}
+
+test "nor does an exact IPv6 address" {
+  expect warnings_when_listening_on("[::1]:5060", "::1").is_empty()
+}
