@@ -788,3 +788,21 @@ test "an exact address gets no warning" {
 test "nor does an exact IPv6 address" {
   expect warnings_when_listening_on("[::1]:5060", "::1").is_empty()
 }
+
+type Zeros = Int where 1 <= it <= 4
+
+test "an address gets the warning if it's a wildcard, however it's spelled" (
+  zeros: Zeros,
+  is_exact: Bool,
+) {
+  zero = "0".repeat(zeros)
+  (group, quad) = if is_exact { ("1", "127.0.0.1") } else { (zero[..], "0.0.0.0") }
+  (host, is_ipv4) = each<(Text, Bool)>(
+    ("[::{group}]", false),
+    ("[{zero}::{zero}:{group}]", false),
+    ("[{"{zero}:".repeat(7)}{group}]", false),
+    ("[::ffff:{quad}]", true),
+  )
+  warnings = warnings_when_listening_on("{host}:5060", if is_ipv4 { "127.0.0.1" } else { "::1" })
+  expect warnings.size == Int(not is_exact)
+}
