@@ -72,6 +72,11 @@ Nor is an INVITE dropped whose CANCEL has already got 200, since memory was kept
   requests are then dropped, though a waiting call can still be hung up. Watch `dropped_requests`,
   and raise `--max-transactions` and the memory limit together, or lower `--max-per-address`, which
   also holds back a gateway that has many phones behind it.
+- **On a host with several addresses, `--listen` has to be the exact one that phones send to.** On a
+  wildcard (`0.0.0.0`, `[::]` or no host), the server is only sure to remember which address its
+  latest 16,384 senders used. An earlier phone may be rung from another address, and so hear
+  nothing, while its caller gets 408. A wildcard works on a host with one address, and the server
+  logs a warning as it starts on any.
 - **Call logic that computes holds up every call,** as a paused server does, since all of it runs on
   one core. After such a stall, whatever is waiting counts as having come before any deadline or
   expiry that passed during it, though nothing is retransmitted after its deadline. What overflows

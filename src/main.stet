@@ -1,4 +1,5 @@
 // Runs the sample switchboard on the transaction layer.
+import addr
 import cli
 import error
 import logging
@@ -111,11 +112,21 @@ fn main() {
       Shared = layer.new_state(options.grace, options.limits()),
       Counts = Tally {},
       Phones = Directory() {
+    warn_if_wildcard(options.listen.host)
     _ = tasks.all(
       () => serve_until_told_to_stop(server),
       () => {
         if options.status is some(address) { status.serve(address) }
       },
+    )
+  }
+}
+
+// The runtime only remembers which address its latest senders wrote to (`stet doc Udp.reply`).
+fn warn_if_wildcard(host: Str) {
+  if host.is_empty() or addr.parse(host)?.scope() == :unspecified {
+    logging.warn(
+      "on a host with several addresses, --listen should be the exact one that phones send to"
     )
   }
 }
