@@ -806,3 +806,15 @@ test "an address gets the warning if it's a wildcard, however it's spelled" (
   warnings = warnings_when_listening_on("{host}:5060", if is_ipv4 { "127.0.0.1" } else { "::1" })
   expect warnings.size == Int(not is_exact)
 }
+
+test "on port 0, the server prints the port that it got" {
+  scenarios.run(main, autostart: false, () => {
+    server = start_command("--listen 127.0.0.1:0")
+    wait(1s)
+    port = server.stdout().trim().strip_prefix("listening on 127.0.0.1:")?.to_int()
+      else panic("it prints its address")
+    expect port != 0
+    :ok(socket) = Udp.connect("127.0.0.1", net.Port(port)) else panic("a test has sockets to spare")
+    expect Phone { socket }.play(ping(0), 100) == pong(0)
+  })
+}
