@@ -30,6 +30,8 @@ Then read the counts, which the status port sends to any TCP client:
     dropped_requests 0
     hangups 0
 
+With port 0 in `--listen` or `--status`, the system picks a port, and the server prints it.
+
 `hangups` counts the CANCELs that were answered 200. The same events are logged to standard error as
 JSON. `LOG_LEVEL=warn` leaves out duplicates, retransmissions and hang-ups.
 
@@ -81,7 +83,7 @@ Nor is an INVITE dropped whose CANCEL has already got 200, since memory was kept
   one core. After such a stall, whatever is waiting counts as having come before any deadline or
   expiry that passed during it, though nothing is retransmitted after its deadline. What overflows
   the socket's buffer meanwhile is lost. On Linux that holds about 2,500 small datagrams, or about
-  250 if `net.core.rmem_max` is 208 KB, as it often is.
+  500 if `net.core.rmem_max` is 208 KB, as it often is. On port 0 it's the system's default size.
 - **A flood can put off a timeout or an expiry,** by less than a second. After a stall the server
   first reads up to 4,096 datagrams, which takes longer than that if the call logic is slow.
 

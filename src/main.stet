@@ -107,7 +107,8 @@ fn main() {
     timers: options.timers(),
   }
 
-  Console.line("listening on {options.listen}")
+  port = net.LocalPort.of_socket(server.socket) else panic("a UDP socket has a port")
+  Console.line("listening on {options.listen.line_with_port(port)}")
   with Log = logging.JsonLogger.new(min_level: log_level),
       Shared = layer.new_state(options.grace, options.limits()),
       Counts = Tally {},
