@@ -12,6 +12,24 @@ pub fn check(is_true: Bool, expectation: Str) {
   if not is_true { panic("expected that {expectation}") }
 }
 
+pub fn start(flags: [Text], memory: Setting, errors: exec.Stdio) -> (net.Port, exec.Child) {
+  program = Env.get("PROGRAM") else panic("PROGRAM isn't set")
+  port = settings.port("PORT") else panic("PORT isn't set")
+  addresses: List<Text> = ["--listen", "127.0.0.1:{port}", "--status", "127.0.0.1:{port + 1}"]
+  options = exec.Start {
+    output: :pipe,
+    error: errors,
+    settings: [
+      exec.EnvVar { name: "STET_MEMORY", value: memory },
+      exec.EnvVar { name: "LOG_LEVEL", value: "error" },
+    ],
+  }
+
+  :started(server) = exec.start(exec.any_program(program, addresses + flags), options)
+    else panic("the server didn't start")
+  (port, server)
+}
+
 // Starts the server, runs `scenario` on its port, and stops it. The counts are on the next port.
 pub fn with_server(
   flags: [Text],
@@ -27,20 +45,7 @@ pub fn with_process(
   memory: Setting = "400M",
   scenario: fn(net.Port, exec.Child) fails error.Error,
 ) {
-  program = Env.get("PROGRAM") else panic("PROGRAM isn't set")
-  port = settings.port("PORT") else panic("PORT isn't set")
-  addresses: List<Text> = ["--listen", "127.0.0.1:{port}", "--status", "127.0.0.1:{port + 1}"]
-  start = exec.Start {
-    output: :pipe,
-    error: :inherit,
-    settings: [
-      exec.EnvVar { name: "STET_MEMORY", value: memory },
-      exec.EnvVar { name: "LOG_LEVEL", value: "error" },
-    ],
-  }
-
-  :started(server) = exec.start(exec.any_program(program, addresses + flags), start)
-    else panic("the server didn't start")
+  (port, server) = start(flags, memory, :inherit)
   output = Exec.stream(server, :output) else panic("the output is a pipe")
   var printed = List<u8>()
   while not printed.contains("status on") {

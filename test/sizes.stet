@@ -1,0 +1,81 @@
+// Checks that the built server can be sized: it refuses a table that doesn't fit, and README.md's
+// figures give a memory limit that's enough.
+import exec
+import net
+import ./harness { Phone, check, read_count, response_to, with_server }
+
+// Returns false if the server starts, and otherwise checks that it failed as for any bad option.
+fn is_refused(places: Int, memory: Setting) -> Bool {
+  (_, server) = harness.start(["--max-transactions", "{places}"], memory, :pipe)
+  output = Exec.stream(server, :output) else panic("the output is a pipe")
+  errors = Exec.stream(server, :error) else panic("the log is a pipe")
+  if output.next() is not none {
+    _ = exec.stop(server, :kill, 10s)
+    return false
+  }
+
+  var logged = List<u8>()
+  while errors.next() is some(bytes) { logged.extend(bytes) }
+  check(logged.contains("--max-transactions"), "it names the option")
+  check(Exec.wait(server) is :exited(2), "it exits with 2")
+  true
+}
+
+fn answer_a_ping(port: net.Port) {
+  check(read_count(port, "dropped_requests") == 0, "the status port answers")
+  check(Phone(port).ask("REQUEST p ann PING\n") == "RESPONSE p ann PING 200\n", "it serves")
+}
+
+type Load = ringing | hung_up
+
+// The callee answers no CANCEL. If `is_largest`, the calls have the largest ids and bodies, and he
+// says that each is ringing.
+fn make_10_000_calls(port: net.Port, load: Load, is_largest: Bool) {
+  (ann, bob) = (Phone(port, "127.0.0.2"), Phone(port))
+  bob.register("bob")
+  body = if is_largest { " ".repeat(1197) } else { "" }
+  for n in 0..10_000 {
+    call = if is_largest { "{n.zero_pad(64)} {"s".repeat(64)}" } else { "c{n} ann" }
+    reply = ann.ask("REQUEST {call} INVITE\nbob{body}")
+    check(reply == "RESPONSE {call} INVITE 100\n", "no call is dropped")
+    if is_largest {
+      bob.send(response_to(bob.receive(10s), "180\n{body}"))
+      check(ann.receive(10s) == "RESPONSE {call} INVITE 180\n{body}", "each call rings")
+    }
+
+    if load is :hung_up {
+      replies: List<Text> = [ann.ask("REQUEST {call} CANCEL\n{body}"), ann.receive(10s)]
+      check(
+        replies.sorted() == ["RESPONSE {call} CANCEL 200\n", "RESPONSE {call} INVITE 487\n"],
+        "each call is hung up",
+      )
+      if is_largest {
+        check(bob.receive(10s).ends_with(" CANCEL\n"), "the callee is told")
+      }
+    }
+  }
+
+  check(read_count(port, "dropped_requests") == 0, "nothing is dropped")
+}
+
+fn check_load(load: Load, memory: Setting) {
+  flags: List<Text> = ["--deadline", "60s", "--grace", "60s"]
+  with_server(flags, memory, port => make_10_000_calls(port, load, false))
+
+  // With no resends, each request that bob gets is for the latest call.
+  no_resends: List<Text> = ["--first-interval", "1h", "--ceiling", "1h"]
+  with_server(flags + no_resends, memory, port => make_10_000_calls(port, load, true))
+}
+
+fn main() {
+  for places in [4_000_000, 10_000_000, 100_000_000] {
+    check(is_refused(places, "256M"), "a table that's too large is refused")
+  }
+
+  with_server(["--max-transactions", "3000000"], memory: "256M", answer_a_ping)
+  with_server([], memory: "16M", answer_a_ping)
+
+  // These limits are enough by README.md's figures.
+  check_load(:ringing, "300M")
+  check_load(:hung_up, "256M")
+}
