@@ -4,6 +4,8 @@ import exec
 import net
 import ./harness { Phone, check, read_count, response_to, with_server }
 
+const memory_limits: List<Setting> = ["16M", "23M", "32M", "100M", "256M"]
+
 // Returns false if the server starts, and otherwise checks that it failed as for any bad option.
 fn is_refused(places: Int, memory: Setting) -> Bool {
   (_, server) = harness.start(["--max-transactions", "{places}"], memory, :pipe)
@@ -22,8 +24,25 @@ fn is_refused(places: Int, memory: Setting) -> Bool {
 }
 
 fn answer_a_ping(port: net.Port) {
-  check(read_count(port, "dropped_requests") == 0, "the status port answers")
   check(Phone(port).ask("REQUEST p ann PING\n") == "RESPONSE p ann PING 200\n", "it serves")
+  check(read_count(port, "dropped_requests") == 0, "the status port answers")
+}
+
+// Whatever the sizes, a server that starts can serve. This searches for the largest table that
+// isn't refused, and tries each one on the way.
+fn serve_or_refuse(memory: Setting) {
+  var fits = 1, too_large = 100_000_000
+  while too_large - fits > 1 {
+    places = (fits + too_large) / 2
+    if is_refused(places, memory) {
+      too_large = places
+    } else {
+      with_server(["--max-transactions", "{places}"], memory, answer_a_ping)
+      fits = places
+    }
+  }
+
+  check(fits > 100_000, "a large table is allowed")
 }
 
 type Load = ringing | hung_up
@@ -68,6 +87,7 @@ fn check_load(load: Load, memory: Setting) {
 }
 
 fn main() {
+  for memory in memory_limits { serve_or_refuse(memory) }
   for places in [4_000_000, 10_000_000, 100_000_000] {
     check(is_refused(places, "256M"), "a table that's too large is refused")
   }
