@@ -46,16 +46,34 @@ JSON. `LOG_LEVEL=warn` leaves out duplicates, retransmissions and hang-ups.
 | `--max-per-address` | 10000 | The most of those from one address |
 
 A request keeps its place through its grace period, so the defaults allow about 3,000 new requests
-a second, and 300 from one address. A finished one takes up to 2 KB, or 4 KB if it rang a phone. A
-ringing call takes 11 to 15 KB, and a CANCEL that a callee hasn't answered yet about 5 KB. Besides
-those, the empty table takes 48 bytes for each of `--max-transactions`, and the sample's directory
-up to 30 MB. New requests are dropped once 70% of the memory limit (`STET_MEMORY`, or the
-container's) is in use, so leave room for all of these.
+a second, and 300 from one address.
 
-A hang-up for a call that's still waiting is the exception. It's never dropped for lack of room, and
-counts toward neither limit, though its INVITE still does. It takes memory like any other request,
-about 10 KB while its call logic waits, and when memory is short that comes out of the other 30%.
-Nor is an INVITE dropped whose CANCEL has already got 200, since memory was kept for it then.
+## Choosing a memory limit
+
+New requests are dropped once 70% of the memory limit (`STET_MEMORY`, or the container's) is in use
+or set aside. So add up what the server will hold at its busiest, and **multiply by 1.5.** These
+figures are for the largest ids and bodies. Resident memory is lower, so don't go by that.
+
+| What it holds | Counts as |
+|-|-|
+| The empty table | 48 bytes for each of `--max-transactions` |
+| The program, and the sample's directory when that's full | 35 MB |
+| A ringing call | 30 KB |
+| A call that was hung up or timed out, until its callee answers the CANCEL or `--deadline` passes | 25 KB |
+| Any other finished request, for `--grace` | 2 KB, or 4 KB if it rang a phone |
+
+With the default table, the first two come to 40 MB. So `STET_MEMORY=510M` is enough for 10,000
+ringing calls, and `STET_MEMORY=435M` for 10,000 that were hung up and whose callee is silent. For
+call logic of your own, count each request that it's working on as a ringing call, and add whatever
+it stores or holds while it waits.
+
+If the empty table would leave no memory for requests, the server refuses to start, and exits with 2.
+
+Two requests are never dropped for lack of room, and need no place under either limit:
+
+- **A hang-up for a call that's still waiting.** It takes memory like any other request, about 10 KB
+  while its call logic waits, and when memory is short that comes out of the other 30%.
+- **An INVITE whose CANCEL has already got 200.** Its memory was set aside with that CANCEL.
 
 ## Limits
 
@@ -70,7 +88,7 @@ Nor is an INVITE dropped whose CANCEL has already got 200, since memory was kept
   read the counts. Listen on a private network, a VPN or behind a firewall, and keep `--status` on
   the loopback address.
 - **A few addresses can use up the server.** By default, ten can fill the table, and with a memory
-  limit of 256 MB or less, one address's ringing calls can use up the memory. Other phones' new
+  limit of 300 MB or less, one address's ringing calls can use up the memory. Other phones' new
   requests are then dropped, though a waiting call can still be hung up. Watch `dropped_requests`,
   and raise `--max-transactions` and the memory limit together, or lower `--max-per-address`, which
   also holds back a gateway that has many phones behind it.
@@ -257,7 +275,7 @@ Each rule ends with any other gap that it has.
 - The counts, the log and the sample switchboard.
 - On the built program: filling the table, running short of memory, hanging up every call in both of
   those cases, floods of CANCELs and their INVITEs, pausing it, and that expired transactions give
-  their memory back.
+  their memory back. Also the two memory limits above, and that a server which starts can serve.
 
 ## What's checked at run time
 

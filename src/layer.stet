@@ -18,6 +18,12 @@ const memory_per_request = 16 << 10
 // The most that the table takes for an INVITE that has its 487.
 const memory_per_hung_up_invite = 600
 
+// The empty table has a bucket in each direction for each place.
+const memory_per_place = 48
+
+// What the status port, the log and the first requests take once the table has been made.
+const memory_to_start = 512 << 10
+
 // How long a response may wait for room in the socket's buffer, and so hold up a shutdown.
 const max_response_wait = 4s
 
@@ -48,6 +54,11 @@ pub type Exchange {
   pub readonly request: Request,
   pub readonly phone: net.Peer,
   pub readonly layer: read Layer,
+}
+
+// Whether there's memory to make an empty table with this many places, and then to serve.
+pub fn has_memory_to_start(places_to_add: Int) -> Bool {
+  config.has_memory_for_growth(places_to_add * memory_per_place + memory_to_start)
 }
 
 // Returns the value to provide `Shared` with.

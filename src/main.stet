@@ -97,11 +97,22 @@ fn Options.limits(self) -> Limits {
   Limits { total: @max_transactions, per_source: @max_per_address }
 }
 
+// The first check avoids making a table that's far too large. The second sees what it really took.
+fn Options.new_state(self) -> State {
+  if layer.has_memory_to_start(@max_transactions) {
+    empty = layer.new_state(@grace, @limits())
+    if layer.has_memory_to_start(0) { return empty }
+  }
+
+  fail cli.invalid("switchboard", "--max-transactions is too large for the memory limit")
+}
+
 // The exit code is 2 for a bad option, and 1 for any other failure.
 fn main() {
   options = cli.read<Options>("switchboard")
   log_level = logging.level_setting("LOG_LEVEL") else :info
   _serving = serving.begin()
+  empty = options.new_state()
   server = Layer {
     socket: net.listen_udp(options.listen.host, options.listen.port),
     timers: options.timers(),
@@ -110,7 +121,7 @@ fn main() {
   port = net.LocalPort.of_socket(server.socket) else panic("a UDP socket has a port")
   Console.line("listening on {options.listen.line_with_port(port)}")
   with Log = logging.JsonLogger.new(min_level: log_level),
-      Shared = layer.new_state(options.grace, options.limits()),
+      Shared = take empty,
       Counts = Tally {},
       Phones = Directory() {
     warn_if_wildcard(options.listen.host)

@@ -95,7 +95,7 @@ fn main() {
   with_server(["--max-transactions", "3000000"], memory: "256M", answer_a_ping)
   with_server([], memory: "16M", answer_a_ping)
 
-  // These limits are enough by README.md's figures.
-  check_load(:ringing, "300M")
-  check_load(:hung_up, "256M")
+  // These are the limits that README.md gives.
+  check_load(:ringing, "510M")
+  check_load(:hung_up, "435M")
 }
