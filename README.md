@@ -116,6 +116,7 @@ and one from 200 to 699 is final.
 
 A phone resends its request until it gets a final response. A copy that arrives more than `--grace`
 after that response was first sent counts as a new request, so a phone has to give up before then.
+A phone never uses a branch for a second call.
 
 **Ringing.** For an INVITE, the server sends the callee `REQUEST <new branch> <caller> RING`, and
 resends it until there's a final response. A response of 101 to 199 goes to the caller, unless it's
@@ -123,7 +124,8 @@ what they were last told, and if several come at once, earlier ones may be skipp
 the RING's deadline to `--ring-time` after its first copy, if that's later. A 100 is ignored.
 
 **Hanging up.** `REQUEST <branch> <sender> CANCEL` hangs up the INVITE with that branch and sender,
-from any address. Its body is ignored, and these responses have none:
+from any address. A CANCEL never ends a call that has connected, even if it gets 200, as it does once
+the INVITE has expired. Its body is ignored, and these responses have none:
 
 | If the INVITE | The CANCEL gets | The INVITE gets |
 |-|-|-|
