@@ -26,11 +26,12 @@
    CANCEL whose INVITE is in the table with no final response is never dropped for lack of room,
    and counts toward neither limit.
 10. **Hang-ups are no way round the limits.** No other request is let in beyond them or gains any
-    room, and no flood of CANCELs and their INVITEs stops the server or makes its memory grow without
-    bound.
+    room, and no flood of CANCELs and their INVITEs stops the server or makes its memory grow
+    without bound.
 11. **A stall makes nothing late.** The server never times out a request whose answer waited through
     a stall to be read, or acts twice on one that was resent in time.
-12. **A flood doesn't keep anything waiting.** It puts off no timeout or expiry by more than a second.
+12. **A flood doesn't keep anything waiting.** It puts off no timeout or expiry by more than a
+    second.
 
 ## Other rules
 - A duplicate's body is ignored, and the replay goes to the address that the duplicate came from.
@@ -69,7 +70,8 @@
   rules 7 and 9 don't cover is dropped with no reply, so that its phone resends it. An IPv6 /48
   counts as one address.
 - Whether a CANCEL counts toward the limits is settled as it arrives. One for a waiting call never
-  counts, even if it's then refused, gets 409 or outlasts its INVITE. The memory check does count it.
+  counts, even if it's then refused, gets 409 or outlasts its INVITE. The memory check does count
+  it.
 - A CANCEL with the id of one that's in the table is a duplicate, and so hangs up nothing, even if
   the first was refused or was for an earlier INVITE with that branch.
 - At most 1,000 events of each kind are logged in a second. The counts include them all.

@@ -67,7 +67,7 @@ ringing calls, and `STET_MEMORY=435M` for 10,000 that were hung up and whose cal
 call logic of your own, count each request that it's working on as a ringing call, and add whatever
 it stores or holds while it waits.
 
-If the empty table would leave no memory for requests, the server refuses to start, and exits with 2.
+If the empty table would leave no memory for requests, the server exits with 2 as it starts.
 
 Two requests are never dropped for lack of room, and need no place under either limit:
 
@@ -111,8 +111,8 @@ Two requests are never dropped for lack of room, and need no place under either 
     RESPONSE <branch> <sender> <method> <status>\n<body>
 
 The branch, sender and method are each 1 to 64 printable ASCII characters, with no spaces, and a
-response repeats its request's. A body is up to 1,200 bytes. A status from 100 to 199 is provisional,
-and one from 200 to 699 is final.
+response repeats its request's. A body is up to 1,200 bytes. A status from 100 to 199 is
+provisional, and one from 200 to 699 is final.
 
 A phone resends its request until it gets a final response. A copy that arrives more than `--grace`
 after that response was first sent counts as a new request, so a phone has to give up before then.
@@ -124,8 +124,8 @@ what they were last told, and if several come at once, earlier ones may be skipp
 the RING's deadline to `--ring-time` after its first copy, if that's later. A 100 is ignored.
 
 **Hanging up.** `REQUEST <branch> <sender> CANCEL` hangs up the INVITE with that branch and sender,
-from any address. A CANCEL never ends a call that has connected, even if it gets 200, as it does once
-the INVITE has expired. Its body is ignored, and these responses have none:
+from any address. A CANCEL never ends a call that has connected, even if it gets 200, as it does
+once the INVITE has expired. Its body is ignored, and these responses have none:
 
 | If the INVITE | The CANCEL gets | The INVITE gets |
 |-|-|-|
