@@ -1,23 +1,18 @@
 // Whole calls under the kinds of call logic that a team might write, while the phones' datagrams
 // cross. These tests only look at what the phones hear.
-import fake_net
 import sim
-import system { FakeLog }
 import tasks
 import ./events { Counts }
-import ./layer { Exchange, Layer, Outcome }
+import ./layer { Exchange, Outcome, new_layer, table_of }
 import ./message { Final }
-import ./quota { Limits }
+import ./quota
 import ./schedule { Timers }
 import ./state { Shared }
+import ./tests/phones { Phone }
 
-const server_port: net.Port = 5060
+with layer
+
 const timers = Timers { first_interval: 100ms, ceiling: 400ms, deadline: 400ms, ring_time: 600ms }
-
-with fake_net.Network = fake_net.new_fake_network(fake_net.no_faults),
-  Udp = fake_net.FakeUdp {},
-  Log = FakeLog.new(),
-  Counts = events.Tally {}
 
 type Logic =
   | relay
@@ -85,27 +80,15 @@ data Story {
 
 data Heard { at_ms: Int, message: message.Message }
 
-type Phone { socket: net.Socket, peer: net.Peer }
-
-fn Phone.new(server: Layer) -> Phone {
-  :ok(socket) = Udp.connect("127.0.0.1", server_port) else panic("a test has sockets to spare")
-  _ = Udp.write(socket, "hello")
-  var datagram = List<u8>()
-  :ok(_, peer) = Udp.receive(server.socket, edit datagram, 100) else panic("nothing is lost here")
-  Phone { socket, peer }
-}
-
 fn Phone.send_after(self, time: Tenths?, datagram: [u8]) {
   tenths = time else return
   if tenths > 0 { _ = tasks.sleep(tenths * 100ms) }
-  _ = Udp.write(@socket, datagram)
+  @send(datagram)
 }
 
 // Returns none after a long silence.
 fn Phone.hear(self, start: MonotonicTime) -> Heard? {
-  var datagram = List<u8>()
-  :ok(_, _) =
-    tasks.limit_waits(5s, () => Udp.receive(@socket, edit datagram, 2000)) else return none
+  datagram = try @receive_by(Clock.monotonic() + 5s)
   Heard {
     at_ms: (Clock.monotonic() - start).ms(),
     message: message.parse(datagram) else panic("the server's datagrams are well formed"),
@@ -136,11 +119,12 @@ fn Callee.play(self, phone: Phone, name: Str, start: MonotonicTime) -> List<Hear
 
 // Returns what ann, bob and cy hear. A shutdown comes after ann's INVITE has arrived.
 fn Story.play(self, places: quota.Limit = 2) -> (List<Heard>, List<Heard>, List<Heard>) {
-  server = Layer { socket: net.listen_udp("127.0.0.1", server_port), timers }
-  (ann, bob, cy) = (Phone(server), Phone(server), Phone(server))
+  server = new_layer(timers)
+  (ann, bob, cy) = (Phone(), Phone(), Phone())
+  (to_bob, to_cy) = (bob.as_seen_by(server.socket), cy.as_seen_by(server.socket))
   start = Clock.monotonic()
   run_time = @stop_at.map(tenths => (@invite_at + tenths + 1) * 100ms) else 5s
-  with Shared = layer.new_state(10s, Limits { total: places, per_source: places }) {
+  with Shared = table_of(places, 10s) {
     (ann_heard, bob_heard, cy_heard, _, _, _) = tasks.all(
       () => ann.hear_all(start),
       () => @bob.play(bob, "bob", start),
@@ -148,9 +132,7 @@ fn Story.play(self, places: quota.Limit = 2) -> (List<Heard>, List<Heard>, List<
       () => ann.send_after(@invite_at, "REQUEST c1 ann INVITE\n"),
       () => ann.send_after(@cancel_at, "REQUEST c1 ann CANCEL\n"),
       () => tasks.limit_waits(run_time, () => server.serve(exchange => {
-        if exchange.request.id.method == "INVITE" {
-          return @logic.invite(exchange, bob.peer, cy.peer)
-        }
+        if exchange.request.id.method == "INVITE" { return @logic.invite(exchange, to_bob, to_cy) }
 
         if @cancel_takes > 0 { _ = tasks.sleep(@cancel_takes * 100ms) }
         Response { status: 200, body: copy "this isn't sent".bytes }
@@ -259,9 +241,12 @@ test "call logic can try a second phone, and the first is told as soon as it's g
 }
 
 test "of two callees who give the same answer, only one is connected" {
-  server = Layer { socket: net.listen_udp("127.0.0.1", server_port), timers }
+  server = new_layer(timers)
   answers = ["b1", "b2", "b3"].map(branch => Answer {
-    ring: Ring { id: Id { branch, sender: "ann", method: "RING" }, callee: Phone(server).peer },
+    ring: Ring {
+      id: Id { branch, sender: "ann", method: "RING" },
+      callee: Phone().as_seen_by(server.socket),
+    },
     response: Response { status: if branch == "b1" { 486 } else { 200 } },
   })
 

@@ -1,27 +1,23 @@
 // These tests run the layer on a simulated network and clock, under call logic of their own.
 import addr
-import fake_net
 import sim
-import system { FakeLog }
 import test_peers { Event }
 import ./events { Counts }
+import ./tests/phones { Phone, response_to, server_port }
 
-const server_port: net.Port = 5060
+with layer
+
 const grace = 32s
 const timers = Timers { first_interval: 500ms, ceiling: 4s, deadline: 15s, ring_time: 1m }
 
-// Every request that has reached the call logic.
-shared port Handled = Journal { add, times }
-type Journal { ids: List<Id> = [] }
+pub fn new_layer(layer_timers: Timers = timers) -> Layer {
+  Layer { socket: net.listen_udp("127.0.0.1", server_port), timers: layer_timers }
+}
 
-fn Journal.add(edit self, id: Id) { @ids.push(id) }
-fn Journal.times(self, id: Id) -> Int { @ids.count(each => each == id) }
-
-with fake_net.Network = fake_net.new_fake_network(fake_net.no_faults),
-  Udp = fake_net.FakeUdp {},
-  Handled = Journal {},
-  Log = FakeLog.new(),
-  Counts = events.Tally {}
+// Returns the value to provide `Shared` with. One address may take all of its places.
+pub fn table_of(places: quota.Limit, table_grace: Duration = grace) -> State {
+  new_state(table_grace, quota.Limits { total: places, per_source: places })
+}
 
 fn text_response(status: message.Status, text: Str) -> Response {
   Response { status, body: copy text.bytes }
@@ -65,30 +61,8 @@ fn logic(exchange: Exchange) -> Final {
 }
 
 fn with_layer(limits: quota.Limits = quota.Limits { total: 100, per_source: 100 }, scenario: fn()) {
-  server = Layer { socket: net.listen_udp("127.0.0.1", server_port), timers }
+  server = new_layer()
   with Shared = new_state(grace, limits) { tasks.cancel_when(scenario, () => server.serve(logic)) }
-}
-
-type Phone { socket: net.Socket }
-
-fn Phone.new(address: Str = "192.0.2.1") -> Phone {
-  fake_net.at(address)
-  :ok(socket) = Udp.connect("127.0.0.1", server_port) else panic("a test has sockets to spare")
-  Phone { socket }
-}
-
-fn Phone.send(self, datagram: [u8]) { _ = Udp.write(@socket, datagram) }
-
-// Returns the next datagram, or "" if none arrives within the time limit.
-fn Phone.receive(self, limit: Duration = 10ms) -> Text {
-  var datagram = List<u8>()
-  _ = tasks.limit_waits(limit, () => Udp.receive(@socket, edit datagram, 2000))
-  datagram.utf8_lossy()
-}
-
-fn Phone.ask(self, datagram: Str) -> Text {
-  @send(datagram)
-  @receive()
 }
 
 test "a duplicate gets the stored response, whatever its body and its address" {
@@ -100,7 +74,7 @@ test "a duplicate gets the stored response, whatever its body and its address" {
     expect phone.receive() == ""
   })
 
-  expect Handled.add.calls.size == 1
+  expect Handled.size() == 1
 }
 
 test "a request that differs in any one word is new" {
@@ -111,7 +85,7 @@ test "a request that differs in any one word is new" {
     }
   })
 
-  expect Handled.add.calls.size == 6
+  expect Handled.size() == 6
 }
 
 test "while the call logic works, a duplicate gets the last response that was sent, if any" {
@@ -124,7 +98,7 @@ test "while the call logic works, a duplicate gets the last response that was se
     }
   })
 
-  expect Handled.add.calls.size == 1
+  expect Handled.size() == 1
 }
 
 test "a panic in the call logic is answered with 500, and isn't run again" {
@@ -138,7 +112,7 @@ test "a panic in the call logic is answered with 500, and isn't run again" {
     expect phone.ask("REQUEST b2 ann GO\n") == "RESPONSE b2 ann GO 200\nrun 1"
   })
 
-  expect Handled.add.calls.size == 2
+  expect Handled.size() == 2
 }
 
 test "a finished transaction expires after the grace period, which duplicates don't extend" {
@@ -162,23 +136,6 @@ test "the grace period doesn't start until the call logic has finished" {
     _ = tasks.sleep(grace - 10ms)
     expect phone.ask("REQUEST b1 ann STUCK\n") == "RESPONSE b1 ann STUCK 200\nrun 1"
   })
-}
-
-// Returns a phone's response to one of the server's requests.
-fn response_to(datagram: Str, status: message.Status) -> List<u8> {
-  some(:request(request)) = message.parse(datagram) else panic("that isn't a request")
-  Response { status }.encode(request.id)
-}
-
-// Returns each datagram that arrives, with its time, until a minute passes without one.
-fn Phone.listen(self) -> List<Event> {
-  start = Clock.monotonic()
-  var arrivals = List<Event>()
-  loop {
-    text = @receive(1m)
-    if text.is_empty() { return arrivals }
-    arrivals.push(Event { at_ms: (Clock.monotonic() - start).ms(), text })
-  }
 }
 
 test "a request with no final response is resent on time, and then its caller hears it timed out" {
@@ -256,7 +213,7 @@ test "an address that floods the server leaves room for others" {
     expect ann.ask("REQUEST b1 ann GO\n") == "RESPONSE b1 ann GO 200\nrun 1"
   })
 
-  expect Handled.add.calls.size == 3 and Counts.total(:dropped_request) == 9
+  expect Handled.size() == 3 and Counts.total(:dropped_request) == 9
 }
 
 test "a full table still replays and takes responses, and has room again after an expiry" {
@@ -277,8 +234,8 @@ test "a full table still replays and takes responses, and has room again after a
 }
 
 test "a request whose task ends without responding is answered with 500, and gives its place back" {
-  server = Layer { socket: net.listen_udp("127.0.0.1", server_port), timers }
-  with Shared = new_state(grace, quota.Limits { total: 1, per_source: 1 }) {
+  server = new_layer()
+  with Shared = table_of(1) {
     phone = Phone()
     phone.send("REQUEST b1 ann GO\n")
     {
@@ -321,11 +278,11 @@ test "a phone hears each response that's stored, whatever cancels the call logic
   shutdown_after: Seconds,
 ) {
   sim.allow_panics(1)
-  server = Layer { socket: net.listen_udp("127.0.0.1", server_port), timers }
+  server = new_layer()
   phone = Phone()
-  peer = phone.as_seen_by(server)
+  peer = phone.as_seen_by(server.socket)
   phone.send("REQUEST b1 ann GO\n")
-  with Shared = new_state(grace, quota.Limits { total: 1, per_source: 1 }) {
+  with Shared = table_of(1) {
     tasks.limit_waits(
       shutdown_after * 1s + 10ms,
       () => server.serve(exchange => run_stages(exchange, stages, panics)),
@@ -340,13 +297,6 @@ test "a phone hears each response that's stored, whatever cancels the call logic
 
     expect phone.listen().map(event => event.text) == [ending.encode(id).utf8_lossy()]
   }
-}
-
-fn Phone.as_seen_by(self, server: Layer) -> net.Peer {
-  @send("hello")
-  var datagram = List<u8>()
-  :ok(_, peer) = Udp.receive(server.socket, edit datagram, 100) else panic("nothing is lost here")
-  peer
 }
 
 // A socket whose buffer is full for a while, so that a send has to wait for room.
@@ -375,16 +325,11 @@ FullBuffer is Udp {
 // Sends a request with a deadline of 5 s to a silent phone. Returns the milliseconds at which its
 // copies arrive, and the one at which it times out.
 fn timetable_with_full_buffer(from: Duration, until: Duration) -> (List<Int>, Int) {
-  server = Layer {
-    socket: net.listen_udp("127.0.0.1", server_port),
-    timers: Timers { ..timers, deadline: 5s },
-  }
-
+  server = new_layer(Timers { ..timers, deadline: 5s })
   phone = Phone()
-  peer = phone.as_seen_by(server)
+  peer = phone.as_seen_by(server.socket)
   start = Clock.monotonic()
-  with Shared = new_state(grace, quota.Limits { total: 1, per_source: 1 }),
-      Udp = FullBuffer { from: start + from, until: start + until } {
+  with Shared = table_of(1), Udp = FullBuffer { from: start + from, until: start + until } {
     tasks.all(
       () => phone.listen().map(event => event.at_ms),
       () => {
@@ -430,16 +375,11 @@ fn outcome_with_full_buffer(
   earlier: [(Duration, Text)],
   answer_at: Duration,
 ) -> Outcome {
-  server = Layer {
-    socket: net.listen_udp("127.0.0.1", server_port),
-    timers: Timers { ..timers, deadline: 5s },
-  }
-
+  server = new_layer(Timers { ..timers, deadline: 5s })
   phone = Phone()
-  peer = phone.as_seen_by(server)
+  peer = phone.as_seen_by(server.socket)
   start = Clock.monotonic()
-  with Shared = new_state(grace, quota.Limits { total: 100, per_source: 100 }),
-      Udp = FullBuffer { from: start + from, until: start + until } {
+  with Shared = table_of(100), Udp = FullBuffer { from: start + from, until: start + until } {
     tasks.cancel_when(
       () => server.request(peer, "server", "QUESTION"),
       () => {
@@ -499,16 +439,11 @@ fn call_with_full_buffer(
   stop_at: Duration,
   first_interval: Duration = 10s,
 ) -> (List<Text>, List<Text>, Int) {
-  server = Layer {
-    socket: net.listen_udp("127.0.0.1", server_port),
-    timers: Timers { ..timers, first_interval, ceiling: 10s },
-  }
-
+  server = new_layer(Timers { ..timers, first_interval, ceiling: 10s })
   (ann, bob) = (Phone(), Phone())
-  callee = bob.as_seen_by(server)
+  callee = bob.as_seen_by(server.socket)
   start = Clock.monotonic()
-  with Shared = new_state(grace, quota.Limits { total: 2, per_source: 2 }),
-      Udp = FullBuffer { from: start + 400ms, until: start + until } {
+  with Shared = table_of(2), Udp = FullBuffer { from: start + 400ms, until: start + until } {
     (stopped_at, _) = tasks.all(
       () => {
         tasks.limit_waits(stop_at, () => server.serve(exchange => {
@@ -558,10 +493,10 @@ test "a shutdown ends even if the buffer stays full" {
 }
 
 test "the server's own requests expire even if no datagram arrives" {
-  server = Layer { socket: net.listen_udp("127.0.0.1", server_port), timers }
+  server = new_layer()
   phone = Phone()
-  peer = phone.as_seen_by(server)
-  with Shared = new_state(grace, quota.Limits { total: 1, per_source: 1 }) {
+  peer = phone.as_seen_by(server.socket)
+  with Shared = table_of(1) {
     expect server.request(peer, "server", "QUESTION") == :timed_out
     some(:request(first)) = message.parse(phone.receive()) else panic("that isn't a request")
     expect not Shared.begin_outgoing(first.id)
@@ -650,7 +585,7 @@ test "call logic can refuse a hang-up on a full server, and is asked again after
         expect phone.ask("REQUEST stuck eve CANCEL\n") == "RESPONSE stuck eve CANCEL 403\n"
       }
 
-      expect Handled.add.calls.size == 1 + asked
+      expect Handled.size() == 1 + asked
       _ = tasks.sleep(grace)
       expect phone.ask("REQUEST b1 eve GO\n") == ""
     }
@@ -679,7 +614,7 @@ test "of many phones' CANCELs at once, a full server takes just one for each wai
       == ["RESPONSE stuck ann INVITE 487\n", "RESPONSE stuck bob INVITE 487\n"]
   })
 
-  expect Handled.add.calls.size == 4 and Counts.total(:hangup) == 2
+  expect Handled.size() == 4 and Counts.total(:hangup) == 2
   expect Counts.total(:duplicate_request) == 4 and Counts.total(:dropped_request) == 6
 }
 
@@ -694,7 +629,7 @@ test "a hang-up and the INVITE that it overtook each reach the call logic once" 
     expect phone.listen().is_empty()
   })
 
-  expect Handled.add.calls.size == 2 and Counts.total(:hangup) == 1
+  expect Handled.size() == 2 and Counts.total(:hangup) == 1
 }
 
 test "call logic that mixes up provisional and final responses is answered with 500" {
@@ -731,17 +666,13 @@ test "however long call logic computes, what's waiting behind it counts as havin
 }
 
 test "a flood of requests that compute puts off a timeout and an expiry by less than a second" {
-  server = Layer {
-    socket: net.listen_udp("127.0.0.1", server_port),
-    timers: Timers { ..timers, deadline: 1s },
-  }
-
+  server = new_layer(Timers { ..timers, deadline: 1s })
   (ann, eve) = (Phone(), Phone())
-  peer = ann.as_seen_by(server)
+  peer = ann.as_seen_by(server.socket)
   start = Clock.monotonic()
   work = each(1ms, 15ms)
   ann.send("REQUEST b1 ann GO\n")
-  with Shared = new_state(1100ms, quota.Limits { total: 10_000, per_source: 10_000 }) {
+  with Shared = table_of(10_000, 1100ms) {
     tasks.cancel_when(
       () => {
         expect server.request(peer, "server", "QUESTION") == :timed_out
@@ -751,7 +682,7 @@ test "a flood of requests that compute puts off a timeout and an expiry by less 
       },
       // Each request has another sent, so the socket is never empty.
       () => server.serve(exchange => {
-        eve.send("REQUEST b{Handled.add.calls.size} eve GO\n")
+        eve.send("REQUEST b{Handled.size()} eve GO\n")
         Handled.add(exchange.request.id)
         sim.block_core(work)
         Response { status: 200 }
@@ -761,10 +692,10 @@ test "a flood of requests that compute puts off a timeout and an expiry by less 
 }
 
 test "a request still times out once the socket has failed" {
-  server = Layer { socket: net.listen_udp("127.0.0.1", server_port), timers }
+  server = new_layer()
   phone = Phone()
   phone.send("REQUEST b1 ann ASK\n")
-  with Shared = new_state(grace, quota.Limits { total: 2, per_source: 2 }) {
+  with Shared = table_of(2) {
     _ = tasks.all(
       () => server.serve(logic),
       () => {

@@ -1,16 +1,14 @@
 // Several phones use the layer at once, over a network that loses, repeats and reorders datagrams.
 import fake_net
-import net
 import sim
 import tasks
 import ./events { Counts }
-import ./layer { Exchange, Layer }
+import ./layer { Exchange, Handled, Journal, new_layer, table_of }
 import ./message { Final, Id, Request, Response }
-import ./quota { Limits }
 import ./schedule { Timers }
 import ./state { Shared }
+import ./tests/phones { server_port }
 
-const server_port: net.Port = 5060
 const timers = Timers { first_interval: 500ms, ceiling: 2s, deadline: 6s, ring_time: 1m }
 
 // The grace period outlasts a phone's resends, as it has to.
@@ -24,19 +22,6 @@ const lossy = fake_net.Faults {
   max_datagram_delay_ms: 600,
 }
 
-// The requests that have reached the call logic, in order.
-shared port Handled = Journal { add, times, has_no_repeats }
-type Journal { ids: List<Id> = [] }
-
-// Returns a serial number.
-fn Journal.add(edit self, id: Id) -> Int {
-  @ids.push(id)
-  @ids.size
-}
-
-fn Journal.times(self, id: Id) -> Int { @ids.count(each => each == id) }
-fn Journal.has_no_repeats(self) -> Bool { Set.of(@ids).size == @ids.size }
-
 with fake_net.Network = fake_net.new_fake_network(lossy),
   Udp = fake_net.FakeUdp {},
   Handled = Journal {},
@@ -44,7 +29,8 @@ with fake_net.Network = fake_net.new_fake_network(lossy),
 
 // Asks the phone something before it answers. No two runs give the same response.
 fn logic(exchange: Exchange) -> Final {
-  serial = Handled.add(exchange.request.id)
+  Handled.add(exchange.request.id)
+  serial = Handled.size()
   exchange.report_progress(Response { status: 100 })
   status = match exchange.layer.request(exchange.phone, "server", "QUESTION") {
     :answered(response) => response.status
@@ -100,8 +86,8 @@ fn Script.play(self) -> List<Response> {
 
 // Plays every script at once, and checks at each step that no request has been handled twice.
 fn play_all(faults: [sim.FaultKind]) -> List<List<Response>> {
-  server = Layer { socket: net.listen_udp("127.0.0.1", server_port), timers }
-  with Shared = layer.new_state(grace, Limits { total: 3, per_source: 3 }) {
+  server = new_layer(timers)
+  with Shared = table_of(3, grace) {
     always(
       () => Handled.has_no_repeats(),
       () => simulate(

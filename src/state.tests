@@ -1,17 +1,10 @@
 import addr
 import fake_net
+import ./tests/phones { Phone, server_port }
 
 with fake_net.Network = fake_net.new_fake_network(fake_net.no_faults), Udp = fake_net.FakeUdp {}
 
-// Only a datagram can make a Peer.
-fn some_peer() -> net.Peer {
-  :ok(server) = Udp.listen(net.any_host("127.0.0.1"), 5060) else panic("the port is free")
-  :ok(phone) = Udp.connect("127.0.0.1", 5060) else panic("a test has sockets to spare")
-  _ = Udp.write(phone, "hello")
-  var datagram = List<u8>()
-  :ok(_, peer) = Udp.receive(server, edit datagram, 100) else panic("nothing is lost here")
-  peer
-}
+fn some_peer() -> net.Peer { Phone().as_seen_by(net.listen_udp("127.0.0.1", server_port)) }
 
 table Name | branch: Str | method: Str {
   a        | "a"         | "GO"
