@@ -1,48 +1,39 @@
 // These tests run the real main on a simulated network and clock.
-import fake_net
 import server/scenarios {
-  checkpoint, close, connect_to, main_host, send_sigterm, start_command, udp_connect_to, wait,
-  write_bytes,
+  checkpoint, close, connect_to, main_host, send_sigterm, start_command, wait, write_bytes,
 }
+import ./tests/phones { Phone, Timeline, at, later, server_port }
 
 with scenarios
 
-// Starts the server, with a UDP socket for each of three phones.
-fn with_server(flags: [Str] = [], scenario: fn()) {
-  scenarios.run(
-    main,
-    settings: ["--listen", "127.0.0.1:8090", "--status", "127.0.0.1:9100"] + flags,
-    () => {
-      for phone in ["ann", "bob", "eve"] { udp_connect_to(phone, 8090) }
-      scenario()
-    },
-  )
-}
-
-// Sends a datagram, unless it's empty, and returns the next one that arrives within the time limit.
-fn send(phone: Str, datagram: Str, limit: Duration = 50ms) -> Text {
-  write_bytes(phone, datagram, limit).bytes().utf8_lossy()
+// Starts the server, and gives the scenario three phones: ann, bob and eve.
+fn with_server(flags: [Text] = [], scenario: fn(Phone, Phone, Phone)) {
+  addresses: List<Text> = ["--listen", "127.0.0.1:{server_port}", "--status", "127.0.0.1:9100"]
+  settings = addresses + flags
+  scenarios.run(main, settings: settings.map(setting => setting[..]), () => {
+    scenario(Phone("127.0.0.2"), Phone("127.0.0.1"), Phone("127.0.0.3"))
+  })
 }
 
 test "a request gets the call logic's response" {
-  with_server(() => {
-    expect send("ann", "REQUEST b1 ann PING\nhello") == "RESPONSE b1 ann PING 200\nhello"
-    expect send("ann", "REQUEST b2 ann DANCE\n") == "RESPONSE b2 ann DANCE 501\n"
+  with_server((ann, _, _) => {
+    expect ann.replies_to("REQUEST b1 ann PING\nhello") == ["RESPONSE b1 ann PING 200\nhello"]
+    expect ann.replies_to("REQUEST b2 ann DANCE\n") == ["RESPONSE b2 ann DANCE 501\n"]
   })
 }
 
 test "a datagram that isn't a request gets no reply" {
-  with_server(() => {
-    expect send("eve", "hello") == ""
-    expect send("eve", "RESPONSE b1 ann PING 200\n") == ""
-    expect send("eve", "REQUEST b1 eve PING\n{"x".repeat(2000)}") == ""
-    expect send("eve", "REQUEST b1 eve PING\n") == "RESPONSE b1 eve PING 200\n"
+  with_server((_, _, eve) => {
+    expect eve.replies_to("hello") == []
+    expect eve.replies_to("RESPONSE b1 ann PING 200\n") == []
+    expect eve.replies_to("REQUEST b1 eve PING\n{"x".repeat(2000)}") == []
+    expect eve.replies_to("REQUEST b1 eve PING\n") == ["RESPONSE b1 eve PING 200\n"]
   })
 }
 
 test "SIGTERM stops the server cleanly, even while a phone is ringing" {
-  with_server(() => {
-    _ = ring_bob()
+  with_server((ann, bob, _) => {
+    _ = ring_bob(ann, bob)
     since = checkpoint()
     send_sigterm()
     expect since.exit_codes() == [0] and checkpoint().at - since.at < 1000
@@ -50,106 +41,92 @@ test "SIGTERM stops the server cleanly, even while a phone is ringing" {
 }
 
 test "both phones of a call that's ringing are told when the server stops" {
-  with_server(() => {
-    branch = ring_bob()
+  with_server((ann, bob, _) => {
+    branch = ring_bob(ann, bob)
     send_sigterm()
-    expect receive("ann") == "RESPONSE c1 ann INVITE 503\n"
-    expect receive("bob") == "REQUEST {branch} ann CANCEL\n" and receive("bob", 1m) == ""
+    expect ann.listen_for(100ms) == ["RESPONSE c1 ann INVITE 503\n"]
+    expect bob.listen_for(1m) == ["REQUEST {branch} ann CANCEL\n"]
   })
 }
 
 test "--grace sets how long a response is replayed" {
-  with_server(["--grace", "5s"], () => {
-    expect send("ann", "REQUEST b1 ann PING\nfirst") == "RESPONSE b1 ann PING 200\nfirst"
-    wait(4s)
-    expect send("ann", "REQUEST b1 ann PING\nsecond") == "RESPONSE b1 ann PING 200\nfirst"
-    wait(1s)
-    expect send("ann", "REQUEST b1 ann PING\nthird") == "RESPONSE b1 ann PING 200\nthird"
-  })
+  with_server(["--grace", "5s"], (ann, _, _) => expect_replays_until(ann, 5000))
 }
 
 test "without --grace, a response is replayed for 32 seconds" {
-  with_server(() => {
-    expect send("ann", "REQUEST b1 ann PING\nfirst") == "RESPONSE b1 ann PING 200\nfirst"
-    wait(31_500ms)
-    expect send("ann", "REQUEST b1 ann PING\nsecond") == "RESPONSE b1 ann PING 200\nfirst"
-    wait(500ms)
-    expect send("ann", "REQUEST b1 ann PING\nthird") == "RESPONSE b1 ann PING 200\nthird"
-  })
+  with_server((ann, _, _) => expect_replays_until(ann, 32_000))
 }
 
-// Sends four new requests from an address, and returns how many of them are answered. It has a
-// socket of its own, since all of a scene's are at 127.0.0.1.
-fn count_admitted(address: Str) -> Int {
-  fake_net.at(address)
-  :ok(socket) = Udp.connect("127.0.0.1", 8090) else panic("a test has sockets to spare")
-  var answered = 0
-  for n in 0..4 {
-    _ = Udp.write(socket, "REQUEST b{n} {address} PING\n")
-    var reply = List<u8>()
-    if tasks.limit_waits(50ms, () => Udp.receive(socket, edit reply, 2000)) is :ok(_, _) {
-      answered += 1
-    }
-  }
+// Resends a PING just before this many milliseconds have passed, and again just after.
+fn expect_replays_until(ann: Phone, time: Int) {
+  sends: Timeline = [(0, "first"), (time - 1, "second"), (time + 1, "third")]
+  hears: Timeline = [(0, "first"), (time - 1, "first"), (time + 1, "third")]
+  expect ann.play(ping_with(sends), time + 100) == pong_with(hears)
+}
 
-  answered
+// Copies of one PING, and its responses, each with a body.
+fn ping_with(bodies: Timeline) -> Timeline {
+  bodies.map(((time, body)) => (time, "REQUEST p ann PING\n{body}"))
+}
+
+fn pong_with(bodies: Timeline) -> Timeline {
+  bodies.map(((time, body)) => (time, "RESPONSE p ann PING 200\n{body}"))
+}
+
+// Sends four new requests from an address, and returns how many of them are answered.
+fn count_admitted(address: Str) -> Int {
+  phone = Phone(address)
+  List.filled_by(4, n => phone.ask("REQUEST b{n} {address} PING\n")).count(reply => reply != "")
 }
 
 test "--max-per-address limits each address, and --max-transactions all of them together" {
-  with_server(["--max-transactions", "5", "--max-per-address", "2"], () => {
+  with_server(["--max-transactions", "5", "--max-per-address", "2"], (_, _, _) => {
     expect List.filled_by(4, n => count_admitted("127.0.0.{n + 2}")) == [2, 2, 1, 0]
   })
 }
 
-fn receive(phone: Str, limit: Duration = 50ms) -> Text { send(phone, "", limit) }
-
 // Has ann call bob, and returns the branch id of the RING that bob gets.
-fn ring_bob() -> Text {
-  expect send("bob", "REQUEST r1 bob REGISTER\n") == "RESPONSE r1 bob REGISTER 200\n"
-  expect send("ann", "REQUEST c1 ann INVITE\nbob") == "RESPONSE c1 ann INVITE 100\n"
-  ["REQUEST", branch, "ann", "RING\n"] = receive("bob").split(' ').list()[..] else panic("no RING")
+fn ring_bob(ann: Phone, bob: Phone) -> Text {
+  expect bob.replies_to("REQUEST r1 bob REGISTER\n") == ["RESPONSE r1 bob REGISTER 200\n"]
+  expect ann.replies_to(invite_bob) == [invite_gets("100\n")]
+  [ring] = bob.listen_for(1ms)[..] else panic("not one datagram")
+  ["REQUEST", branch, "ann", "RING\n"] = ring.split(' ').list()[..] else panic("no RING")
   branch
 }
 
 test "a call rings once, however often its INVITE is resent" {
-  with_server(() => {
-    branch = ring_bob()
-    expect send("ann", "REQUEST c1 ann INVITE\nbob") == "RESPONSE c1 ann INVITE 100\n"
-    expect send("bob", "RESPONSE {branch} ann RING 200\nhi") == ""
-    expect receive("ann") == "RESPONSE c1 ann INVITE 200\nhi"
-    expect send("ann", "REQUEST c1 ann INVITE\nbob") == "RESPONSE c1 ann INVITE 200\nhi"
-    expect receive("bob", 1m) == ""
+  with_server((ann, bob, _) => {
+    branch = ring_bob(ann, bob)
+    expect ann.replies_to("REQUEST c1 ann INVITE\nbob") == ["RESPONSE c1 ann INVITE 100\n"]
+    expect bob.replies_to("RESPONSE {branch} ann RING 200\nhi") == []
+    expect ann.listen_for(100ms) == ["RESPONSE c1 ann INVITE 200\nhi"]
+    expect ann.replies_to("REQUEST c1 ann INVITE\nbob") == ["RESPONSE c1 ann INVITE 200\nhi"]
+    expect bob.listen_for(1m) == []
   })
 }
 
 test "a call to a phone that never answers ends with 408, by the timers that the flags set" {
-  with_server(["--first-interval", "1s", "--ceiling", "3s", "--deadline", "10s"], () => {
-    start = checkpoint().at
-    ring = "REQUEST {ring_bob()} ann RING\n"
-    for second in [1, 3, 6, 9] {
-      expect receive("bob", 5s) == ring and (checkpoint().at - start) / 1000 == second
-    }
-
-    expect receive("ann", 5s) == "RESPONSE c1 ann INVITE 408\n"
-    expect (checkpoint().at - start) / 1000 == 10
-    for _ in 0..5 { expect receive("bob", 5s) == ring.replace("RING", "CANCEL") }
-    expect receive("bob", 1m) == ""
-  })
+  copies = [0, 1000, 3000, 6000, 9000]
+  Case {
+    timers: ["--first-interval", "1s", "--ceiling", "3s", "--deadline", "10s"],
+    ann_sends: at([0], invite_bob),
+    ann_hears: [(0, invite_gets("100\n")), (10_000, invite_gets("408\n"))],
+    bob_hears: at(copies, ring_request) + later(at(copies, cancel_request), 10_000),
+    counts: ["retransmissions 8", "timeouts 2"],
+    end: 90_000,
+  }.check()
 }
 
 test "without flags, a request is resent after 500 ms, then at most 4 s apart, for 32 s" {
-  with_server(() => {
-    start = checkpoint().at
-    ring = "REQUEST {ring_bob()} ann RING\n"
-    for half_seconds in [1, 3, 7, 15, 23, 31, 39, 47, 55, 63] {
-      expect receive("bob", 5s) == ring and (checkpoint().at - start) / 500 == half_seconds
-    }
-
-    expect receive("ann", 5s) == "RESPONSE c1 ann INVITE 408\n"
-    expect (checkpoint().at - start) / 500 == 64
-    for _ in 0..11 { expect receive("bob", 5s) == ring.replace("RING", "CANCEL") }
-    expect receive("bob", 1m) == ""
-  })
+  copies = [0, 500, 1500, 3500, 7500, 11_500, 15_500, 19_500, 23_500, 27_500, 31_500]
+  Case {
+    timers: [],
+    ann_sends: at([0], invite_bob),
+    ann_hears: [(0, invite_gets("100\n")), (32_000, invite_gets("408\n"))],
+    bob_hears: at(copies, ring_request) + later(at(copies, cancel_request), 32_000),
+    counts: ["retransmissions 20", "timeouts 2"],
+    end: 130_000,
+  }.check()
 }
 
 test "the defaults are the ones that README.md lists" {
@@ -162,9 +139,9 @@ test "the defaults are the ones that README.md lists" {
 }
 
 test "a call to nobody is refused" {
-  with_server(() => {
-    expect send("ann", "REQUEST c1 ann INVITE\nbob") == "RESPONSE c1 ann INVITE 404\n"
-    expect send("ann", "REQUEST c2 ann INVITE\n") == "RESPONSE c2 ann INVITE 400\n"
+  with_server((ann, _, _) => {
+    expect ann.replies_to("REQUEST c1 ann INVITE\nbob") == ["RESPONSE c1 ann INVITE 404\n"]
+    expect ann.replies_to("REQUEST c2 ann INVITE\n") == ["RESPONSE c2 ann INVITE 400\n"]
   })
 }
 
@@ -177,7 +154,7 @@ test "timers that make no sense are refused" {
       "--ring-time 0s",
       "--grace 0s",
     )
-    expect start_command("--listen 127.0.0.1:8090 {flags}").wait_for_exit(1s) == 2
+    expect start_command("--listen 127.0.0.1:{server_port} {flags}").wait_for_exit(1s) == 2
   })
 }
 
@@ -189,16 +166,18 @@ fn read_counts() -> List<Text> {
   reply.bytes().utf8_lossy().lines().map(line => "{line}")
 }
 
+fn nonzero_counts() -> List<Text> { read_counts().filter(line => not line.ends_with(" 0")) }
+
 test "operators can read the counts, and each event is logged without its body" {
-  with_server(["--deadline", "4s", "--ring-time", "4s"], () => {
+  with_server(["--deadline", "4s", "--ring-time", "4s"], (ann, bob, eve) => {
     since = checkpoint()
     expect read_counts().all(line => line.ends_with(" 0"))
 
-    branch = ring_bob()
-    for _ in 0..4 { _ = send("eve", "REQUEST b1 eve PING\nprivate") }
-    for _ in 0..3 { _ = send("bob", "RESPONSE {branch} ann RING 180\n") }
-    while receive("bob", 5s).ends_with(" RING\n") {}
-    _ = send("bob", "RESPONSE {branch} ann CANCEL 200\n")
+    branch = ring_bob(ann, bob)
+    for _ in 0..4 { eve.send("REQUEST b1 eve PING\nprivate") }
+    for _ in 0..3 { bob.send("RESPONSE {branch} ann RING 180\n") }
+    while bob.receive(5s).ends_with(" RING\n") {}
+    bob.send("RESPONSE {branch} ann CANCEL 200\n")
     wait(5s)
     expect read_counts() == [
       "duplicate_requests 3",
@@ -222,10 +201,10 @@ test "operators can read the counts, and each event is logged without its body" 
 }
 
 test "a repeated response is absorbed until its transaction expires" {
-  with_server(["--grace", "5s"], () => {
-    answer = "RESPONSE {ring_bob()} ann RING 200\n"
+  with_server(["--grace", "5s"], (ann, bob, _) => {
+    answer = "RESPONSE {ring_bob(ann, bob)} ann RING 200\n"
     for _ in 0..3 {
-      expect send("bob", answer) == ""
+      expect bob.replies_to(answer) == []
       wait(3s)
     }
 
@@ -233,58 +212,10 @@ test "a repeated response is absorbed until its transaction expires" {
   })
 }
 
-// The tests below are timed to the millisecond, so their phones have sockets of their own.
-type Phone { socket: net.Socket }
-
-fn Phone.new(address: Str) -> Phone {
-  fake_net.at(address)
-  :ok(socket) = Udp.connect("127.0.0.1", 8090) else panic("a test has sockets to spare")
-  Phone { socket }
-}
-
-fn Phone.send(self, datagram: Str) { _ = Udp.write(@socket, datagram) }
-
-// Returns the next datagram, or none if that time comes first.
-fn Phone.receive(self, until: MonotonicTime) -> Text? {
-  var datagram = List<u8>()
-  :ok(_, _) = tasks.limit_waits(
-    until - Clock.monotonic(),
-    () => Udp.receive(@socket, edit datagram, 2000),
-  ) else return none
-  datagram.utf8_lossy()
-}
-
-// Datagrams, each with its time in milliseconds. In them, <B> stands for the branch of the RING.
-type Timeline = List<(Int, Text)>
-
-fn at(times: [Int], datagram: Str) -> Timeline { times.map(time => (time, "{datagram}")) }
-
-// Sends each datagram of `script` at its time, and `ring_reply` for each RING if that's given.
-// Returns what the phone heard.
-fn Phone.play(self, script: Timeline, end: Int, ring_reply: Str? = none) -> Timeline {
-  start = Clock.monotonic()
-  var heard = Timeline(), branch: Text = "<B>"
-  for (time, datagram) in script + [(end, "")] {
-    while @receive(start + time * 1ms) is some(text) {
-      if text.split(' ').list()[..] is ["REQUEST", first, "ann", "RING\n"] {
-        if branch == "<B>" { branch = first }
-        if ring_reply is some(reply) { @send(reply.replace("<B>", branch)) }
-      }
-
-      heard.push(((Clock.monotonic() - start).ms(), text.replace(branch, "<B>")))
-    }
-
-    if not datagram.is_empty() { @send(datagram.replace("<B>", branch)) }
-  }
-
-  heard
-}
-
-// Starts a server with short timers, where bob has registered. Has ann and bob each play a script,
-// and checks all that they hear and then the counts. Any count that isn't listed has to be 0.
+// Starts a server where bob has registered. Has ann and bob each play a script, and checks all that
+// they hear and then the counts. Any count that isn't listed has to be 0.
 data Case {
-  ring_time: Text = "3s",
-  grace: Text = "2s",
+  timers: List<Text> = short_timers(),
   limits: List<Text> = [],
   stall: (Int, Int)? = none,
   ann_sends: Timeline,
@@ -302,21 +233,24 @@ fn stall_between(from: Int, until: Int) {
   main_host().pause((until - from) * 1ms)
 }
 
-const short_timers: List<Text> = [
+const short_resends: List<Text> = [
   "--first-interval", "100ms", "--ceiling", "400ms", "--deadline", "1s",
 ]
 
-fn with_short_timers(flags: [Text], scenario: fn(Phone, Phone)) {
-  with_server((short_timers + flags).map(flag => flag[..]), () => {
-    (ann, bob) = (Phone("127.0.0.2"), Phone("127.0.0.1"))
-    expect bob.play(at([0], "REQUEST r1 bob REGISTER\n"), 10).size == 1
-    scenario(ann, bob)
+fn short_timers(ring_time: Text = "3s", grace: Text = "2s") -> List<Text> {
+  short_resends + ["--ring-time", ring_time, "--grace", grace]
+}
+
+fn with_bob_registered(flags: [Text], scenario: fn(Phone, Phone, Phone)) {
+  with_server(flags, (ann, bob, eve) => {
+    expect bob.play(at([0], "REQUEST r1 bob REGISTER\n"), 10)
+      == at([0], "RESPONSE r1 bob REGISTER 200\n")
+    scenario(ann, bob, eve)
   })
 }
 
 fn Case.check(self) {
-  flags: List<Text> = ["--ring-time", @ring_time, "--grace", @grace]
-  with_short_timers(flags + @limits, (ann, bob) => {
+  with_bob_registered(@timers + @limits, (ann, bob, _) => {
     (ann_heard, bob_heard, _) = tasks.all(
       () => ann.play(@ann_sends, @end),
       () => bob.play(@bob_sends, @end, @ring_reply),
@@ -328,7 +262,7 @@ fn Case.check(self) {
     // A CANCEL's 200 and its INVITE's 487 may come in either order.
     expect ann_heard.sorted() == @ann_hears.sorted()
     expect bob_heard == @bob_hears
-    expect read_counts().filter(line => not line.ends_with(" 0")) == @counts
+    expect nonzero_counts() == @counts
   })
 }
 
@@ -382,7 +316,7 @@ test "a callee's 100 isn't passed on, and doesn't move the deadline" {
 
 test "a --ring-time that's shorter than --deadline doesn't cut a call short" {
   Case {
-    ring_time: "500ms",
+    timers: short_timers(ring_time: "500ms"),
     ann_sends: at([0], invite_bob),
     bob_sends: at([10], ring_gets("180\n")),
     ann_hears: [
@@ -412,7 +346,7 @@ test "each change of progress is passed on, and the ring time counts from the fi
 
 test "the callee's CANCEL has a deadline that never moves, and doesn't put off the INVITE's expiry" {
   Case {
-    grace: "200ms",
+    timers: short_timers(grace: "200ms"),
     ann_sends: at([0, 1150], invite_bob) + at([1250], "REQUEST c1 ann INVITE\nnobody"),
     bob_sends: at([1050], "RESPONSE <B> ann CANCEL 180\n") + at([1060], ring_gets("200\n")),
     ann_hears: at([0], invite_gets("100\n"))
@@ -491,11 +425,11 @@ test "a hang-up that came too late doesn't stop a later INVITE with the same bra
 }
 
 test "a hang-up may come from any address and have any body, and is logged like a duplicate" {
-  with_server(() => {
+  with_server((ann, bob, eve) => {
     since = checkpoint()
-    _ = ring_bob()
-    expect send("eve", "{hang_up}private") == cancel_gets("200\n")
-    expect receive("ann") == invite_gets("487\n") and receive("eve") == ""
+    _ = ring_bob(ann, bob)
+    expect eve.replies_to("{hang_up}private") == [cancel_gets("200\n")]
+    expect ann.listen_for(100ms) == [invite_gets("487\n")] and eve.listen_for(100ms) == []
     [line] =
       since.log_lines().filter(each => each.contains("call hung up"))[..] else panic("not once")
     expect line.contains(`"level":"info"`) and line.contains(`"branch":"c1","sender":"ann"`)
@@ -592,19 +526,14 @@ test "a call that was hung up gives back its own place, and no more" {
 }
 
 test "on a full table, a hang-up is logged and its resend is replayed, as on an idle one" {
-  with_server(["--max-transactions", "2"], () => {
+  with_server(["--max-transactions", "2"], (ann, bob, eve) => {
     since = checkpoint()
-    _ = ring_bob()
-    for _ in 0..2 { expect send("eve", hang_up) == cancel_gets("200\n") }
+    _ = ring_bob(ann, bob)
+    for _ in 0..2 { expect eve.replies_to(hang_up) == [cancel_gets("200\n")] }
     expect since.log_lines().count(line => line.contains("call hung up")) == 1
     expect not since.was_logged("dropped")
-    expect read_counts().filter(line => not line.ends_with(" 0"))
-      == ["duplicate_requests 1", "hangups 1"]
+    expect nonzero_counts() == ["duplicate_requests 1", "hangups 1"]
   })
-}
-
-fn later(timeline: Timeline, delay: Int) -> Timeline {
-  timeline.map(((time, datagram)) => (time + delay, datagram))
 }
 
 test "an INVITE that was hung up before it found room gets 487, and rings nobody" {
@@ -647,8 +576,8 @@ test "a resend that came during a stall is replayed, even if the grace period ha
   hears: Timeline = [(0, "first"), (2500, "first"), (5000, "third")]
   Case {
     stall: (100, 2500),
-    ann_sends: sends.map(((time, body)) => (time, "REQUEST p ann PING\n{body}")),
-    ann_hears: hears.map(((time, body)) => (time, "RESPONSE p ann PING 200\n{body}")),
+    ann_sends: ping_with(sends),
+    ann_hears: pong_with(hears),
     bob_hears: [],
     counts: ["duplicate_requests 1"],
   }.check()
@@ -657,36 +586,28 @@ test "a resend that came during a stall is replayed, even if the grace period ha
 test "with no stall, a resend after the grace period is new, however quiet the server was" {
   copies: Timeline = [(0, "first"), (2200, "second")]
   Case {
-    ann_sends: copies.map(((time, body)) => (time, "REQUEST p ann PING\n{body}")),
-    ann_hears: copies.map(((time, body)) => (time, "RESPONSE p ann PING 200\n{body}")),
+    ann_sends: ping_with(copies),
+    ann_hears: pong_with(copies),
     bob_hears: [],
     counts: [],
   }.check()
 }
 
-// Returns all that arrives within this time.
-fn Phone.listen(self, time: Duration) -> List<Text> {
-  until = Clock.monotonic() + time
-  var heard = List<Text>()
-  while @receive(until) is some(text) { heard.push(text) }
-  heard
-}
-
 test "calls that were picked up during a stall connect, even if their deadline has passed since" {
-  with_short_timers([], (ann, bob) => {
+  with_bob_registered(short_resends, (ann, bob, _) => {
     for n in 0..101 { ann.send("REQUEST c{n} ann INVITE\nbob") }
-    rings = bob.listen(50ms)
-    expect rings.size == 101 and ann.listen(1ms).size == 101
+    rings = bob.listen_for(50ms)
+    expect rings.size == 101 and ann.listen_for(1ms).size == 101
     stall_between(0, 1450)
-    expect bob.listen(150ms).is_empty()
+    expect bob.listen_for(150ms).is_empty()
     for ring in rings[..100] {
       bob.send(ring.replace("REQUEST", "RESPONSE").replace("\n", " 200\n"))
     }
 
-    endings = ann.listen(2300ms)
+    endings = ann.listen_for(2300ms)
     expect endings.size == 101 and endings.count(text => text.ends_with(" INVITE 200\n")) == 100
     expect endings.count(text => text.ends_with(" INVITE 408\n")) == 1
-    expect Set.of(bob.listen(1ms)).keys() == [rings[100].replace("RING", "CANCEL")]
+    expect Set.of(bob.listen_for(1ms)).keys() == [rings[100].replace("RING", "CANCEL")]
   })
 }
 
@@ -739,8 +660,7 @@ test "whenever the server stalls, a datagram that came in time has the effect th
 ) {
   time = 100 + sent_after * 100
   (ann_sends, bob_sends, endings) = race.script(time)
-  with_short_timers(["--ring-time", "3s", "--grace", "1s"], (ann, bob) => {
-    eve = Phone("127.0.0.3")
+  with_bob_registered(short_timers(grace: "1s"), (ann, bob, eve) => {
     (heard, _, _, _) = tasks.all(
       () => ann.play(ann_sends, 20_000),
       () => bob.play(bob_sends, 20_000),
@@ -766,8 +686,7 @@ fn warnings_when_listening_on(address: Str, reached_at: net.Host) -> List<Text> 
   scenarios.run(main, autostart: false, () => {
     server = start_command("--listen {address}")
     wait(1s)
-    :ok(socket) = Udp.connect(reached_at, 5060) else panic("a test has sockets to spare")
-    expect Phone { socket }.play(ping(0), 100) == pong(0)
+    expect Phone.connect(reached_at, 5060).play(ping(0), 100) == pong(0)
     warnings = server.stderr().lines().filter_map(line => {
       if line.contains(`"level":"warn"`) { "{line}" } else { none }
     })
@@ -814,7 +733,6 @@ test "on port 0, the server prints the port that it got" {
     port = server.stdout().trim().strip_prefix("listening on 127.0.0.1:")?.to_int()
       else panic("it prints its address")
     expect port != 0
-    :ok(socket) = Udp.connect("127.0.0.1", net.Port(port)) else panic("a test has sockets to spare")
-    expect Phone { socket }.play(ping(0), 100) == pong(0)
+    expect Phone.connect("127.0.0.1", net.Port(port)).play(ping(0), 100) == pong(0)
   })
 }

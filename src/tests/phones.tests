@@ -5,7 +5,8 @@ import tasks
 import test_peers { Event }
 import ../message { Response }
 
-pub const server_port: net.Port = 5060
+// A scene waits for the server to listen on this port.
+pub const server_port: net.Port = 8090
 
 pub type Phone { socket: net.Socket }
 
@@ -79,4 +80,34 @@ pub fn Phone.listen(self) -> List<Event> {
 pub fn response_to(datagram: Str, status: message.Status) -> List<u8> {
   some(:request(request)) = message.parse(datagram) else panic("that isn't a request")
   Response { status }.encode(request.id)
+}
+
+// Datagrams, each with its time in milliseconds. In them, <B> stands for the branch of the RING.
+pub type Timeline = List<(Int, Text)>
+
+pub fn at(times: [Int], datagram: Str) -> Timeline { times.map(time => (time, "{datagram}")) }
+
+pub fn later(timeline: Timeline, delay: Int) -> Timeline {
+  timeline.map(((time, datagram)) => (time + delay, datagram))
+}
+
+// Sends each datagram of `script` at its time, and `ring_reply` for each RING if that's given.
+// Returns what the phone heard.
+pub fn Phone.play(self, script: Timeline, end: Int, ring_reply: Str? = none) -> Timeline {
+  start = Clock.monotonic()
+  var heard = Timeline(), branch: Text = "<B>"
+  for (time, datagram) in script + [(end, "")] {
+    while @receive_by(start + time * 1ms) is some(text) {
+      if text.split(' ').list()[..] is ["REQUEST", first, "ann", "RING\n"] {
+        if branch == "<B>" { branch = first }
+        if ring_reply is some(reply) { @send(reply.replace("<B>", branch)) }
+      }
+
+      heard.push(((Clock.monotonic() - start).ms(), text.replace(branch, "<B>")))
+    }
+
+    if not datagram.is_empty() { @send(datagram.replace("<B>", branch)) }
+  }
+
+  heard
 }
