@@ -1,13 +1,12 @@
 // These tests run the layer on a simulated network and clock, under call logic of their own.
 import addr
 import sim
-import test_peers { Event }
 import ./events { Counts }
 import ./tests/phones { Phone, response_to, server_port }
 
 with layer
 
-const grace = 32s
+pub const grace = 32s
 const timers = Timers { first_interval: 500ms, ceiling: 4s, deadline: 15s, ring_time: 1m }
 
 pub fn new_layer(layer_timers: Timers = timers) -> Layer {
@@ -60,45 +59,12 @@ fn logic(exchange: Exchange) -> Final {
   text_response(200, "run {Handled.times(id)}")
 }
 
-fn with_layer(limits: quota.Limits = quota.Limits { total: 100, per_source: 100 }, scenario: fn()) {
+pub fn with_layer(
+  limits: quota.Limits = quota.Limits { total: 100, per_source: 100 },
+  scenario: fn(),
+) {
   server = new_layer()
   with Shared = new_state(grace, limits) { tasks.cancel_when(scenario, () => server.serve(logic)) }
-}
-
-test "a duplicate gets the stored response, whatever its body and its address" {
-  with_layer(() => {
-    (phone, moved) = (Phone(), Phone())
-    expect phone.ask("REQUEST b1 ann GO\n") == "RESPONSE b1 ann GO 200\nrun 1"
-    expect phone.ask("REQUEST b1 ann GO\n") == "RESPONSE b1 ann GO 200\nrun 1"
-    expect moved.ask("REQUEST b1 ann GO\nother") == "RESPONSE b1 ann GO 200\nrun 1"
-    expect phone.receive() == ""
-  })
-
-  expect Handled.size() == 1
-}
-
-test "a request that differs in any one word is new" {
-  with_layer(() => {
-    phone = Phone()
-    for id in ["b1 ann GO", "b2 ann GO", "b1 bob GO", "b1 ann STOP", "b1a nn GO", "b1 Ann GO"] {
-      expect phone.ask("REQUEST {id}\n") == "RESPONSE {id} 200\nrun 1"
-    }
-  })
-
-  expect Handled.size() == 6
-}
-
-test "while the call logic works, a duplicate gets the last response that was sent, if any" {
-  with_layer(() => {
-    phone = Phone()
-    for _ in 0..2 { expect phone.ask("REQUEST b1 ann SLOW\n") == "" }
-    for ending in ["100\n", "180\n", "200\nrun 1"] {
-      expect phone.receive(2s) == "RESPONSE b1 ann SLOW {ending}"
-      expect phone.ask("REQUEST b1 ann SLOW\n") == "RESPONSE b1 ann SLOW {ending}"
-    }
-  })
-
-  expect Handled.size() == 1
 }
 
 test "a panic in the call logic is answered with 500, and isn't run again" {
@@ -113,93 +79,6 @@ test "a panic in the call logic is answered with 500, and isn't run again" {
   })
 
   expect Handled.size() == 2
-}
-
-test "a finished transaction expires after the grace period, which duplicates don't extend" {
-  with_layer(() => {
-    phone = Phone()
-    expect phone.ask("REQUEST b1 ann GO\n") == "RESPONSE b1 ann GO 200\nrun 1"
-    _ = tasks.sleep(grace - 10ms)
-    expect phone.ask("REQUEST b1 ann GO\n") == "RESPONSE b1 ann GO 200\nrun 1"
-    _ = tasks.sleep(10ms)
-    expect phone.ask("REQUEST b1 ann GO\n") == "RESPONSE b1 ann GO 200\nrun 2"
-  })
-}
-
-test "the grace period doesn't start until the call logic has finished" {
-  with_layer(() => {
-    phone = Phone()
-    expect phone.ask("REQUEST b1 ann STUCK\n") == ""
-    _ = tasks.sleep(59m)
-    expect phone.ask("REQUEST b1 ann STUCK\n") == ""
-    expect phone.receive(2m) == "RESPONSE b1 ann STUCK 200\nrun 1"
-    _ = tasks.sleep(grace - 10ms)
-    expect phone.ask("REQUEST b1 ann STUCK\n") == "RESPONSE b1 ann STUCK 200\nrun 1"
-  })
-}
-
-test "a request with no final response is resent on time, and then its caller hears it timed out" {
-  with_layer(() => {
-    phone = Phone()
-    question = phone.ask("REQUEST b1 ann ASK\n")
-    if each(false, true) { phone.send(response_to(question, 180)) }
-
-    copies = [500, 1500, 3500, 7500, 11_500].map(at_ms => Event { at_ms, text: question })
-    ending = Event { at_ms: 15_000, text: "RESPONSE b1 ann ASK 200\ntimed out" }
-    expect test_peers.describe_differences(copies + [ending], phone.listen(), 0, []) == ""
-  })
-}
-
-test "the first final response stops the retransmissions, and later ones are absorbed" {
-  with_layer(() => {
-    phone = Phone()
-    question = phone.ask("REQUEST b1 ann ASK\n")
-    expect phone.receive(1s) == question
-    for status in [486, 486, 200] { phone.send(response_to(question, status)) }
-    expect phone.receive() == "RESPONSE b1 ann ASK 200\nanswered 486"
-    expect phone.listen().is_empty()
-  })
-
-  expect Counts.total(:retransmission) == 1 and Counts.total(:duplicate_response) == 2
-}
-
-test "only a response with all of a request's id answers it" {
-  with_layer(() => {
-    phone = Phone()
-    question = phone.ask("REQUEST b1 ann ASK\n")
-    for (word, other) in [("REQUEST ", "REQUEST 0"), ("server", "eve"), ("QUESTION", "OTHER")] {
-      phone.send(response_to(question.replace(word, other), 200))
-    }
-
-    // The server's own request, sent back to it, is a new one from the phone.
-    expect phone.ask(question).ends_with(" server QUESTION 200\nrun 1")
-    expect phone.receive(1s) == question
-
-    // And the server's is still waiting for its answer.
-    phone.send(response_to(question, 486))
-    expect phone.receive() == "RESPONSE b1 ann ASK 200\nanswered 486"
-  })
-}
-
-test "a response that comes after the deadline changes nothing" {
-  with_layer(() => {
-    phone = Phone()
-    question = phone.ask("REQUEST b1 ann ASK\n")
-    for _ in 0..5 { expect phone.receive(5s) == question }
-    expect phone.receive(5s) == "RESPONSE b1 ann ASK 200\ntimed out"
-    phone.send(response_to(question, 200))
-    expect phone.ask("REQUEST b1 ann ASK\n") == "RESPONSE b1 ann ASK 200\ntimed out"
-    expect phone.listen().is_empty()
-  })
-}
-
-test "a request isn't resent once its caller has stopped waiting" {
-  with_layer(() => {
-    phone = Phone()
-    question = phone.ask("REQUEST b1 ann HURRY\n")
-    expect phone.listen().map(event => event.text)
-      == [question, "RESPONSE b1 ann HURRY 200\ncanceled"]
-  })
 }
 
 test "an address that floods the server leaves room for others" {
@@ -490,21 +369,6 @@ test "a shutdown waits for room to tell both phones of a hang-up" {
 
 test "a shutdown ends even if the buffer stays full" {
   expect call_with_full_buffer(1h, none, 2s) == ([], [], 13_000)
-}
-
-test "the server's own requests expire even if no datagram arrives" {
-  server = new_layer()
-  phone = Phone()
-  peer = phone.as_seen_by(server.socket)
-  with Shared = table_of(1) {
-    expect server.request(peer, "server", "QUESTION") == :timed_out
-    some(:request(first)) = message.parse(phone.receive()) else panic("that isn't a request")
-    expect not Shared.begin_outgoing(first.id)
-
-    _ = tasks.sleep(grace)
-    expect server.request(peer, "server", "QUESTION") == :timed_out
-    expect Shared.begin_outgoing(first.id)
-  }
 }
 
 test "each start files its transactions under a new key" {

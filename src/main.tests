@@ -7,7 +7,7 @@ import ./tests/phones { Phone, Timeline, at, later, server_port }
 with scenarios
 
 // Starts the server, and gives the scenario three phones: ann, bob and eve.
-fn with_server(flags: [Text] = [], scenario: fn(Phone, Phone, Phone)) {
+pub fn with_server(flags: [Text] = [], scenario: fn(Phone, Phone, Phone)) {
   addresses: List<Text> = ["--listen", "127.0.0.1:{server_port}", "--status", "127.0.0.1:9100"]
   settings = addresses + flags
   scenarios.run(main, settings: settings.map(setting => setting[..]), () => {
@@ -49,27 +49,12 @@ test "both phones of a call that's ringing are told when the server stops" {
   })
 }
 
-test "--grace sets how long a response is replayed" {
-  with_server(["--grace", "5s"], (ann, _, _) => expect_replays_until(ann, 5000))
-}
-
-test "without --grace, a response is replayed for 32 seconds" {
-  with_server((ann, _, _) => expect_replays_until(ann, 32_000))
-}
-
-// Resends a PING just before this many milliseconds have passed, and again just after.
-fn expect_replays_until(ann: Phone, time: Int) {
-  sends: Timeline = [(0, "first"), (time - 1, "second"), (time + 1, "third")]
-  hears: Timeline = [(0, "first"), (time - 1, "first"), (time + 1, "third")]
-  expect ann.play(ping_with(sends), time + 100) == pong_with(hears)
-}
-
 // Copies of one PING, and its responses, each with a body.
-fn ping_with(bodies: Timeline) -> Timeline {
+pub fn ping_with(bodies: Timeline) -> Timeline {
   bodies.map(((time, body)) => (time, "REQUEST p ann PING\n{body}"))
 }
 
-fn pong_with(bodies: Timeline) -> Timeline {
+pub fn pong_with(bodies: Timeline) -> Timeline {
   bodies.map(((time, body)) => (time, "RESPONSE p ann PING 200\n{body}"))
 }
 
@@ -86,47 +71,12 @@ test "--max-per-address limits each address, and --max-transactions all of them 
 }
 
 // Has ann call bob, and returns the branch id of the RING that bob gets.
-fn ring_bob(ann: Phone, bob: Phone) -> Text {
+pub fn ring_bob(ann: Phone, bob: Phone) -> Text {
   expect bob.replies_to("REQUEST r1 bob REGISTER\n") == ["RESPONSE r1 bob REGISTER 200\n"]
   expect ann.replies_to(invite_bob) == [invite_gets("100\n")]
   [ring] = bob.listen_for(1ms)[..] else panic("not one datagram")
   ["REQUEST", branch, "ann", "RING\n"] = ring.split(' ').list()[..] else panic("no RING")
   branch
-}
-
-test "a call rings once, however often its INVITE is resent" {
-  with_server((ann, bob, _) => {
-    branch = ring_bob(ann, bob)
-    expect ann.replies_to("REQUEST c1 ann INVITE\nbob") == ["RESPONSE c1 ann INVITE 100\n"]
-    expect bob.replies_to("RESPONSE {branch} ann RING 200\nhi") == []
-    expect ann.listen_for(100ms) == ["RESPONSE c1 ann INVITE 200\nhi"]
-    expect ann.replies_to("REQUEST c1 ann INVITE\nbob") == ["RESPONSE c1 ann INVITE 200\nhi"]
-    expect bob.listen_for(1m) == []
-  })
-}
-
-test "a call to a phone that never answers ends with 408, by the timers that the flags set" {
-  copies = [0, 1000, 3000, 6000, 9000]
-  Case {
-    timers: ["--first-interval", "1s", "--ceiling", "3s", "--deadline", "10s"],
-    ann_sends: at([0], invite_bob),
-    ann_hears: [(0, invite_gets("100\n")), (10_000, invite_gets("408\n"))],
-    bob_hears: at(copies, ring_request) + later(at(copies, cancel_request), 10_000),
-    counts: ["retransmissions 8", "timeouts 2"],
-    end: 90_000,
-  }.check()
-}
-
-test "without flags, a request is resent after 500 ms, then at most 4 s apart, for 32 s" {
-  copies = [0, 500, 1500, 3500, 7500, 11_500, 15_500, 19_500, 23_500, 27_500, 31_500]
-  Case {
-    timers: [],
-    ann_sends: at([0], invite_bob),
-    ann_hears: [(0, invite_gets("100\n")), (32_000, invite_gets("408\n"))],
-    bob_hears: at(copies, ring_request) + later(at(copies, cancel_request), 32_000),
-    counts: ["retransmissions 20", "timeouts 2"],
-    end: 130_000,
-  }.check()
 }
 
 test "the defaults are the ones that README.md lists" {
@@ -158,7 +108,7 @@ test "timers that make no sense are refused" {
   })
 }
 
-fn read_counts() -> List<Text> {
+pub fn read_counts() -> List<Text> {
   connect_to("operator", 9100)
   reply = write_bytes("operator", "", 1s)
   expect reply.is_closed()
@@ -200,21 +150,9 @@ test "operators can read the counts, and each event is logged without its body" 
   })
 }
 
-test "a repeated response is absorbed until its transaction expires" {
-  with_server(["--grace", "5s"], (ann, bob, _) => {
-    answer = "RESPONSE {ring_bob(ann, bob)} ann RING 200\n"
-    for _ in 0..3 {
-      expect bob.replies_to(answer) == []
-      wait(3s)
-    }
-
-    expect read_counts().has("duplicate_responses 1")
-  })
-}
-
 // Starts a server where bob has registered. Has ann and bob each play a script, and checks all that
 // they hear and then the counts. Any count that isn't listed has to be 0.
-data Case {
+pub data Case {
   timers: List<Text> = short_timers(),
   limits: List<Text> = [],
   stall: (Int, Int)? = none,
@@ -249,7 +187,7 @@ fn with_bob_registered(flags: [Text], scenario: fn(Phone, Phone, Phone)) {
   })
 }
 
-fn Case.check(self) {
+pub fn Case.check(self) {
   with_bob_registered(@timers + @limits, (ann, bob, _) => {
     (ann_heard, bob_heard, _) = tasks.all(
       () => ann.play(@ann_sends, @end),
@@ -266,12 +204,12 @@ fn Case.check(self) {
   })
 }
 
-const invite_bob = "REQUEST c1 ann INVITE\nbob"
+pub const invite_bob = "REQUEST c1 ann INVITE\nbob"
 const hang_up = "REQUEST c1 ann CANCEL\n"
-const ring_request = "REQUEST <B> ann RING\n"
-const cancel_request = "REQUEST <B> ann CANCEL\n"
+pub const ring_request = "REQUEST <B> ann RING\n"
+pub const cancel_request = "REQUEST <B> ann CANCEL\n"
 
-fn invite_gets(ending: Str) -> Text { "RESPONSE c1 ann INVITE {ending}" }
+pub fn invite_gets(ending: Str) -> Text { "RESPONSE c1 ann INVITE {ending}" }
 fn cancel_gets(ending: Str) -> Text { "RESPONSE c1 ann CANCEL {ending}" }
 fn ring_gets(ending: Str) -> Text { "RESPONSE <B> ann RING {ending}" }
 
