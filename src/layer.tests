@@ -430,16 +430,6 @@ test "call logic that rings a phone for anything but an INVITE is answered with 
   })
 }
 
-test "call logic can refuse a hang-up, and the INVITE then gets its own response" {
-  with_layer(() => {
-    phone = Phone()
-    expect phone.ask("REQUEST b1 eve CANCEL\n") == "RESPONSE b1 eve CANCEL 403\n"
-    expect phone.ask("REQUEST b1 eve INVITE\n") == "RESPONSE b1 eve INVITE 200\nrun 1"
-  })
-
-  expect Counts.total(:hangup) == 0
-}
-
 test "call logic can refuse a hang-up on a full server, and is asked again after the grace period" {
   with_layer(quota.Limits { total: 1, per_source: 1 }, () => {
     phone = Phone()
@@ -480,20 +470,6 @@ test "of many phones' CANCELs at once, a full server takes just one for each wai
 
   expect Handled.size() == 4 and Counts.total(:hangup) == 2
   expect Counts.total(:duplicate_request) == 4 and Counts.total(:dropped_request) == 6
-}
-
-test "a hang-up and the INVITE that it overtook each reach the call logic once" {
-  with_layer(() => {
-    phone = Phone()
-    for _ in 0..2 {
-      expect phone.ask("REQUEST b1 ann CANCEL\n") == "RESPONSE b1 ann CANCEL 200\n"
-      expect phone.ask("REQUEST b1 ann INVITE\n") == "RESPONSE b1 ann INVITE 487\n"
-    }
-
-    expect phone.listen().is_empty()
-  })
-
-  expect Handled.size() == 2 and Counts.total(:hangup) == 1
 }
 
 test "call logic that mixes up provisional and final responses is answered with 500" {

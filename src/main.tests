@@ -175,7 +175,7 @@ const short_resends: List<Text> = [
   "--first-interval", "100ms", "--ceiling", "400ms", "--deadline", "1s",
 ]
 
-fn short_timers(ring_time: Text = "3s", grace: Text = "2s") -> List<Text> {
+pub fn short_timers(ring_time: Text = "3s", grace: Text = "2s") -> List<Text> {
   short_resends + ["--ring-time", ring_time, "--grace", grace]
 }
 
@@ -205,175 +205,13 @@ pub fn Case.check(self) {
 }
 
 pub const invite_bob = "REQUEST c1 ann INVITE\nbob"
-const hang_up = "REQUEST c1 ann CANCEL\n"
+pub const hang_up = "REQUEST c1 ann CANCEL\n"
 pub const ring_request = "REQUEST <B> ann RING\n"
 pub const cancel_request = "REQUEST <B> ann CANCEL\n"
 
 pub fn invite_gets(ending: Str) -> Text { "RESPONSE c1 ann INVITE {ending}" }
-fn cancel_gets(ending: Str) -> Text { "RESPONSE c1 ann CANCEL {ending}" }
-fn ring_gets(ending: Str) -> Text { "RESPONSE <B> ann RING {ending}" }
-
-test "a caller hears the ringing once, and the callee may pick up after the usual deadline" {
-  Case {
-    ann_sends: at([0, 500], invite_bob) + at([2100], hang_up) + at([2200], invite_bob),
-    bob_sends: at([2000], ring_gets("200\nhi")),
-    ring_reply: ring_gets("180\ntone"),
-    ann_hears: at([0], invite_gets("100\n"))
-      + at([0, 500], invite_gets("180\ntone"))
-      + at([2000, 2200], invite_gets("200\nhi"))
-      + at([2100], cancel_gets("409\n")),
-    bob_hears: at([0, 100, 300, 700, 1100, 1500, 1900], ring_request),
-    counts: ["duplicate_requests 2", "retransmissions 6"],
-  }.check()
-}
-
-test "a call that rings is given up after --ring-time" {
-  Case {
-    ann_sends: at([0], invite_bob),
-    bob_sends: at([10], ring_gets("180\n")),
-    ann_hears: [
-      (0, invite_gets("100\n")),
-      (10, invite_gets("180\n")),
-      (3000, invite_gets("408\n")),
-    ],
-    bob_hears: at([0, 100, 300, 700, 1100, 1500, 1900, 2300, 2700], ring_request)
-      + at([3000, 3100, 3300, 3700], cancel_request),
-    counts: ["retransmissions 11", "timeouts 2"],
-  }.check()
-}
-
-test "a callee's 100 isn't passed on, and doesn't move the deadline" {
-  Case {
-    ann_sends: at([0], invite_bob),
-    bob_sends: at([10], ring_gets("100\nwait")),
-    ann_hears: [(0, invite_gets("100\n")), (1000, invite_gets("408\n"))],
-    bob_hears: at([0, 100, 300, 700], ring_request) + at([1000, 1100, 1300, 1700], cancel_request),
-    counts: ["retransmissions 6", "timeouts 2"],
-  }.check()
-}
-
-test "a --ring-time that's shorter than --deadline doesn't cut a call short" {
-  Case {
-    timers: short_timers(ring_time: "500ms"),
-    ann_sends: at([0], invite_bob),
-    bob_sends: at([10], ring_gets("180\n")),
-    ann_hears: [
-      (0, invite_gets("100\n")),
-      (10, invite_gets("180\n")),
-      (1000, invite_gets("408\n")),
-    ],
-    bob_hears: at([0, 100, 300, 700], ring_request) + at([1000, 1100, 1300, 1700], cancel_request),
-    counts: ["retransmissions 6", "timeouts 2"],
-  }.check()
-}
-
-test "each change of progress is passed on, and the ring time counts from the first RING" {
-  changes: Timeline = [(990, "101\n"), (1200, "199\na"), (1400, "199\nb"), (2900, "101\n")]
-  repeats: Timeline = [(1600, "100\n"), (1800, "199\nb")]
-  Case {
-    ann_sends: at([0], invite_bob),
-    bob_sends: (changes + repeats).sorted().map(((time, ending)) => (time, ring_gets(ending))),
-    ann_hears: at([0], invite_gets("100\n"))
-      + changes.map(((time, ending)) => (time, invite_gets(ending)))
-      + at([3000], invite_gets("408\n")),
-    bob_hears: at([0, 100, 300, 700, 1100, 1500, 1900, 2300, 2700], ring_request)
-      + at([3000, 3100, 3300, 3700], cancel_request),
-    counts: ["retransmissions 11", "timeouts 2"],
-  }.check()
-}
-
-test "the callee's CANCEL has a deadline that never moves, and doesn't put off the INVITE's expiry" {
-  Case {
-    timers: short_timers(grace: "200ms"),
-    ann_sends: at([0, 1150], invite_bob) + at([1250], "REQUEST c1 ann INVITE\nnobody"),
-    bob_sends: at([1050], "RESPONSE <B> ann CANCEL 180\n") + at([1060], ring_gets("200\n")),
-    ann_hears: at([0], invite_gets("100\n"))
-      + at([1000, 1150], invite_gets("408\n"))
-      + at([1250], invite_gets("404\n")),
-    bob_hears: at([0, 100, 300, 700], ring_request) + at([1000, 1100, 1300, 1700], cancel_request),
-    counts: ["duplicate_requests 1", "retransmissions 6", "timeouts 2"],
-  }.check()
-}
-
-test "a hang-up ends the call at once, even if the callee picks up just after it" {
-  too_late = at([240], ring_gets("180\n")) + at([250], ring_gets("200\n"))
-  Case {
-    ann_sends: at([0], invite_bob) + at([200, 700], hang_up) + at([700], invite_bob),
-    bob_sends: each([], too_late) + at([600], "RESPONSE <B> ann CANCEL 200\n"),
-    ann_hears: at([0], invite_gets("100\n"))
-      + at([200, 700], cancel_gets("200\n"))
-      + at([200, 700], invite_gets("487\n")),
-    bob_hears: at([0, 100], ring_request) + at([200, 300, 500], cancel_request),
-    counts: ["duplicate_requests 2", "retransmissions 3", "hangups 1"],
-  }.check()
-}
-
-test "an INVITE that its hang-up overtook rings nobody, until that has expired" {
-  arrival = each(0, 500)
-  Case {
-    ann_sends: [
-      (0, hang_up),
-      (0, "REQUEST c2 ann CANCEL\n"),
-      (arrival, "REQUEST c1 ann INVITE\n{each("bob", "nobody", "")}"),
-      (2500, "REQUEST c2 ann INVITE\nbob"),
-    ],
-    ann_hears: [
-      (0, cancel_gets("200\n")),
-      (0, "RESPONSE c2 ann CANCEL 200\n"),
-      (arrival, invite_gets("487\n")),
-      (2500, "RESPONSE c2 ann INVITE 100\n"),
-    ],
-    bob_hears: at([2500], ring_request),
-    counts: ["hangups 2"],
-    end: 2550,
-  }.check()
-}
-
-test "a hang-up with another sender or branch leaves a call alone" {
-  Case {
-    ann_sends: [
-      (0, invite_bob),
-      (200, "REQUEST c1 eve CANCEL\n"),
-      (200, "REQUEST c9 ann CANCEL\n"),
-    ],
-    bob_sends: at([400], ring_gets("486\n")),
-    ann_hears: [
-      (0, invite_gets("100\n")),
-      (200, "RESPONSE c1 eve CANCEL 200\n"),
-      (200, "RESPONSE c9 ann CANCEL 200\n"),
-      (400, invite_gets("486\n")),
-    ],
-    bob_hears: at([0, 100, 300], ring_request),
-    counts: ["retransmissions 2", "hangups 2"],
-  }.check()
-}
-
-test "a hang-up that came too late doesn't stop a later INVITE with the same branch" {
-  Case {
-    ann_sends: [(0, "REQUEST c1 ann INVITE\nnobody"), (1500, hang_up), (2500, invite_bob)],
-    ann_hears: [
-      (0, invite_gets("404\n")),
-      (1500, cancel_gets("409\n")),
-      (2500, invite_gets("100\n")),
-    ],
-    bob_hears: at([2500], ring_request),
-    counts: [],
-    end: 2550,
-  }.check()
-}
-
-test "a hang-up may come from any address and have any body, and is logged like a duplicate" {
-  with_server((ann, bob, eve) => {
-    since = checkpoint()
-    _ = ring_bob(ann, bob)
-    expect eve.replies_to("{hang_up}private") == [cancel_gets("200\n")]
-    expect ann.listen_for(100ms) == [invite_gets("487\n")] and eve.listen_for(100ms) == []
-    [line] =
-      since.log_lines().filter(each => each.contains("call hung up"))[..] else panic("not once")
-    expect line.contains(`"level":"info"`) and line.contains(`"branch":"c1","sender":"ann"`)
-    expect not since.was_logged("private")
-  })
-}
+pub fn cancel_gets(ending: Str) -> Text { "RESPONSE c1 ann CANCEL {ending}" }
+pub fn ring_gets(ending: Str) -> Text { "RESPONSE <B> ann RING {ending}" }
 
 fn ping(time: Int) -> Timeline { at([time], "REQUEST p{time} ann PING\n") }
 fn pong(time: Int) -> Timeline { at([time], "RESPONSE p{time} ann PING 200\n") }
