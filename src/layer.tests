@@ -81,37 +81,6 @@ test "a panic in the call logic is answered with 500, and isn't run again" {
   expect Handled.size() == 2
 }
 
-test "an address that floods the server leaves room for others" {
-  with_layer(quota.Limits { total: 5, per_source: 2 }, () => {
-    (eve, other_port, ann) = (Phone("192.0.2.66"), Phone("192.0.2.66"), Phone("192.0.2.1"))
-    for n in 0..10 {
-      expect eve.ask("REQUEST b{n} eve GO\n").is_empty() == (n >= 2)
-    }
-
-    expect other_port.ask("REQUEST b1 mallory GO\n") == ""
-    expect ann.ask("REQUEST b1 ann GO\n") == "RESPONSE b1 ann GO 200\nrun 1"
-  })
-
-  expect Handled.size() == 3 and Counts.total(:dropped_request) == 9
-}
-
-test "a full table still replays and takes responses, and has room again after an expiry" {
-  with_layer(quota.Limits { total: 2, per_source: 2 }, () => {
-    (ann, bob) = (Phone("192.0.2.1"), Phone("192.0.2.2"))
-    expect ann.ask("REQUEST b1 ann GO\n") == "RESPONSE b1 ann GO 200\nrun 1"
-    question = bob.ask("REQUEST b1 bob ASK\n")
-    expect ann.ask("REQUEST b2 ann GO\n") == ""
-    expect ann.ask("REQUEST b1 ann GO\n") == "RESPONSE b1 ann GO 200\nrun 1"
-    bob.send(response_to(question, 200))
-    expect bob.receive() == "RESPONSE b1 bob ASK 200\nanswered 200"
-
-    _ = tasks.sleep(grace + 1ms)
-    for id in ["b2 ann GO", "b3 ann GO"] {
-      expect ann.ask("REQUEST {id}\n") == "RESPONSE {id} 200\nrun 1"
-    }
-  })
-}
-
 test "a request whose task ends without responding is answered with 500, and gives its place back" {
   server = new_layer()
   with Shared = table_of(1) {
@@ -428,48 +397,6 @@ test "call logic that rings a phone for anything but an INVITE is answered with 
     expect phone.ask("REQUEST b1 ann DIAL\n") == "RESPONSE b1 ann DIAL 500\n"
     expect phone.listen().is_empty()
   })
-}
-
-test "call logic can refuse a hang-up on a full server, and is asked again after the grace period" {
-  with_layer(quota.Limits { total: 1, per_source: 1 }, () => {
-    phone = Phone()
-    expect phone.ask("REQUEST stuck eve INVITE\n") == ""
-    for asked in 1..=3 {
-      for _ in 0..2 {
-        expect phone.ask("REQUEST stuck eve CANCEL\n") == "RESPONSE stuck eve CANCEL 403\n"
-      }
-
-      expect Handled.size() == 1 + asked
-      _ = tasks.sleep(grace)
-      expect phone.ask("REQUEST b1 eve GO\n") == ""
-    }
-
-    expect phone.receive(1h) == "RESPONSE stuck eve INVITE 200\nrun 1"
-  })
-
-  expect Counts.total(:hangup) == 0 and Counts.total(:dropped_request) == 3
-}
-
-test "of many phones' CANCELs at once, a full server takes just one for each waiting call" {
-  sim.set_max_delay(0ms)
-  with_layer(quota.Limits { total: 2, per_source: 2 }, () => {
-    caller = Phone()
-    for sender in ["ann", "bob"] { expect caller.ask("REQUEST stuck {sender} INVITE\n") == "" }
-    phones = List.filled_by(3, n => Phone("192.0.2.{n + 1}"))
-    simulate(only: [], () => {
-      _ = tasks.map(phones, phone => {
-        for id in ["stuck cy", "stuck ann", "b1 ann", "stuck bob"] {
-          phone.send("REQUEST {id} CANCEL\n")
-        }
-      })
-    })
-
-    expect caller.listen().map(event => event.text).sorted()
-      == ["RESPONSE stuck ann INVITE 487\n", "RESPONSE stuck bob INVITE 487\n"]
-  })
-
-  expect Handled.size() == 4 and Counts.total(:hangup) == 2
-  expect Counts.total(:duplicate_request) == 4 and Counts.total(:dropped_request) == 6
 }
 
 test "call logic that mixes up provisional and final responses is answered with 500" {

@@ -58,18 +58,6 @@ pub fn pong_with(bodies: Timeline) -> Timeline {
   bodies.map(((time, body)) => (time, "RESPONSE p ann PING 200\n{body}"))
 }
 
-// Sends four new requests from an address, and returns how many of them are answered.
-fn count_admitted(address: Str) -> Int {
-  phone = Phone(address)
-  List.filled_by(4, n => phone.ask("REQUEST b{n} {address} PING\n")).count(reply => reply != "")
-}
-
-test "--max-per-address limits each address, and --max-transactions all of them together" {
-  with_server(["--max-transactions", "5", "--max-per-address", "2"], (_, _, _) => {
-    expect List.filled_by(4, n => count_admitted("127.0.0.{n + 2}")) == [2, 2, 1, 0]
-  })
-}
-
 // Has ann call bob, and returns the branch id of the RING that bob gets.
 pub fn ring_bob(ann: Phone, bob: Phone) -> Text {
   expect bob.replies_to("REQUEST r1 bob REGISTER\n") == ["RESPONSE r1 bob REGISTER 200\n"]
@@ -116,7 +104,7 @@ pub fn read_counts() -> List<Text> {
   reply.bytes().utf8_lossy().lines().map(line => "{line}")
 }
 
-fn nonzero_counts() -> List<Text> { read_counts().filter(line => not line.ends_with(" 0")) }
+pub fn nonzero_counts() -> List<Text> { read_counts().filter(line => not line.ends_with(" 0")) }
 
 test "operators can read the counts, and each event is logged without its body" {
   with_server(["--deadline", "4s", "--ring-time", "4s"], (ann, bob, eve) => {
@@ -213,139 +201,10 @@ pub fn invite_gets(ending: Str) -> Text { "RESPONSE c1 ann INVITE {ending}" }
 pub fn cancel_gets(ending: Str) -> Text { "RESPONSE c1 ann CANCEL {ending}" }
 pub fn ring_gets(ending: Str) -> Text { "RESPONSE <B> ann RING {ending}" }
 
-fn ping(time: Int) -> Timeline { at([time], "REQUEST p{time} ann PING\n") }
-fn pong(time: Int) -> Timeline { at([time], "RESPONSE p{time} ann PING 200\n") }
+pub fn ping(time: Int) -> Timeline { at([time], "REQUEST p{time} ann PING\n") }
+pub fn pong(time: Int) -> Timeline { at([time], "RESPONSE p{time} ann PING 200\n") }
 
-// What ann sends and hears when she calls bob and hangs up at 200.
-fn call_and_hang_up() -> Timeline { [(0, invite_bob), (200, hang_up)] }
-
-fn call_is_hung_up() -> Timeline {
-  [(0, invite_gets("100\n")), (200, cancel_gets("200\n")), (200, invite_gets("487\n"))]
-}
-
-const cancel_is_answered = "RESPONSE <B> ann CANCEL 200\n"
-
-test "a hang-up gets through a full table, and nothing else does" {
-  Case {
-    limits: ["--max-transactions", "2"],
-    ann_sends: (call_and_hang_up() + ping(150) + ping(250)).sorted(),
-    ann_hears: call_is_hung_up(),
-    bob_hears: at([0, 100], ring_request) + at([200, 300, 500, 900], cancel_request),
-    counts: ["retransmissions 4", "timeouts 1", "dropped_requests 2", "hangups 1"],
-  }.check()
-}
-
-test "a hang-up gets through from any address that has used its share" {
-  (request, reply) = (at([200], hang_up), at([200], cancel_gets("200\n")))
-  is_from_bob = each(false, true)
-  Case {
-    limits: ["--max-per-address", "1"],
-    ann_sends: at([0], invite_bob) + if is_from_bob { [] } else { request },
-    bob_sends: at([10], ring_gets("180\n"))
-      + (if is_from_bob { request } else { [] })
-      + at([250], ring_gets("200\n")),
-    ann_hears: [(0, invite_gets("100\n")), (10, invite_gets("180\n")), (200, invite_gets("487\n"))]
-      + if is_from_bob { [] } else { reply },
-    bob_hears: at([0, 100], ring_request)
-      + (if is_from_bob { reply } else { [] })
-      + at([200, 300, 500, 900], cancel_request),
-    counts: ["retransmissions 4", "timeouts 1", "hangups 1"],
-  }.check()
-}
-
-test "a hang-up takes no room, even when there's room to take" {
-  Case {
-    limits: each<List<Text>>(["--max-transactions", "3"], ["--max-per-address", "2"]),
-    ann_sends: call_and_hang_up() + ping(300) + ping(350),
-    bob_sends: at([210], cancel_is_answered),
-    ann_hears: call_is_hung_up() + pong(300),
-    bob_hears: at([0, 100], ring_request) + at([200], cancel_request),
-    counts: ["retransmissions 1", "dropped_requests 1", "hangups 1"],
-  }.check()
-}
-
-test "a CANCEL for no call, or for one that has ended, is dropped if there's no room" {
-  Case {
-    limits: ["--max-transactions", "2"],
-    ann_sends: [
-      (0, invite_bob),
-      (150, "REQUEST c9 ann CANCEL\n"),
-      (150, "REQUEST c1 eve CANCEL\n"),
-      (500, hang_up),
-    ],
-    bob_sends: at([400], ring_gets("486\n")),
-    ann_hears: [(0, invite_gets("100\n")), (400, invite_gets("486\n"))],
-    bob_hears: at([0, 100, 300], ring_request),
-    counts: ["retransmissions 2", "dropped_requests 3"],
-  }.check()
-}
-
-test "a CANCEL for no call takes a place" {
-  Case {
-    limits: ["--max-transactions", "2"],
-    ann_sends: at([0], "REQUEST c9 ann CANCEL\n") + ping(100),
-    ann_hears: at([0], "RESPONSE c9 ann CANCEL 200\n"),
-    bob_hears: [],
-    counts: ["dropped_requests 1", "hangups 1"],
-  }.check()
-}
-
-test "a call that was hung up gives back its own place, and no more" {
-  Case {
-    limits: ["--max-transactions", "2"],
-    ann_sends: call_and_hang_up() + ping(2500) + ping(2550) + ping(2600),
-    bob_sends: at([210], cancel_is_answered),
-    ann_hears: call_is_hung_up() + pong(2500) + pong(2550),
-    bob_hears: at([0, 100], ring_request) + at([200], cancel_request),
-    counts: ["retransmissions 1", "dropped_requests 1", "hangups 1"],
-  }.check()
-}
-
-test "on a full table, a hang-up is logged and its resend is replayed, as on an idle one" {
-  with_server(["--max-transactions", "2"], (ann, bob, eve) => {
-    since = checkpoint()
-    _ = ring_bob(ann, bob)
-    for _ in 0..2 { expect eve.replies_to(hang_up) == [cancel_gets("200\n")] }
-    expect since.log_lines().count(line => line.contains("call hung up")) == 1
-    expect not since.was_logged("dropped")
-    expect nonzero_counts() == ["duplicate_requests 1", "hangups 1"]
-  })
-}
-
-test "an INVITE that was hung up before it found room gets 487, and rings nobody" {
-  // A table with one place has to wait for bob's REGISTER to expire.
-  (flag, delay) = each<(Text, Int)>(("--max-per-address", 0), ("--max-transactions", 2100))
-  sends = ping(0)
-    + [(1700, invite_bob), (2100, hang_up), (3700, invite_bob)]
-    + at([3900], "REQUEST c2 ann INVITE\nbob")
-    + at([4300, 5500], invite_bob)
-    + ping(6000)
-    + ping(6100)
-  hears = pong(0)
-    + at([2100], cancel_gets("200\n"))
-    + at([3700, 4300, 5500], invite_gets("487\n"))
-    + pong(6000)
-  Case {
-    limits: [flag, "1"],
-    ann_sends: later(sends, delay),
-    ann_hears: later(hears, delay),
-    bob_hears: [],
-    counts: ["duplicate_requests 2", "dropped_requests 3", "hangups 1"],
-  }.check()
-}
-
-test "an INVITE that got 487 with no room expires on time, and so does its CANCEL" {
-  Case {
-    limits: ["--max-per-address", "1"],
-    ann_sends: [(0, hang_up), (1000, invite_bob)]
-      + ping(1900)
-      + [(2100, hang_up), (2900, invite_bob), (3100, invite_bob)],
-    ann_hears: [(0, cancel_gets("200\n")), (2100, cancel_gets("409\n"))]
-      + at([1000, 2900], invite_gets("487\n")),
-    bob_hears: [],
-    counts: ["duplicate_requests 1", "dropped_requests 2", "hangups 1"],
-  }.check()
-}
+pub const cancel_is_answered = "RESPONSE <B> ann CANCEL 200\n"
 
 test "a resend that came during a stall is replayed, even if the grace period has passed since" {
   sends: Timeline = [(0, "first"), (500, "second"), (5000, "third")]
