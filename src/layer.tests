@@ -7,7 +7,7 @@ import ./tests/phones { Phone, response_to, server_port }
 with layer
 
 pub const grace = 32s
-const timers = Timers { first_interval: 500ms, ceiling: 4s, deadline: 15s, ring_time: 1m }
+pub const timers = Timers { first_interval: 500ms, ceiling: 4s, deadline: 15s, ring_time: 1m }
 
 pub fn new_layer(layer_timers: Timers = timers) -> Layer {
   Layer { socket: net.listen_udp("127.0.0.1", server_port), timers: layer_timers }
@@ -32,7 +32,7 @@ fn ask_back(exchange: Exchange) -> Final {
 }
 
 // No two runs of this give the same response, so a second run can't pass for a replay.
-fn logic(exchange: Exchange) -> Final {
+pub fn logic(exchange: Exchange) -> Final {
   id = exchange.request.id
   Handled.add(id)
   if id.method == "CRASH" { panic("a bug in the call logic") }
@@ -255,12 +255,12 @@ test "an answer is heard even if a replay has just found the buffer full" {
     == :answered(Response { status: 200 })
 }
 
-table Datagram    | text: Str {
-  quick_request   | "REQUEST b1 ann GO\n"
-  slow_request    | "REQUEST b2 ann SLOW\n"
-  calling_request | "REQUEST b3 ann ASK\n"
-  stray_response  | "RESPONSE b1 ann GO 200\n"
-  nonsense        | "hello"
+pub table Datagram | text: Str {
+  quick_request    | "REQUEST b1 ann GO\n"
+  slow_request     | "REQUEST b2 ann SLOW\n"
+  calling_request  | "REQUEST b3 ann ASK\n"
+  stray_response   | "RESPONSE b1 ann GO 200\n"
+  nonsense         | "hello"
 }
 
 type Burst = List<Datagram> where it.size <= 100
@@ -405,73 +405,4 @@ test "call logic that mixes up provisional and final responses is answered with 
     id = "b1 ann {each("UNFINISHED", "HASTY")}"
     expect Phone().ask("REQUEST {id}\n") == "RESPONSE {id} 500\n"
   })
-}
-
-// All of them together fit in a simulated socket's buffer, which holds 256 datagrams.
-type Stalls = Int where 1 <= it <= 4
-type Traffic = List<Datagram> where it.size <= 60
-
-test "however long call logic computes, what's waiting behind it counts as having come in time" (
-  stalls: Stalls,
-  between: Traffic,
-) {
-  with_layer(() => {
-    (ann, eve) = (Phone(), Phone())
-    question = ann.ask("REQUEST q ann ASK\n")
-    expect ann.ask("REQUEST g ann GO\n") == "RESPONSE g ann GO 200\nrun 1"
-    for n in 0..stalls {
-      eve.send("REQUEST c{n} eve COMPUTE\n")
-      for datagram in between { eve.send(datagram.text) }
-    }
-
-    ann.send(response_to(question, 486))
-    ann.send("REQUEST g ann GO\n")
-    _ = tasks.sleep(2m)
-    expect ann.listen().map(event => event.text).sorted()
-      == ["RESPONSE g ann GO 200\nrun 1", "RESPONSE q ann ASK 200\nanswered 486"]
-  })
-}
-
-test "a flood of requests that compute puts off a timeout and an expiry by less than a second" {
-  server = new_layer(Timers { ..timers, deadline: 1s })
-  (ann, eve) = (Phone(), Phone())
-  peer = ann.as_seen_by(server.socket)
-  start = Clock.monotonic()
-  work = each(1ms, 15ms)
-  ann.send("REQUEST b1 ann GO\n")
-  with Shared = table_of(10_000, 1100ms) {
-    tasks.cancel_when(
-      () => {
-        expect server.request(peer, "server", "QUESTION") == :timed_out
-        expect 1s < Clock.monotonic() - start < 2s
-        _ = tasks.sleep(start + 2100ms - Clock.monotonic())
-        expect Shared.last_sent(Id { branch: "b1", sender: "ann", method: "GO" }) is none
-      },
-      // Each request has another sent, so the socket is never empty.
-      () => server.serve(exchange => {
-        eve.send("REQUEST b{Handled.size()} eve GO\n")
-        Handled.add(exchange.request.id)
-        sim.block_core(work)
-        Response { status: 200 }
-      }),
-    )
-  }
-}
-
-test "a request still times out once the socket has failed" {
-  server = new_layer()
-  phone = Phone()
-  phone.send("REQUEST b1 ann ASK\n")
-  with Shared = table_of(2) {
-    _ = tasks.all(
-      () => server.serve(logic),
-      () => {
-        _ = tasks.sleep(1s)
-        Udp.receive.answer_next(:closed)
-        phone.send("hello")
-      },
-    )
-  }
-
-  expect phone.listen().last()?.text == "RESPONSE b1 ann ASK 200\ntimed out"
 }

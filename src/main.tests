@@ -153,13 +153,13 @@ pub data Case {
   end: Int = 10_000,
 }
 
-// Pauses the server between two times, which are in milliseconds from now.
-fn stall_between(from: Int, until: Int) {
+// Stalls the server between two times, which are in milliseconds from now.
+pub fn stall_between(from: Int, until: Int) {
   _ = tasks.sleep(from * 1ms)
   main_host().pause((until - from) * 1ms)
 }
 
-const short_resends: List<Text> = [
+pub const short_resends: List<Text> = [
   "--first-interval", "100ms", "--ceiling", "400ms", "--deadline", "1s",
 ]
 
@@ -167,7 +167,7 @@ pub fn short_timers(ring_time: Text = "3s", grace: Text = "2s") -> List<Text> {
   short_resends + ["--ring-time", ring_time, "--grace", grace]
 }
 
-fn with_bob_registered(flags: [Text], scenario: fn(Phone, Phone, Phone)) {
+pub fn with_bob_registered(flags: [Text], scenario: fn(Phone, Phone, Phone)) {
   with_server(flags, (ann, bob, eve) => {
     expect bob.play(at([0], "REQUEST r1 bob REGISTER\n"), 10)
       == at([0], "RESPONSE r1 bob REGISTER 200\n")
@@ -205,114 +205,6 @@ pub fn ping(time: Int) -> Timeline { at([time], "REQUEST p{time} ann PING\n") }
 pub fn pong(time: Int) -> Timeline { at([time], "RESPONSE p{time} ann PING 200\n") }
 
 pub const cancel_is_answered = "RESPONSE <B> ann CANCEL 200\n"
-
-test "a resend that came during a stall is replayed, even if the grace period has passed since" {
-  sends: Timeline = [(0, "first"), (500, "second"), (5000, "third")]
-  hears: Timeline = [(0, "first"), (2500, "first"), (5000, "third")]
-  Case {
-    stall: (100, 2500),
-    ann_sends: ping_with(sends),
-    ann_hears: pong_with(hears),
-    bob_hears: [],
-    counts: ["duplicate_requests 1"],
-  }.check()
-}
-
-test "with no stall, a resend after the grace period is new, however quiet the server was" {
-  copies: Timeline = [(0, "first"), (2200, "second")]
-  Case {
-    ann_sends: ping_with(copies),
-    ann_hears: pong_with(copies),
-    bob_hears: [],
-    counts: [],
-  }.check()
-}
-
-test "calls that were picked up during a stall connect, even if their deadline has passed since" {
-  with_bob_registered(short_resends, (ann, bob, _) => {
-    for n in 0..101 { ann.send("REQUEST c{n} ann INVITE\nbob") }
-    rings = bob.listen_for(50ms)
-    expect rings.size == 101 and ann.listen_for(1ms).size == 101
-    stall_between(0, 1450)
-    expect bob.listen_for(150ms).is_empty()
-    for ring in rings[..100] {
-      bob.send(ring.replace("REQUEST", "RESPONSE").replace("\n", " 200\n"))
-    }
-
-    endings = ann.listen_for(2300ms)
-    expect endings.size == 101 and endings.count(text => text.ends_with(" INVITE 200\n")) == 100
-    expect endings.count(text => text.ends_with(" INVITE 408\n")) == 1
-    expect Set.of(bob.listen_for(1ms)).keys() == [rings[100].replace("RING", "CANCEL")]
-  })
-}
-
-// Each way that a datagram can race a timer. ann's first request starts one that runs out at 1000.
-type Race = pick_up | ringing | hang_up | resend | overtaken_invite | late_hang_up
-
-// Returns what ann and bob send, with the racing datagram at `time`, and the last responses that
-// ann should then get.
-fn Race.script(self, time: Int) -> (Timeline, Timeline, List<Text>) {
-  call = at([0], invite_bob)
-  match self {
-    :pick_up => (call, at([time], ring_gets("200\n")), [invite_gets("200\n")])
-    :ringing =>
-      (call, [(time, ring_gets("180\n")), (2900, ring_gets("200\n"))], [invite_gets("200\n")])
-    :hang_up => (call + at([time], hang_up), [], [cancel_gets("200\n"), invite_gets("487\n")])
-    :resend => (
-      [(0, "REQUEST c1 ann PING\nfirst"), (time, "REQUEST c1 ann PING\nsecond")],
-      [],
-      List.filled(2, "RESPONSE c1 ann PING 200\nfirst"),
-    )
-    :overtaken_invite =>
-      ([(0, hang_up), (time, invite_bob)], [], [cancel_gets("200\n"), invite_gets("487\n")])
-    :late_hang_up => (
-      [(0, "REQUEST c1 ann INVITE\nnobody"), (time, hang_up)],
-      [],
-      [cancel_gets("409\n"), invite_gets("404\n")],
-    )
-  }
-}
-
-// What else eve may send just ahead of the racing datagram. She registers as cy, and calls herself.
-table Noise | text: Str {
-  register  | "REQUEST e1 cy REGISTER\n"
-  call      | "REQUEST e2 eve INVITE\ncy"
-  hang_up   | "REQUEST e2 eve CANCEL\n"
-  stray     | "RESPONSE e3 eve RING 200\n"
-  nonsense  | "hello"
-}
-
-type Noises = List<Noise> where it.size <= 20
-type Tenths = Int where 0 <= it <= 8
-data Stall { after: Tenths, length: Tenths }
-type Stalls = List<Stall> where it.size <= 3
-
-test "whenever the server stalls, a datagram that came in time has the effect that it would have had" (
-  race: Race,
-  sent_after: Tenths,
-  noise: Noises,
-  stalls: Stalls,
-) {
-  time = 100 + sent_after * 100
-  (ann_sends, bob_sends, endings) = race.script(time)
-  with_bob_registered(short_timers(grace: "1s"), (ann, bob, eve) => {
-    (heard, _, _, _) = tasks.all(
-      () => ann.play(ann_sends, 20_000),
-      () => bob.play(bob_sends, 20_000),
-      () => eve.play(noise.map(each => (time - 1, "{each.text}")), time),
-      () => {
-        _ = tasks.sleep(50ms)
-        for stall in stalls {
-          (from, length) = (stall.after * 100, (stall.length + 1) * 500)
-          stall_between(from, from + length)
-          _ = tasks.sleep((length + 1) * 1ms)
-        }
-      },
-    )
-    progress = [invite_gets("100\n"), invite_gets("180\n")]
-    expect heard.map(((_, text)) => text).filter(text => not progress.has(text)).sorted() == endings
-  })
-}
 
 // Starts the server on this address, checks that it serves, and returns the warnings that it
 // logged.
