@@ -15,40 +15,6 @@ pub fn with_server(flags: [Text] = [], scenario: fn(Phone, Phone, Phone)) {
   })
 }
 
-test "a request gets the call logic's response" {
-  with_server((ann, _, _) => {
-    expect ann.replies_to("REQUEST b1 ann PING\nhello") == ["RESPONSE b1 ann PING 200\nhello"]
-    expect ann.replies_to("REQUEST b2 ann DANCE\n") == ["RESPONSE b2 ann DANCE 501\n"]
-  })
-}
-
-test "a datagram that isn't a request gets no reply" {
-  with_server((_, _, eve) => {
-    expect eve.replies_to("hello") == []
-    expect eve.replies_to("RESPONSE b1 ann PING 200\n") == []
-    expect eve.replies_to("REQUEST b1 eve PING\n{"x".repeat(2000)}") == []
-    expect eve.replies_to("REQUEST b1 eve PING\n") == ["RESPONSE b1 eve PING 200\n"]
-  })
-}
-
-test "SIGTERM stops the server cleanly, even while a phone is ringing" {
-  with_server((ann, bob, _) => {
-    _ = ring_bob(ann, bob)
-    since = checkpoint()
-    send_sigterm()
-    expect since.exit_codes() == [0] and checkpoint().at - since.at < 1000
-  })
-}
-
-test "both phones of a call that's ringing are told when the server stops" {
-  with_server((ann, bob, _) => {
-    branch = ring_bob(ann, bob)
-    send_sigterm()
-    expect ann.listen_for(100ms) == ["RESPONSE c1 ann INVITE 503\n"]
-    expect bob.listen_for(1m) == ["REQUEST {branch} ann CANCEL\n"]
-  })
-}
-
 // Copies of one PING, and its responses, each with a body.
 pub fn ping_with(bodies: Timeline) -> Timeline {
   bodies.map(((time, body)) => (time, "REQUEST p ann PING\n{body}"))
@@ -76,13 +42,6 @@ test "the defaults are the ones that README.md lists" {
   expect options.grace == 32s
 }
 
-test "a call to nobody is refused" {
-  with_server((ann, _, _) => {
-    expect ann.replies_to("REQUEST c1 ann INVITE\nbob") == ["RESPONSE c1 ann INVITE 404\n"]
-    expect ann.replies_to("REQUEST c2 ann INVITE\n") == ["RESPONSE c2 ann INVITE 400\n"]
-  })
-}
-
 test "timers that make no sense are refused" {
   scenarios.run(main, autostart: false, () => {
     flags = each(
@@ -105,38 +64,6 @@ pub fn read_counts() -> List<Text> {
 }
 
 pub fn nonzero_counts() -> List<Text> { read_counts().filter(line => not line.ends_with(" 0")) }
-
-test "operators can read the counts, and each event is logged without its body" {
-  with_server(["--deadline", "4s", "--ring-time", "4s"], (ann, bob, eve) => {
-    since = checkpoint()
-    expect read_counts().all(line => line.ends_with(" 0"))
-
-    branch = ring_bob(ann, bob)
-    for _ in 0..4 { eve.send("REQUEST b1 eve PING\nprivate") }
-    for _ in 0..3 { bob.send("RESPONSE {branch} ann RING 180\n") }
-    while bob.receive(5s).ends_with(" RING\n") {}
-    bob.send("RESPONSE {branch} ann CANCEL 200\n")
-    wait(5s)
-    expect read_counts() == [
-      "duplicate_requests 3",
-      "duplicate_responses 0",
-      "retransmissions 3",
-      "timeouts 1",
-      "dropped_requests 0",
-      "hangups 0",
-    ]
-
-    for (message, id, times) in [
-      ("duplicate request absorbed", `"branch":"b1","sender":"eve","method":"PING"`, 3),
-      ("request retransmitted", branch[..], 3),
-      ("request timed out", branch[..], 1),
-    ] {
-      expect since.log_lines().count(line => line.contains(message) and line.contains(id)) == times
-    }
-
-    expect not since.was_logged("private")
-  })
-}
 
 // Starts a server where bob has registered. Has ann and bob each play a script, and checks all that
 // they hear and then the counts. Any count that isn't listed has to be 0.

@@ -2,12 +2,12 @@
 import fake_net
 import sim
 import tasks
-import ./events { Counts }
-import ./layer { Exchange, Handled, Journal, new_layer, table_of }
-import ./message { Final, Id, Request, Response }
-import ./schedule { Timers }
-import ./state { Shared }
-import ./tests/phones { server_port }
+import ../events { Counts }
+import ../layer { Exchange, Handled, Journal, new_layer, table_of }
+import ../message { Final, Id, Request, Response }
+import ../schedule { Timers }
+import ../state { Shared }
+import ./phones { server_port }
 
 const timers = Timers { first_interval: 500ms, ceiling: 2s, deadline: 6s, ring_time: 1m }
 
