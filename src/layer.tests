@@ -1,7 +1,8 @@
-// These tests run the layer on a simulated network and clock, under call logic of their own.
+// Runs the layer on a simulated network and clock, under call logic that's made for the tests in
+// tests/. The test here needs the layer's private functions.
 import sim
-import ./events { Counts }
-import ./tests/phones { Phone, response_to, server_port }
+import ./events
+import ./tests/phones { Phone, server_port }
 
 with layer
 
@@ -66,6 +67,15 @@ pub fn with_layer(
   with Shared = new_state(grace, limits) { tasks.cancel_when(scenario, () => server.serve(logic)) }
 }
 
+// What a phone may send to that logic, for generated traffic.
+pub table Datagram | text: Str {
+  quick_request    | "REQUEST b1 ann GO\n"
+  slow_request     | "REQUEST b2 ann SLOW\n"
+  calling_request  | "REQUEST b3 ann ASK\n"
+  stray_response   | "RESPONSE b1 ann GO 200\n"
+  nonsense         | "hello"
+}
+
 test "a request whose task ends without responding is answered with 500, and gives its place back" {
   server = new_layer()
   with Shared = table_of(1) {
@@ -86,12 +96,4 @@ test "a request whose task ends without responding is answered with 500, and giv
       () => server.serve(logic),
     )
   }
-}
-
-pub table Datagram | text: Str {
-  quick_request    | "REQUEST b1 ann GO\n"
-  slow_request     | "REQUEST b2 ann SLOW\n"
-  calling_request  | "REQUEST b3 ann ASK\n"
-  stray_response   | "RESPONSE b1 ann GO 200\n"
-  nonsense         | "hello"
 }

@@ -4,11 +4,12 @@ import sim
 import tasks
 import server/scenarios { checkpoint, send_sigterm }
 import ../layer { Exchange, Handled, new_layer, table_of, with_layer }
-import ../main { ring_bob, with_server }
+import ../main { with_server }
 import ../message { Final, Id, Provisional, Response }
 import ../quota
 import ../state { Shared }
 import ./phones { Phone }
+import ./scenes { ring_bob }
 
 // A piece of call logic, which works for a while and then reports its progress. With a time limit,
 // it may do that long after its waits were canceled.

@@ -1,6 +1,7 @@
 // What operators can see, in the counts and the log.
 import server/scenarios { checkpoint, wait }
-import ../main { read_counts, ring_bob, with_server }
+import ../main { with_server }
+import ./scenes { read_counts, ring_bob }
 
 with scenarios
 

@@ -2,8 +2,9 @@
 import tasks
 import server/scenarios
 import ../layer { Handled, grace, with_layer }
-import ../main { ping_with, pong_with, ring_bob, with_server }
+import ../main { with_server }
 import ./phones { Phone, Timeline }
+import ./scenes { ping_with, pong_with, ring_bob }
 
 // Resends a PING just before this many milliseconds have passed, and again just after.
 fn expect_replays_until(ann: Phone, time: Int) {

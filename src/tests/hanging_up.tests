@@ -2,11 +2,12 @@
 import server/scenarios { checkpoint }
 import ../events { Counts }
 import ../layer { Handled, with_layer }
-import ../main {
-  Case, cancel_gets, cancel_request, hang_up, invite_bob, invite_gets, ring_bob, ring_gets,
-  ring_request, with_server,
-}
+import ../main { with_server }
 import ./phones { Phone, at }
+import ./scenes {
+  Case, cancel_gets, cancel_request, hang_up, invite_bob, invite_gets, ring_bob, ring_gets,
+  ring_request,
+}
 
 test "a hang-up ends the call at once, even if the callee picks up just after it" with scenarios {
   too_late = at([240], ring_gets("180\n")) + at([250], ring_gets("200\n"))

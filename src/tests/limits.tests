@@ -4,12 +4,13 @@ import tasks
 import server/scenarios { checkpoint }
 import ../events { Counts }
 import ../layer { Handled, grace, with_layer }
-import ../main {
-  Case, cancel_gets, cancel_is_answered, cancel_request, hang_up, invite_bob, invite_gets,
-  nonzero_counts, ping, pong, ring_bob, ring_gets, ring_request, with_server,
-}
+import ../main { with_server }
 import ../quota
 import ./phones { Phone, Timeline, at, later, response_to }
+import ./scenes {
+  Case, cancel_gets, cancel_is_answered, cancel_request, hang_up, invite_bob, invite_gets,
+  nonzero_counts, ping, pong, ring_bob, ring_gets, ring_request,
+}
 
 // Sends four new requests from an address, and returns how many of them are answered.
 fn count_admitted(address: Str) -> Int {

@@ -4,12 +4,13 @@ import test_peers { Event }
 import server/scenarios { wait }
 import ../events { Counts }
 import ../layer { grace, new_layer, table_of, with_layer }
-import ../main {
-  Case, cancel_request, invite_bob, invite_gets, read_counts, ring_bob, ring_request, with_server,
-}
+import ../main { with_server }
 import ../message
 import ../state { Shared }
 import ./phones { Phone, at, later, response_to }
+import ./scenes {
+  Case, cancel_request, invite_bob, invite_gets, read_counts, ring_bob, ring_request,
+}
 
 test "a request with no final response is resent on time, and then its caller hears it timed out"
     with layer {

@@ -1,10 +1,10 @@
 // A callee's progress goes to the caller, and gives the call longer to ring.
 import server/scenarios
-import ../main {
+import ./phones { Timeline, at }
+import ./scenes {
   Case, cancel_gets, cancel_request, hang_up, invite_bob, invite_gets, ring_gets, ring_request,
   short_timers,
 }
-import ./phones { Timeline, at }
 
 with scenarios
 

@@ -3,14 +3,14 @@ import sim
 import tasks
 import server/scenarios
 import ../layer { Datagram, Handled, logic, new_layer, table_of, timers, with_layer }
-import ../main {
-  Case, cancel_gets, hang_up, invite_bob, invite_gets, ping_with, pong_with, ring_gets,
-  short_resends, short_timers, stall_between, with_bob_registered,
-}
 import ../message { Id, Response }
 import ../schedule { Timers }
 import ../state { Shared }
 import ./phones { Phone, Timeline, at, response_to }
+import ./scenes {
+  Case, cancel_gets, hang_up, invite_bob, invite_gets, ping_with, pong_with, ring_gets,
+  short_resends, short_timers, stall_between, with_bob_registered,
+}
 
 // Each way that a datagram can race a timer. ann's first request starts one that runs out at 1000.
 type Race = pick_up | ringing | hang_up | resend | overtaken_invite | late_hang_up
