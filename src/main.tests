@@ -40,6 +40,13 @@ fn warnings_when_listening_on(address: Str, reached_at: net.Host) -> List<Text> 
 
 type Zeros = Int where 1 <= it <= 4
 
+// Checks that the server exits with this code, and that all it says is why, on standard error.
+fn expect_refusal(arguments: Str, exit_code: Int, reason: Str) {
+  server = start_command(arguments)
+  expect server.wait_for_exit(1s) == exit_code
+  expect server.stderr().contains(reason) and server.stdout() == ""
+}
+
 test "the defaults are the ones that README.md lists" {
   Env.args.answer_next(["--listen", "127.0.0.1:5060"])
   options = cli.read<Options>("switchboard")
@@ -59,6 +66,23 @@ test "timers that make no sense are refused" {
       "--grace 0s",
     )
     expect start_command("--listen 127.0.0.1:{server_port} {flags}").wait_for_exit(1s) == 2
+  })
+}
+
+test "a limit of 0 is refused, and so is a missing address" {
+  scenarios.run(main, autostart: false, () => {
+    for flag in ["--max-transactions", "--max-per-address"] {
+      expect_refusal("--listen 127.0.0.1:{server_port} {flag} 0", 2, flag)
+    }
+
+    expect_refusal("", 2, "--listen")
+  })
+}
+
+test "a second server on the same port exits with 1, and the first goes on" {
+  with_server((ann, _, _) => {
+    expect_refusal("--listen 127.0.0.1:{server_port}", 1, "{server_port}")
+    expect ann.play(ping(0), 100) == pong(0)
   })
 }
 

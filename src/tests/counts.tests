@@ -1,7 +1,12 @@
 // What operators can see, in the counts and the log.
 import server/scenarios { checkpoint, wait }
 import ../main { with_server }
-import ./scenes { read_counts, ring_bob }
+import ./scenes {
+  Case, cancel_gets, cancel_is_answered, cancel_request, hang_up, invite_bob, invite_gets,
+  nonzero_counts, ping, read_counts, ring_bob, ring_gets, ring_request, short_timers,
+  with_bob_registered,
+}
+import ./phones { at }
 
 with scenarios
 
@@ -35,4 +40,34 @@ test "operators can read the counts, and each event is logged without its body" 
 
     expect not since.was_logged("private")
   })
+}
+
+test "repeated answers to a callee's CANCEL count, and those to a RING that was hung up don't" {
+  Case {
+    ann_sends: [(0, invite_bob), (50, hang_up)],
+    bob_sends: at([100, 100], ring_gets("200\n")) + at([100, 100, 100], cancel_is_answered),
+    ann_hears: [(0, invite_gets("100\n")), (50, cancel_gets("200\n")), (50, invite_gets("487\n"))],
+    bob_hears: [(0, ring_request), (50, cancel_request)],
+    counts: ["duplicate_responses 2", "hangups 1"],
+  }.check()
+}
+
+test "LOG_LEVEL=warn logs only what's dropped or times out, and the rest is still counted" {
+  with_bob_registered(
+    short_timers() + ["--max-per-address", "1", "LOG_LEVEL=warn"],
+    (ann, _, _) => {
+      since = checkpoint()
+      _ = ann.play(at([0, 20], invite_bob) + ping(20) + at([50], hang_up), 1500)
+      [dropped, timed_out] = since.log_lines()[..] else panic("the log doesn't have two lines")
+      expect dropped.contains("request dropped for lack of room") and dropped.contains(`"PING"`)
+      expect timed_out.contains("request timed out") and timed_out.contains(`"CANCEL"`)
+      expect nonzero_counts() == [
+        "duplicate_requests 1",
+        "retransmissions 3",
+        "timeouts 1",
+        "dropped_requests 1",
+        "hangups 1",
+      ]
+    },
+  )
 }

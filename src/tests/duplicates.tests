@@ -3,8 +3,11 @@ import tasks
 import server/scenarios
 import ../layer { Handled, grace, with_layer }
 import ../main { with_server }
-import ./phones { Phone, Timeline }
-import ./scenes { ping_with, pong_with, ring_bob }
+import ./phones { Phone, Timeline, at, response_to }
+import ./scenes {
+  invite_bob, invite_gets, nonzero_counts, ping_with, pong_with, ring_bob, short_timers,
+  with_bob_registered,
+}
 
 // Resends a PING just before this many milliseconds have passed, and again just after.
 fn expect_replays_until(ann: Phone, time: Int) {
@@ -58,6 +61,23 @@ test "a call rings once, however often its INVITE is resent" with scenarios {
     expect ann.listen_for(100ms) == ["RESPONSE c1 ann INVITE 200\nhi"]
     expect ann.replies_to("REQUEST c1 ann INVITE\nbob") == ["RESPONSE c1 ann INVITE 200\nhi"]
     expect bob.listen_for(1m) == []
+  })
+}
+
+test "a resend and an answer from another address leave the call with its first one"
+    with scenarios {
+  with_bob_registered(short_timers(), (ann, bob, eve) => {
+    ann.send(invite_bob)
+    ring = bob.receive()
+    busy = response_to(ring, 486).utf8_lossy()
+    (ann_heard, bob_heard, eve_heard) = tasks.all(
+      () => ann.play([], 10_000),
+      () => bob.listen().map(event => (event.at_ms, event.text)),
+      () => eve.play([(150, invite_bob), (200, busy)], 10_000),
+    )
+    expect ann_heard == [(0, invite_gets("100\n")), (200, invite_gets("486\n"))]
+    expect bob_heard == at([100], ring) and eve_heard == at([150], invite_gets("100\n"))
+    expect nonzero_counts() == ["duplicate_requests 1", "retransmissions 1"]
   })
 }
 

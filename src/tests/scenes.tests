@@ -67,26 +67,29 @@ pub fn read_counts() -> List<Text> {
 
 pub fn nonzero_counts() -> List<Text> { read_counts().filter(line => not line.ends_with(" 0")) }
 
-// Starts a server where bob has registered. Has ann and bob each play a script, and checks all that
-// they hear and then the counts. Any count that isn't listed has to be 0.
+// Starts a server where bob has registered. Has each phone play a script, and checks all that they
+// hear and then the counts. Any count that isn't listed has to be 0.
 pub data Case {
   timers: List<Text> = short_timers(),
   limits: List<Text> = [],
   stall: (Int, Int)? = none,
   ann_sends: Timeline,
   bob_sends: Timeline = [],
+  eve_sends: Timeline = [],
   ring_reply: Text? = none,
   ann_hears: Timeline,
   bob_hears: Timeline,
+  eve_hears: Timeline = [],
   counts: List<Text>,
   end: Int = 10_000,
 }
 
 pub fn Case.check(self) {
-  with_bob_registered(@timers + @limits, (ann, bob, _) => {
-    (ann_heard, bob_heard, _) = tasks.all(
+  with_bob_registered(@timers + @limits, (ann, bob, eve) => {
+    (ann_heard, bob_heard, eve_heard, _) = tasks.all(
       () => ann.play(@ann_sends, @end),
       () => bob.play(@bob_sends, @end, @ring_reply),
+      () => eve.play(@eve_sends, @end),
       () => {
         if @stall is some((from, until)) { stall_between(from, until) }
       },
@@ -94,7 +97,7 @@ pub fn Case.check(self) {
 
     // A CANCEL's 200 and its INVITE's 487 may come in either order.
     expect ann_heard.sorted() == @ann_hears.sorted()
-    expect bob_heard == @bob_hears
+    expect bob_heard == @bob_hears and eve_heard == @eve_hears
     expect nonzero_counts() == @counts
   })
 }

@@ -8,8 +8,9 @@ import ../schedule { Timers }
 import ../state { Shared }
 import ./phones { Phone, Timeline, at, response_to }
 import ./scenes {
-  Case, cancel_gets, hang_up, invite_bob, invite_gets, ping_with, pong_with, ring_gets,
-  short_resends, short_timers, stall_between, with_bob_registered,
+  Case, cancel_gets, cancel_is_answered, cancel_request, hang_up, invite_bob, invite_gets, ping,
+  ping_with, pong, pong_with, ring_gets, ring_request, short_resends, short_timers, stall_between,
+  with_bob_registered,
 }
 
 // Each way that a datagram can race a timer. ann's first request starts one that runs out at 1000.
@@ -136,6 +137,45 @@ test "however long call logic computes, what's waiting behind it counts as havin
     expect ann.listen().map(event => event.text).sorted()
       == ["RESPONSE g ann GO 200\nrun 1", "RESPONSE q ann ASK 200\nanswered 486"]
   })
+}
+
+test "a stall makes no room early" with scenarios {
+  request = "REQUEST p2 ann PING\n"
+  Case {
+    limits: ["--max-per-address", "1"],
+    stall: (100, 2500),
+    ann_sends: ping(0) + at([500, 3000], request),
+    ann_hears: pong(0) + at([3000], "RESPONSE p2 ann PING 200\n"),
+    bob_hears: [],
+    counts: ["dropped_requests 1"],
+  }.check()
+}
+
+// The table is empty when this call is made, so the reader has no expiry to wait for until it's
+// told of one. If it weren't, it would take the quiet time for a stall, and keep the INVITE.
+test "on a quiet server, a CANCEL long after its call connected finds that expired" with scenarios {
+  Case {
+    ann_sends: [(2500, invite_bob), (5000, hang_up)],
+    bob_sends: at([2550], ring_gets("200\n")),
+    ann_hears: [
+      (2500, invite_gets("100\n")),
+      (2550, invite_gets("200\n")),
+      (5000, cancel_gets("200\n")),
+    ],
+    bob_hears: at([2500], ring_request),
+    counts: ["hangups 1"],
+  }.check()
+}
+
+test "on a quiet server, a request of the server's expires on time too" with scenarios {
+  Case {
+    timers: short_timers(grace: "200ms"),
+    ann_sends: at([0], invite_bob),
+    bob_sends: at([1500, 2500], cancel_is_answered),
+    ann_hears: [(0, invite_gets("100\n")), (1000, invite_gets("408\n"))],
+    bob_hears: at([0, 100, 300, 700], ring_request) + at([1000, 1100, 1300], cancel_request),
+    counts: ["retransmissions 5", "timeouts 1"],
+  }.check()
 }
 
 test "with no stall, a resend after the grace period is new, however quiet the server was"
