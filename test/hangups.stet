@@ -1,27 +1,17 @@
 // Checks that hang-ups get through on the built server when it's full, and that nothing else does.
 import net
-import ./harness { Phone, check, read_count, response_to, table_size, with_server }
-
-// `call` is a branch and a sender, and `ring` is the RING that bob got for it.
-fn hang_up(ann: Phone, bob: Phone, call: Str, ring: Str, body: Str = "") {
-  replies: List<Text> = [ann.ask("REQUEST {call} CANCEL\n{body}"), ann.receive(10s)]
-  check(
-    replies.sorted() == ["RESPONSE {call} CANCEL 200\n", "RESPONSE {call} INVITE 487\n"],
-    "the hang-up gets through",
-  )
-  check(bob.receive(10s) == ring.replace("RING", "CANCEL"), "the callee is told")
+import ./harness {
+  Ids, Phone, check, no_address_limit, no_resends, read_count, table_size, with_server,
 }
 
 fn hang_up_one_call_when_memory_is_short(port: net.Port) {
   (ann, bob) = (Phone(port, "127.0.0.2"), Phone(port))
   bob.register("bob")
   var rings = List<Text>()
-  while not ann.ask("REQUEST c{rings.size + 1} ann INVITE\nbob", 5s).is_empty() {
-    rings.push(bob.receive(10s))
-  }
-
-  check(rings.size > 1000, "many calls ring at once")
-  hang_up(ann, bob, "c1 ann", rings[0])
+  calls = ann.call_until_dropped(:short, _ => rings.push(bob.receive(10s)))
+  check(calls > 1000, "many calls ring at once")
+  ann.hang_up(Ids.short.nth(0))
+  bob.expect_cancel(rings[0])
   check(read_count(port, "hangups") == 1, "the hang-up is counted")
   check(read_count(port, "dropped_requests") == 1, "only the last INVITE is dropped")
 }
@@ -30,27 +20,26 @@ fn hang_up_one_call_when_memory_is_short(port: net.Port) {
 // call. All of them have the largest ids and bodies, and the callee answers no CANCEL.
 fn hang_up_every_call(port: net.Port, max_calls: Int) {
   (ann, bob) = (Phone(port), Phone(port))
-  (sender, body) = ("s".repeat(64), "b".repeat(1200))
+  body = "b".repeat(1200)
   bob.register("bob")
-  var calls = List<(Text, Text)>()
-  while calls.size < max_calls {
-    call = "{calls.size.zero_pad(64)} {sender}"
-    if ann.ask("REQUEST {call} INVITE\nbob", 5s).is_empty() { break }
-    ring = bob.receive(10s)
-    bob.send(response_to(ring, "180\n{body}"))
-    check(ann.receive(10s) == "RESPONSE {call} INVITE 180\n{body}", "each caller hears the ringing")
-    calls.push((call, ring))
-  }
+  var rings = List<Text>()
+  calls = ann.call_until_dropped(
+    :largest,
+    max_calls,
+    call => rings.push(bob.start_ringing(ann, call, body)),
+  )
 
   var pings = 0
-  while not ann.ask("REQUEST {pings.zero_pad(64)} {sender} PING\n{body}", 5s).is_empty() {
-    pings += 1
-  }
+  while ann.is_admitted("{Ids.largest.nth(pings)} PING", body, "200\n{body}") { pings += 1 }
 
   dropped = read_count(port, "dropped_requests")
-  check(calls.size > 1000 and dropped > 0, "the server is full, with many calls ringing")
-  for (call, ring) in calls { hang_up(ann, bob, call, ring, body) }
-  check(read_count(port, "hangups") == calls.size, "each hang-up is counted")
+  check(calls > 1000 and dropped > 0, "the server is full, with many calls ringing")
+  for n, ring in rings {
+    ann.hang_up(Ids.largest.nth(n), body)
+    bob.expect_cancel(ring)
+  }
+
+  check(read_count(port, "hangups") == calls, "each hang-up is counted")
   check(read_count(port, "dropped_requests") == dropped, "no hang-up is dropped")
 }
 
@@ -59,7 +48,9 @@ fn flood_with_cancels(port: net.Port) {
   (ann, bob) = (Phone(port), Phone(port))
   bob.register("bob")
   check(ann.ask("REQUEST c ann INVITE\nbob") == "RESPONSE c ann INVITE 100\n", "the call starts")
-  hang_up(ann, bob, "c ann", bob.receive(10s))
+  ring = bob.receive(10s)
+  ann.hang_up("c ann")
+  bob.expect_cancel(ring)
   for n in 0..table_size {
     ann.send("REQUEST c{n} ann CANCEL\n")
     check(ann.ask("REQUEST c ann CANCEL\n") == "RESPONSE c ann CANCEL 200\n", "it only replays")
@@ -74,7 +65,7 @@ fn overtake_until_memory_is_short(port: net.Port, sender: Str) {
   (ann, bob) = (Phone(port, "127.0.0.2"), Phone(port))
   bob.register("bob")
   var calls = 0
-  while not ann.ask("REQUEST {calls.zero_pad(64)} {sender} CANCEL\n", 5s).is_empty() { calls += 1 }
+  while ann.is_admitted("{calls.zero_pad(64)} {sender} CANCEL", "", "200\n") { calls += 1 }
   check(calls > 10_000, "many CANCELs are taken")
 
   for _ in 0..2 {
@@ -89,22 +80,19 @@ fn overtake_until_memory_is_short(port: net.Port, sender: Str) {
   check(read_count(port, "duplicate_requests") == calls, "each resend is replayed")
 }
 
-fn timers(time: Str) -> List<Text> {
-  ["--first-interval", time, "--ceiling", time, "--deadline", time]
-}
-
 fn main() {
-  with_server(timers("20s"), memory: "64M", hang_up_one_call_when_memory_is_short)
+  slow_timers: List<Text> = ["--first-interval", "20s", "--ceiling", "20s", "--deadline", "20s"]
+  with_server(slow_timers, memory: "64M", hang_up_one_call_when_memory_is_short)
 
   // Calls use up the memory, then calls and PINGs do, and then they fill the table instead.
-  patient = timers("1h") + ["--grace", "1h", "--max-per-address", "{table_size}"]
+  patient = no_resends + no_address_limit + ["--deadline", "1h", "--grace", "1h"]
   with_server(patient, memory: "100M", port => hang_up_every_call(port, table_size))
   with_server(patient, memory: "100M", port => hang_up_every_call(port, 1500))
   with_server(patient + ["--max-transactions", "5000"], port => hang_up_every_call(port, 4999))
 
   with_server(patient + ["--max-transactions", "2"], memory: "20M", flood_with_cancels)
 
-  roomy: List<Text> = ["--grace", "60s", "--max-per-address", "{table_size}"]
+  roomy = no_address_limit + ["--grace", "60s"]
   with_server(roomy, memory: "32M", port => overtake_until_memory_is_short(port, "ann"))
   with_server(roomy, memory: "64M", port => overtake_until_memory_is_short(port, "s".repeat(64)))
 }

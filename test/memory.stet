@@ -1,7 +1,7 @@
 // Checks that the built server gives back the memory of whatever has expired.
 import net
 import tasks
-import ./harness { Phone, check, response_to, table_size, with_server }
+import ./harness { Phone, cancel_of, check, no_resends, response_to, table_size, with_server }
 
 // The table is never near full, but most of its buckets get used.
 fn serve_a_steady_stream(port: net.Port) {
@@ -16,8 +16,10 @@ fn serve_a_steady_stream(port: net.Port) {
 
 type Traffic = junk | answered_call | unanswered_call | hung_up_call
 
-// Every id that this sends is new to the server.
-fn make_traffic(phone: Phone, traffic: Traffic, name: Str, n: Int) {
+// Every id that this sends is new to the server, and so is its address.
+fn make_traffic(port: net.Port, traffic: Traffic, name: Str, n: Int) {
+  address = "127.{1 + (n >> 16)}.{(n >> 8) & 255}.{n & 255}"
+  phone = Phone(port, address)
   registered = phone.ask("REQUEST r{n} {name} REGISTER\n")
   check(registered == "RESPONSE r{n} {name} REGISTER 200\n", "the server still has room")
 
@@ -41,14 +43,15 @@ fn make_traffic(phone: Phone, traffic: Traffic, name: Str, n: Int) {
       check(phone.receive(10s) == "RESPONSE {id} 408\n", "the call times out")
     }
     :hung_up_call => {
-      check(phone.ask("REQUEST {id}\n{name}") == "RESPONSE {id} 100\n", "the server still has room")
-      ring = phone.receive(10s)
-      check(phone.ask(response_to(ring, "180\n")) == "RESPONSE {id} 180\n", "the call rings")
-      Phone(phone.server_port).send("REQUEST c{n} {name} CANCEL\n")
-      cancel = ring.replace("RING", "CANCEL")
-      heard: List<Text> = [phone.receive(10s), phone.receive(10s)]
-      check(heard.sorted() == [cancel, "RESPONSE {id} 487\n"], "both ends are told")
-      phone.send(response_to(cancel, "200\n"))
+      (caller, call) = (Phone(port, address), "c{n} {name}")
+      check(
+        caller.ask("REQUEST {id}\n{name}") == "RESPONSE {id} 100\n",
+        "the server still has room",
+      )
+      ring = phone.start_ringing(caller, call, "")
+      caller.hang_up(call)
+      phone.expect_cancel(ring)
+      phone.send(response_to(cancel_of(ring), "200\n"))
     }
   }
 }
@@ -57,15 +60,12 @@ fn make_traffic(phone: Phone, traffic: Traffic, name: Str, n: Int) {
 // only a few MB to spare, so keeping 100 bytes from each round would fill it.
 fn keep_nothing_of(traffic: Traffic) {
   deadline = if traffic is :unanswered_call { "1ms" } else { "1h" }
-  flags: List<Text> = ["--grace", "10ms", "--deadline", deadline, "--ceiling", "1h"]
-  with_server(flags + ["--first-interval", "1h"], memory: "20M", port => {
+  flags = no_resends + ["--grace", "10ms", "--deadline", deadline]
+  with_server(flags, memory: "20M", port => {
     bob = Phone(port)
     bob.register("bob")
     _ = tasks.map_index(20, first => {
-      for n in first..table_size by 20 {
-        phone = Phone(port, "127.{1 + (n >> 16)}.{(n >> 8) & 255}.{n & 255}")
-        make_traffic(phone, traffic, "phone{first}", n)
-      }
+      for n in first..table_size by 20 { make_traffic(port, traffic, "phone{first}", n) }
     })
   })
 }

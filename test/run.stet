@@ -1,18 +1,20 @@
 // Checks the built server on real sockets, at its largest sizes.
 import net
 import tasks
-import ./harness { Phone, check, read_count, table_size, with_server }
+import ./harness {
+  Ids, Phone, check, cancel_of, no_address_limit, read_count, table_size, with_server,
+}
 
 // A full table of the largest requests replays every one of them, and drops one more.
 fn fill_the_table(port: net.Port) {
-  (sender, body) = ("s".repeat(64), "b".repeat(1200))
+  body = "b".repeat(1200)
 
   // A PING's second copy has no body, so only a replay gets the same response.
   for sent_body in [body[..], ""] {
     _ = tasks.map_index(20, first => {
       phone = Phone(port)
       for n in first..table_size by 20 {
-        id = "{n.zero_pad(64)} {sender} PING"
+        id = "{Ids.largest.nth(n)} PING"
         reply = phone.ask("REQUEST {id}\n{sent_body}")
         check(reply == "RESPONSE {id} 200\n{body}", "each request gets its first response")
       }
@@ -35,7 +37,7 @@ fn call_a_silent_phone(port: net.Port) {
   // It rings at 0, 200, 600, 1,400 and 3,000 ms.
   rings = List.filled_by(6, _ => bob.receive(5s))
   check(rings[..5].all(ring => ring.ends_with(" ann RING\n") and ring == rings[0]), "it rings")
-  cancel = rings[0].replace("RING", "CANCEL")
+  cancel = cancel_of(rings[0])
   check(rings[5] == cancel, "it rings only five times, and then the callee is told")
   for _ in 0..4 { check(bob.receive(20s) == cancel, "the CANCEL is resent") }
   check(bob.receive(4s) == "", "the CANCEL is given up")
@@ -47,20 +49,13 @@ fn call_a_silent_phone(port: net.Port) {
 fn ring_until_memory_is_short(port: net.Port) {
   (ann, bob) = (Phone(port), Phone(port))
   bob.register("bob")
-  var calls = 0
-  loop {
-    reply = ann.ask("REQUEST c{calls} ann INVITE\nbob", 5s)
-    if reply.is_empty() { break }
-    check(reply == "RESPONSE c{calls} ann INVITE 100\n", "no call is stopped")
-    calls += 1
-  }
-
+  calls = ann.call_until_dropped(:short, _ => {})
   check(calls > 5000 and read_count(port, "dropped_requests") == 1, "a new call is dropped")
   check(ann.ask("REQUEST c0 ann INVITE\n") == "RESPONSE c0 ann INVITE 100\n", "it still replays")
 }
 
 fn main() {
-  roomy: List<Text> = ["--max-per-address", "{table_size}", "--grace", "1h", "--deadline", "1h"]
+  roomy = no_address_limit + ["--grace", "1h", "--deadline", "1h"]
   with_server(roomy, fill_the_table)
   with_server(roomy, ring_until_memory_is_short)
   with_server(

@@ -2,7 +2,7 @@
 // figures give a memory limit that's enough.
 import exec
 import net
-import ./harness { Phone, check, read_count, response_to, with_server }
+import ./harness { Ids, Phone, check, no_resends, read_count, with_server }
 
 const memory_limits: List<Setting> = ["16M", "23M", "32M", "100M", "256M"]
 
@@ -47,30 +47,20 @@ fn serve_or_refuse(memory: Setting) {
 
 type Load = ringing | hung_up
 
-// The callee answers no CANCEL. If `is_largest`, the calls have the largest ids and bodies, and he
-// says that each is ringing.
-fn make_10_000_calls(port: net.Port, load: Load, is_largest: Bool) {
+// The callee answers no CANCEL. Calls with the largest ids also have the largest bodies, and he
+// says that each of those is ringing.
+fn make_10_000_calls(port: net.Port, load: Load, ids: Ids) {
   (ann, bob) = (Phone(port, "127.0.0.2"), Phone(port))
   bob.register("bob")
-  body = if is_largest { " ".repeat(1197) } else { "" }
+  body = if ids is :largest { " ".repeat(1197) } else { "" }
   for n in 0..10_000 {
-    call = if is_largest { "{n.zero_pad(64)} {"s".repeat(64)}" } else { "c{n} ann" }
+    call = ids.nth(n)
     reply = ann.ask("REQUEST {call} INVITE\nbob{body}")
     check(reply == "RESPONSE {call} INVITE 100\n", "no call is dropped")
-    if is_largest {
-      bob.send(response_to(bob.receive(10s), "180\n{body}"))
-      check(ann.receive(10s) == "RESPONSE {call} INVITE 180\n{body}", "each call rings")
-    }
-
+    ring: Text? = if ids is :largest { bob.start_ringing(ann, call, body) } else { none }
     if load is :hung_up {
-      replies: List<Text> = [ann.ask("REQUEST {call} CANCEL\n{body}"), ann.receive(10s)]
-      check(
-        replies.sorted() == ["RESPONSE {call} CANCEL 200\n", "RESPONSE {call} INVITE 487\n"],
-        "each call is hung up",
-      )
-      if is_largest {
-        check(bob.receive(10s).ends_with(" CANCEL\n"), "the callee is told")
-      }
+      ann.hang_up(call, body)
+      if ring is some(answered) { bob.expect_cancel(answered) }
     }
   }
 
@@ -79,11 +69,8 @@ fn make_10_000_calls(port: net.Port, load: Load, is_largest: Bool) {
 
 fn check_load(load: Load, memory: Setting) {
   flags: List<Text> = ["--deadline", "60s", "--grace", "60s"]
-  with_server(flags, memory, port => make_10_000_calls(port, load, false))
-
-  // With no resends, each request that bob gets is for the latest call.
-  no_resends: List<Text> = ["--first-interval", "1h", "--ceiling", "1h"]
-  with_server(flags + no_resends, memory, port => make_10_000_calls(port, load, true))
+  with_server(flags, memory, port => make_10_000_calls(port, load, :short))
+  with_server(flags + no_resends, memory, port => make_10_000_calls(port, load, :largest))
 }
 
 fn main() {

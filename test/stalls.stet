@@ -3,7 +3,7 @@
 import exec
 import net
 import tasks
-import ./harness { Phone, check, response_to, with_process, with_server }
+import ./harness { Phone, cancel_of, check, no_resends, response_to, with_process, with_server }
 
 // Runs `meanwhile` with the server paused, and lets it go on once `time` has passed.
 fn stall(server: exec.Child, time: Duration, meanwhile: fn()) {
@@ -35,7 +35,7 @@ fn pick_up_during_a_stall(port: net.Port, server: exec.Child, junk: [Text]) {
   heard = endings.map(_ => ann.receive(10s))
   check(heard.sorted() == endings.sorted(), "only the call that nobody answered times out")
 
-  cancels = rings[100..].map(ring => ring.replace("RING", "CANCEL"))
+  cancels = rings[100..].map(ring => cancel_of(ring))
   told = cancels.map(_ => bob.receive(10s))
   check(told.sorted() == cancels.sorted(), "the calls that didn't connect are canceled")
   check(bob.receive(200ms) == "", "the callee is sent nothing else")
@@ -75,8 +75,7 @@ fn time_out_in_a_flood(port: net.Port) {
 }
 
 fn main() {
-  // With no resends, each RING that bob gets is for the call that was just made.
-  timers: List<Text> = ["--first-interval", "1h", "--ceiling", "1h", "--deadline", "3s"]
+  timers = no_resends + ["--deadline", "3s"]
 
   // A socket drops datagrams that are too large, and after enough of them it seems to be empty.
   for junk in [[], List.filled(300, "x".repeat(2000))] {
