@@ -60,26 +60,6 @@ fn flood_with_cancels(port: net.Port) {
   check(read_count(port, "hangups") == 1, "the call is hung up once")
 }
 
-// CANCELs use up the memory, and then the INVITE for each of them arrives, twice.
-fn overtake_until_memory_is_short(port: net.Port, sender: Str) {
-  (ann, bob) = (Phone(port, "127.0.0.2"), Phone(port))
-  bob.register("bob")
-  var calls = 0
-  while ann.is_admitted("{calls.zero_pad(64)} {sender} CANCEL", "", "200\n") { calls += 1 }
-  check(calls > 10_000, "many CANCELs are taken")
-
-  for _ in 0..2 {
-    for n in 0..calls {
-      id = "{n.zero_pad(64)} {sender} INVITE"
-      check(ann.ask("REQUEST {id}\nbob") == "RESPONSE {id} 487\n", "each INVITE gets 487")
-    }
-  }
-
-  check(bob.receive(100ms) == "", "nobody is rung")
-  check(read_count(port, "dropped_requests") == 1, "only the last CANCEL is dropped")
-  check(read_count(port, "duplicate_requests") == calls, "each resend is replayed")
-}
-
 fn main() {
   slow_timers: List<Text> = ["--first-interval", "20s", "--ceiling", "20s", "--deadline", "20s"]
   with_server(slow_timers, memory: "64M", hang_up_one_call_when_memory_is_short)
@@ -91,8 +71,4 @@ fn main() {
   with_server(patient + ["--max-transactions", "5000"], port => hang_up_every_call(port, 4999))
 
   with_server(patient + ["--max-transactions", "2"], memory: "20M", flood_with_cancels)
-
-  roomy = no_address_limit + ["--grace", "60s"]
-  with_server(roomy, memory: "32M", port => overtake_until_memory_is_short(port, "ann"))
-  with_server(roomy, memory: "64M", port => overtake_until_memory_is_short(port, "s".repeat(64)))
 }

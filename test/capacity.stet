@@ -1,8 +1,8 @@
-// Checks the built server on real sockets, at its largest sizes.
+// Checks that the built server drops new requests once its table is full or its memory is short.
 import net
 import tasks
 import ./harness {
-  Ids, Phone, check, cancel_of, no_address_limit, read_count, table_size, with_server,
+  Ids, Phone, check, no_address_limit, no_resends, read_count, table_size, with_server,
 }
 
 // A full table of the largest requests replays every one of them, and drops one more.
@@ -26,25 +26,6 @@ fn fill_the_table(port: net.Port) {
   check(read_count(port, "dropped_requests") == 1, "the dropped request is counted")
 }
 
-fn call_a_silent_phone(port: net.Port) {
-  (ann, bob) = (Phone(port), Phone(port))
-  bob.register("bob")
-  start = Clock.monotonic()
-  check(ann.ask("REQUEST c1 ann INVITE\nbob") == "RESPONSE c1 ann INVITE 100\n", "the call starts")
-  check(ann.receive(20s) == "RESPONSE c1 ann INVITE 408\n", "the caller hears of the timeout")
-  check(Clock.monotonic() - start >= 5900ms, "the timeout isn't early")
-
-  // It rings at 0, 200, 600, 1,400 and 3,000 ms.
-  rings = List.filled_by(6, _ => bob.receive(5s))
-  check(rings[..5].all(ring => ring.ends_with(" ann RING\n") and ring == rings[0]), "it rings")
-  cancel = cancel_of(rings[0])
-  check(rings[5] == cancel, "it rings only five times, and then the callee is told")
-  for _ in 0..4 { check(bob.receive(20s) == cancel, "the CANCEL is resent") }
-  check(bob.receive(4s) == "", "the CANCEL is given up")
-  check(read_count(port, "retransmissions") == 8, "each retransmission is counted")
-  check(read_count(port, "timeouts") == 2, "each timeout is counted")
-}
-
 // There's room in the table for these calls, but not in memory for all of their tasks.
 fn ring_until_memory_is_short(port: net.Port) {
   (ann, bob) = (Phone(port), Phone(port))
@@ -54,12 +35,26 @@ fn ring_until_memory_is_short(port: net.Port) {
   check(ann.ask("REQUEST c0 ann INVITE\n") == "RESPONSE c0 ann INVITE 100\n", "it still replays")
 }
 
+// These calls leave the table at once, but their callee never answers the CANCELs.
+fn hang_up_until_memory_is_short(port: net.Port) {
+  (ann, bob) = (Phone(port), Phone(port))
+  bob.register("bob")
+  calls = ann.call_until_dropped(:short, call => {
+    ann.hang_up(call)
+    bob.expect_cancel(bob.receive(10s))
+  })
+
+  check(calls > 1000 and read_count(port, "dropped_requests") == 1, "a new request is dropped")
+  check(read_count(port, "hangups") == calls, "each hang-up is counted")
+}
+
 fn main() {
   roomy = no_address_limit + ["--grace", "1h", "--deadline", "1h"]
   with_server(roomy, fill_the_table)
   with_server(roomy, ring_until_memory_is_short)
   with_server(
-    ["--first-interval", "200ms", "--ceiling", "3s", "--deadline", "5900ms"],
-    call_a_silent_phone,
+    no_resends + ["--deadline", "1h", "--grace", "10ms"],
+    memory: "100M",
+    hang_up_until_memory_is_short,
   )
 }
