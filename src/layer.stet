@@ -3,26 +3,14 @@ import codec
 import logging
 import net
 import tasks
-import server/config
 import ./backlog { Reading }
 import ./calls { Notice, Ring }
 import ./events
+import ./memory
 import ./message { Body, Final, Id, Provisional, Request, Response, Word }
 import ./quota
 import ./schedule { Schedule, Timers }
-import ./state { Shared, State }
-
-// A call that's ringing takes about 11 KB, or 15 KB with the largest ringing response.
-const memory_per_request = 16 << 10
-
-// The most that the table takes for an INVITE that has its 487.
-const memory_per_hung_up_invite = 600
-
-// The empty table has a bucket in each direction for each place.
-const memory_per_place = 48
-
-// What the status port, the log and the first requests take once the table has been made.
-const memory_to_start = 512 << 10
+import ./state { Shared }
 
 // How long a response may wait for room in the socket's buffer, and so hold up a shutdown.
 const max_response_wait = 4s
@@ -54,23 +42,6 @@ pub type Exchange {
   pub readonly request: Request,
   pub readonly phone: net.Peer,
   pub readonly layer: read Layer,
-}
-
-// Whether there's memory to make an empty table with this many places, and then to serve.
-pub fn has_memory_to_start(places_to_add: Int) -> Bool {
-  config.has_memory_for_growth(places_to_add * memory_per_place + memory_to_start)
-}
-
-// Returns the value to provide `Shared` with.
-pub fn new_state(grace: Duration, limits: quota.Limits) -> State {
-  claim result.is_new(grace, limits)
-
-  // Every byte of the key is random, so a peer can't try all the keys.
-  claim any Random.bytes(size) returned drawn { size == 16 and result.has_key(drawn) }
-
-  var key = [u8(0); 16]
-  for at, byte in Random.bytes(key.size) { key[at] = byte }
-  State(key, grace, limits)
 }
 
 // A datagram that can't be sent is as good as lost, which the protocol already allows for.
@@ -145,15 +116,6 @@ fn Exchange.conclude(self, response: Final) {
   }
 }
 
-// The library's check counts the table, but not the tasks that run the call logic. Memory is also
-// kept for each CANCEL's INVITE, which has to be let in however short it is by then.
-fn has_memory_for_request() -> Bool {
-  config.has_memory_for_growth(
-    Shared.in_progress() * memory_per_request
-      + Shared.lingering_cancels() * memory_per_hung_up_invite
-  )
-}
-
 // Returns true if the request is new, and otherwise deals with it.
 fn Layer.receive_request(self, phone: net.Peer, id: Id, now: MonotonicTime) -> Bool {
   claim result == (Shared.admit(id: id) returned :new)
@@ -183,7 +145,7 @@ fn Layer.receive_request(self, phone: net.Peer, id: Id, now: MonotonicTime) -> B
   }
 
   endpoint = phone.endpoint() else panic("a UDP datagram has a sender")
-  match Shared.admit(id, quota.source_of(endpoint.address), has_memory_for_request(), phone) {
+  match Shared.admit(id, quota.source_of(endpoint.address), memory.is_enough_for_request(), phone) {
     :new => return true
     :duplicate(stored) => {
       events.report(:duplicate_request, id, now)

@@ -2,6 +2,7 @@
 // tests/. The test here needs the layer's private functions.
 import sim
 import ./events
+import ./state { State }
 import ./tests/phones { Phone, server_port }
 
 with layer
@@ -15,7 +16,7 @@ pub fn new_layer(layer_timers: Timers = timers) -> Layer {
 
 // Returns the value to provide `Shared` with. One address may take all of its places.
 pub fn table_of(places: quota.Limit, table_grace: Duration = grace) -> State {
-  new_state(table_grace, quota.Limits { total: places, per_source: places })
+  State.with_random_key(table_grace, quota.Limits { total: places, per_source: places })
 }
 
 fn text_response(status: message.Status, text: Str) -> Response {
@@ -64,7 +65,9 @@ pub fn with_layer(
   scenario: fn(),
 ) {
   server = new_layer()
-  with Shared = new_state(grace, limits) { tasks.cancel_when(scenario, () => server.serve(logic)) }
+  with Shared = State.with_random_key(grace, limits) {
+    tasks.cancel_when(scenario, () => server.serve(logic))
+  }
 }
 
 // What a phone may send to that logic, for generated traffic.

@@ -9,6 +9,7 @@ import tasks
 import ./backlog { Reading }
 import ./events { Counts, Tally }
 import ./layer { Exchange, Layer }
+import ./memory
 import ./quota { Limit, Limits }
 import ./schedule { Timers }
 import ./state { Shared, State }
@@ -32,7 +33,7 @@ data Options is cli.Cli {
     first_interval <= ceiling, "--first-interval is above --ceiling"
 
 // Each option reaches the part of the layer that it's named for.
-claim before layer.new_state(grace, limits) {
+claim before State.with_random_key(grace, limits) {
   any cli.read<Options>(_, _, _, _, _) returned options {
     grace == options.grace
       and limits.total == options.max_transactions
@@ -50,8 +51,8 @@ claim before Layer.transmit_until_answered(server) {
 }
 
 // There's one table for the whole run.
-claim before layer.new_state(_, _) { layer.new_state never called }
-claim never uses State.new except [layer.new_state]
+claim before State.with_random_key(_, _) { State.with_random_key never called }
+claim never uses State.new except [State.with_random_key]
 
 // Requests are admitted and responses are stored only where claims say what follows.
 claim never uses State.admit except [Layer.next_arrival]
@@ -99,9 +100,9 @@ fn Options.limits(self) -> Limits {
 
 // The first check avoids making a table that's far too large. The second sees what it really took.
 fn Options.new_state(self) -> State {
-  if layer.has_memory_to_start(@max_transactions) {
-    empty = layer.new_state(@grace, @limits())
-    if layer.has_memory_to_start(0) { return empty }
+  if memory.is_enough_for_table(@max_transactions) {
+    empty = State.with_random_key(@grace, @limits())
+    if memory.is_enough_to_serve() { return empty }
   }
 
   fail cli.invalid("switchboard", "--max-transactions is too large for the memory limit")

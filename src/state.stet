@@ -152,6 +152,18 @@ pub fn State.new(key: HashKey, grace: Duration, limits: Limits) -> State {
   }
 }
 
+// Returns the value to provide `Shared` with.
+pub fn State.with_random_key(grace: Duration, limits: Limits) -> State {
+  claim result.is_new(grace, limits)
+
+  // Every byte of the key is random, so a peer can't try all the keys.
+  claim any Random.bytes(size) returned drawn { size == 16 and result.has_key(drawn) }
+
+  var key = [u8(0); 16]
+  for at, byte in Random.bytes(key.size) { key[at] = byte }
+  State(key, grace, limits)
+}
+
 pub fn State.expire(edit self, now: MonotonicTime) {
   claim transactions.keeps_unexpired(old @incoming, @incoming, now)
   claim transactions.keeps_unexpired(old @outgoing, @outgoing, now)

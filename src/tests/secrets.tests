@@ -1,6 +1,6 @@
 // No phone can know the table's key, or guess a branch of the server's.
 import codec
-import ../layer { Handled, Journal, grace, new_state, with_layer }
+import ../layer { Handled, Journal, grace, with_layer }
 import ../quota
 import ../state { State }
 import ./phones { Phone }
@@ -30,7 +30,7 @@ fn overhear(key: Str) -> (List<Text>, List<Text>) {
 
 test "each start files its transactions under a new key" {
   limits = quota.Limits { total: 1, per_source: 1 }
-  (first, second) = (new_state(grace, limits), new_state(grace, limits))
+  (first, second) = (State.with_random_key(grace, limits), State.with_random_key(grace, limits))
   expect first != second and first == copy first
 }
 
@@ -38,7 +38,7 @@ test "each of 16 random bytes is part of the key" {
   limits = quota.Limits { total: 1, per_source: 1 }
   key = [u8(1), 2, 3, 4, 5, 6, 7, 8, 9, 10, 11, 12, 13, 14, 15, 16]
   Random.bytes.answer_next(copy key[..])
-  expect new_state(grace, limits) == State(key, grace, limits)
+  expect State.with_random_key(grace, limits) == State(key, grace, limits)
 }
 
 test "nothing that's sent or logged depends on the key" {
