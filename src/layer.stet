@@ -3,7 +3,7 @@ import codec
 import logging
 import net
 import tasks
-import ./backlog { Reading }
+import ./backlog { Reading, Received }
 import ./calls { Notice, Ring }
 import ./events
 import ./memory
@@ -14,9 +14,6 @@ import ./state { Shared }
 
 // How long a response may wait for room in the socket's buffer, and so hold up a shutdown.
 const max_response_wait = 4s
-
-// No UDP datagram is larger.
-const max_udp_size = 65_535
 
 pub data Layer { socket: net.Socket, timers: Timers }
 
@@ -174,49 +171,6 @@ fn receive_response(id: Id, response: Response, now: MonotonicTime) {
   }
 }
 
-// Removes the transactions whose grace period is over, unless a resend may be waiting to be read.
-fn expire(now: MonotonicTime) { Shared.expire(Reading.heard_until(now)) }
-
-// Reads a datagram, and returns its sender. Without a timer, a datagram that came after an expiry
-// would look like one that had waited through a stall, so this also returns when one is due.
-fn Layer.read(self, edit datagram: List<u8>) -> tasks.Next<net.Peer> {
-  // The socket only counts as empty at a time that was read before it was found to be.
-  claim before Reading.note_empty(since) {
-    last Udp.receive_now returned :empty and last Clock.monotonic returned now and since == now
-  }
-
-  claim before Clock.monotonic { Udp.receive_now never called }
-
-  if Reading.is_sweeping() and not tasks.yield_now() { return :done }
-  (now, expiry) = (Clock.monotonic(), Shared.next_expiry())
-  if expiry <= now { Reading.catch_up(expiry, now) }
-  if Reading.is_sweeping() {
-    // With a lower limit, a run of datagrams that are over it would pass for an empty socket.
-    match Udp.receive_now(@socket, edit datagram, max_udp_size) {
-      :ok(_, sender) => return :ok(sender)
-      :empty => Reading.note_empty(now)
-      :refused => {}
-      :closed => return :done
-    }
-  } else {
-    received = tasks.cancel_on_wake(
-      backlog.reader_needed,
-      () => tasks.limit_waits(
-        expiry - now,
-        () => Udp.receive(@socket, edit datagram, message.max_datagram_size),
-      ),
-    )
-
-    match received {
-      :ok(_, sender) => return :ok(sender)
-      :refused | :timed_out | :canceled => {}
-      :closed | :malformed => return :done
-    }
-  }
-
-  if tasks.is_canceled() { :done } else { :not_yet }
-}
-
 // Deals with datagrams until one is a new request. Returns `:done` if the task was canceled or the
 // socket failed.
 fn Layer.next_arrival(self) -> tasks.Next<Arrival> {
@@ -228,8 +182,8 @@ fn Layer.next_arrival(self) -> tasks.Next<Arrival> {
   // What's due has just been expired, so a request is never taken for a duplicate of that.
   claim before Shared.admit(_, _, _, _) {
     last Clock.monotonic returned now
-      and last Reading.heard_until(now) returned heard
-      and last Shared.expire(heard) returned _
+      and last Reading.caught_up_to(now) returned caught_up
+      and last Shared.expire(caught_up) returned _
   }
 
   // And none that it takes as new is left behind.
@@ -237,17 +191,8 @@ fn Layer.next_arrival(self) -> tasks.Next<Arrival> {
 
   var datagram = List<u8>()
   loop {
-    datagram.clear()
-    sender = @read(edit datagram)
-    if sender is :done {
-      Reading.stop()
-      return :done
-    }
-
-    now = Clock.monotonic()
-    if sender is :ok(_) { Reading.note_datagram(now) }
-    expire(now)
-    :ok(phone) = sender else continue
+    Received { sender: phone, at: now } =
+      backlog.next_datagram(@socket, edit datagram) else return :done
 
     // Only requests are answered. Two servers that replied to each other's errors would never stop.
     match message.parse(datagram) {
@@ -298,15 +243,9 @@ pub fn Layer.serve(self, logic: concurrent fn(Exchange) -> Final) {
   claim before send_notice(_, notice) { Shared.take_notice returned some(notice) }
   claim before Layer.cancel_ring(_, ring) { Shared.take_notice returned some(:cancel(ring)) }
 
-  // At a cancel, the pool may not call `next_arrival` again, which would note that it has stopped.
-  Reading.start()
-  tasks.cancel_when(
-    () => @handle_requests(logic),
-    () => {
-      @deliver_notices()
-      Reading.stop()
-    },
-  )
+  backlog.while_reading(() => {
+    tasks.cancel_when(() => @handle_requests(logic), () => @deliver_notices())
+  })
 
   // What's left is for the calls that the shutdown ended, and is only sent once.
   tasks.uncanceled(max_response_wait, () => {
@@ -377,7 +316,7 @@ fn new_id(sender: Word, method: Word) -> Id {
 
 fn begin_outgoing(id: Id) -> Outgoing {
   // The server may send many requests while it hears nothing, and they have to expire too.
-  expire(Clock.monotonic())
+  backlog.expire(Clock.monotonic())
 
   if not Shared.begin_outgoing(id) { panic("a request of the server's has a new id") }
   Outgoing { id }
@@ -502,15 +441,15 @@ fn Layer.transmit(
   Clock.monotonic()
 }
 
-// A RING's wait also ends at a hang-up, or if its progress is no longer what was `heard`.
-fn wait_for_answer(id: Id, time: Duration, purpose: Purpose, heard: Response?) {
+// A RING's wait also ends at a hang-up, or if its progress is no longer what was last `seen`.
+fn wait_for_answer(id: Id, time: Duration, purpose: Purpose, seen: Response?) {
   news = state.on_answer(id)
   _ = if purpose is :ring(invite) {
     tasks.cancel_on_wake(
       state.on_response(invite.request.id),
       () => news.wait_until(
         time,
-        () => Shared.answer(id) is not none or Shared.progress(id) != heard,
+        () => Shared.answer(id) is not none or Shared.progress(id) != seen,
       ),
     )
   } else {
@@ -593,7 +532,7 @@ fn Layer.transmit_until_answered(
           and now + time <= previous + @timers.interval_after(Layer.transmit.calls.size)
           and now + time <= deadline_in_force(@timers)
       } else {
-        last Reading.heard_until returned until and until < deadline_in_force(@timers)
+        last Reading.caught_up_to returned until and until < deadline_in_force(@timers)
       }
   }
 
@@ -606,7 +545,7 @@ fn Layer.transmit_until_answered(
 
   // Nor while its answer may be waiting to be read.
   claim if result is :timed_out {
-    last Reading.heard_until returned until
+    last Reading.caught_up_to returned until
       and until >= deadline_in_force(@timers)
       and last Shared.answer(id) returned none
   }
@@ -619,16 +558,16 @@ fn Layer.transmit_until_answered(
   give_up_at = start + @timers.deadline
   var schedule =
     Schedule(@timers, @transmit(phone, datagram, start, give_up_at, purpose), give_up_at)
-  var heard: Response? = none
+  var seen: Response? = none
   loop {
     invariant schedule.interval == @timers.interval_after(Layer.transmit.calls.size)
     invariant last Layer.transmit returned sent_at and sent_at == schedule.sent_at
     invariant schedule.deadline == deadline_in_force(@timers)
 
-    if purpose is :ring(invite) and Shared.progress(id) is some(progress) and progress != heard {
+    if purpose is :ring(invite) and Shared.progress(id) is some(progress) and progress != seen {
       schedule.extend_to(start + @timers.ring_time)
       invite.pass_on(progress)
-      heard = progress
+      seen = progress
     }
 
     if purpose is :ring(invite) and not Shared.is_waiting(invite.request.id) { return :canceled }
@@ -640,14 +579,12 @@ fn Layer.transmit_until_answered(
         schedule.back_off(@transmit(phone, datagram, now, schedule.deadline, purpose))
         events.report(:retransmission, id, now)
       }
-      :wait(time) => wait_for_answer(id, time, purpose, heard)
-      :give_up if Reading.heard_until(now) < schedule.deadline => {
-        Reading.catch_up(schedule.deadline, now)
-        tasks.cancel_on_wake(
-          backlog.sweep_ended,
-          () => wait_for_answer(id, forever, purpose, heard),
-        )
-      }
+      :wait(time) => wait_for_answer(id, time, purpose, seen)
+      :give_up if backlog.is_behind(schedule.deadline, now) => backlog.wait_for_sweep(
+        schedule.deadline,
+        now,
+        () => wait_for_answer(id, forever, purpose, seen),
+      )
       :give_up => {
         events.report(:timeout, id, now)
         return :timed_out

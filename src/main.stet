@@ -58,13 +58,13 @@ claim never uses State.new except [State.with_random_key]
 claim never uses State.admit except [Layer.next_arrival]
 claim never uses State.record_sent except [layer.respond]
 
-// A grace period is measured by the clock, so nothing is expired by a time that's yet to come.
-claim before Reading.heard_until(now) { Clock.monotonic returned now }
+// A grace period only starts where claims say that it starts at the clock's reading.
 claim never uses State.finish_incoming except [layer.finish_incoming, Layer.receive_request]
 
-// Nor by one before which a resend may have come that's still waiting to be read.
-claim before State.expire(_, time) { Reading.heard_until returned time }
-claim never uses Reading.note_empty except [Layer.read]
+// Nothing is expired by a time that's yet to come, or by one that the server hasn't caught up to.
+claim before Reading.caught_up_to(now) { Clock.monotonic returned now }
+claim before State.expire(_, time) { Reading.caught_up_to returned time }
+claim never uses Reading.note_empty except [backlog.read]
 
 // Only its own caller ends a request of the server's.
 claim never uses State.finish_outgoing except [Layer.request, Exchange.ring, Layer.cancel_ring]

@@ -192,11 +192,6 @@ pub fn State.next_expiry(self) -> MonotonicTime {
   min(@incoming.next_expiry(), @outgoing.next_expiry())
 }
 
-// Has the reader wait for the expiry of a transaction that's finishing, unless one comes earlier.
-fn announce_expiry(among: Transactions) {
-  if among.lingering_count() == 0 { backlog.reader_needed.wake_all() }
-}
-
 // How many requests need a task: the phones' that the call logic is working on, and the server's
 // CANCELs.
 pub fn State.in_progress(self) -> Int {
@@ -406,7 +401,7 @@ pub fn State.finish_incoming(edit self, id: Id, now: MonotonicTime) {
     other == id or @incoming.get(other) == (old @incoming).get(other)
   }
 
-  announce_expiry(@incoming)
+  backlog.announce_expiry(@incoming)
   @incoming.finish(id, now)
 }
 
@@ -476,7 +471,7 @@ pub fn State.finish_outgoing(edit self, id: Id, now: MonotonicTime) {
       Size.of(@cancels_in_progress - 1) else panic("it was counted as it began")
   }
 
-  announce_expiry(@outgoing)
+  backlog.announce_expiry(@outgoing)
   @outgoing.finish(id, now)
 }
 

@@ -98,6 +98,7 @@ pub fn Transactions.new(key: HashKey, bucket_count: BucketCount, grace: Duration
 pub fn Transactions.get(self, id: Id) -> read Transaction? { @table.get(id) }
 
 pub fn Transactions.lingering_count(self) -> Size { @lingering.size }
+pub fn Transactions.has_lingering(self) -> Bool { not @lingering.is_empty() }
 
 pub fn Transactions.next_expiry(self) -> MonotonicTime {
   oldest = @lingering.first() else return MonotonicTime.distant_future()

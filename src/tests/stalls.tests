@@ -233,3 +233,17 @@ test "a request still times out once the socket has failed" with layer {
 
   expect phone.listen().last()?.text == "RESPONSE b1 ann ASK 200\ntimed out"
 }
+
+test "so it does at a shutdown, if the call logic has shielded it from that" with layer {
+  server = new_layer()
+  phone = Phone()
+  phone.send("REQUEST b1 ann ASK\n")
+  with Shared = table_of(2) {
+    tasks.limit_waits(
+      1s,
+      () => server.serve(exchange => tasks.uncanceled(1m, () => logic(exchange))),
+    )
+  }
+
+  expect phone.listen().last()?.text == "RESPONSE b1 ann ASK 200\ntimed out"
+}
