@@ -5,7 +5,7 @@ import net
 import ./message { Id, Response }
 
 // The only final response of an INVITE that's been hung up.
-pub const hung_up = Response { status: 487 }
+pub const request_terminated = Response { status: 487 }
 
 // Answering a phone's CANCEL with 200 is what hangs up its INVITE.
 pub fn is_hang_up(id: Id, response: Response) -> Bool {

@@ -118,11 +118,12 @@ fn Layer.receive_request(self, phone: net.Peer, id: Id, now: MonotonicTime) -> B
   claim result == (Shared.admit(id: id) returned :new)
   claim before Shared.admit(phone: from) { from == phone }
 
-  // All that's sent here is the stored response, to whoever asked again.
+  // All that's sent here is a duplicate's stored response, or the first 487 of an INVITE that found
+  // no room. Either goes to the address that this copy came from.
   claim before Udp.reply(_, to, bytes) {
     last Shared.admit(id: id) returned admission and to == phone and match admission {
       :duplicate(some(stored)) => bytes == stored.encode(id)
-      :hung_up => bytes == Response { status: 487 }.encode(id)
+      :ended_without_room => bytes == Response { status: 487 }.encode(id)
       else => false
     }
   }
@@ -130,13 +131,13 @@ fn Layer.receive_request(self, phone: net.Peer, id: Id, now: MonotonicTime) -> B
   claim after Shared.admit(_, _, _, _) returned :duplicate(some(_)) { Udp.reply called }
 
   // An INVITE that gets no task is still sent its 487, and its grace period starts now.
-  claim after Shared.admit(_, _, _, _) returned :hung_up {
+  claim after Shared.admit(_, _, _, _) returned :ended_without_room {
     Udp.reply called and Shared.finish_incoming(id) called
   }
 
   claim before Shared.finish_incoming(finished, at) {
     finished == id
-      and last Shared.admit(id: id) returned :hung_up
+      and last Shared.admit(id: id) returned :ended_without_room
       and last Clock.monotonic returned reading
       and at == reading
   }
@@ -152,9 +153,9 @@ fn Layer.receive_request(self, phone: net.Peer, id: Id, now: MonotonicTime) -> B
     }
 
     // There may be no memory for a task, so this can't wait either.
-    :hung_up => {
+    :ended_without_room => {
       Shared.finish_incoming(id, Clock.monotonic())
-      send_without_waiting(@socket, phone, calls.hung_up.encode(id))
+      send_without_waiting(@socket, phone, calls.request_terminated.encode(id))
     }
 
     // A refusal that isn't stored could reach the phone after a resend had been admitted, and
@@ -297,7 +298,7 @@ fn send_notice(socket: net.Socket, notice: Notice) {
   match notice {
     :cancel(ring) =>
       send(socket, ring.callee, Request { id: ring.id.with_method("CANCEL") }.encode())
-    :hung_up(invite, caller) => send(socket, caller, calls.hung_up.encode(invite))
+    :hung_up(invite, caller) => send(socket, caller, calls.request_terminated.encode(invite))
   }
 }
 

@@ -8,7 +8,7 @@ import ./calls { Answer, Notice, Ring }
 import ./message { Id, Response }
 import ./quota { Limits, Quota, Source }
 import ./table { HashKey }
-import ./transactions { Transaction, Transactions }
+import ./transactions { Standing, Transaction, Transactions }
 
 const answer_arrived = tasks.Notify.new()
 const response_stored = tasks.Notify.new()
@@ -38,15 +38,20 @@ pub type State {
   incoming: Transactions,
   outgoing: Transactions,
   quota: Quota,
-  exempt_count: Size = 0,  // Requests that a hang-up let in, which have no place in the quota.
+  uncounted: Size = 0,  // How many of the phones' requests have no place in the quota.
   notices: Deque<Notice> = Deque(),
   cancels_in_progress: Size = 0,  // The server's own, which outlast their INVITEs.
 }
-  // Only a CANCEL or a hung-up INVITE can be exempt, and the table holds no more other requests
-  // than the limits allow.
+  // Only a CANCEL or an INVITE that has 487 can be without a place, and the table holds no more
+  // other requests than the limits allow.
   claim every id: Id {
-    if @incoming.get(id) is some(known) and known.source is none {
-      id.method == "CANCEL" or (id.method == "INVITE" and known.response?.status == 487)
+    if @incoming.get(id) is some(known) {
+      match known.standing {
+        :counted(_) => true
+        :cancel_of_waiting_call => id.method == "CANCEL"
+        :invite_without_room => id.method == "INVITE" and known.response?.status == 487
+        :sent_by_server => false
+      }
     }
   }
 
@@ -54,7 +59,7 @@ pub type State {
   claim every source: Source { @incoming.count_from(source) <= @quota.limits.per_source }
 
   // Each that counts has one place, and nothing else has any, so none is lost or shared.
-  claim @quota.total == @counted() and @exempt_count == @incoming.count_from(none)
+  claim @quota.total == @counted() and @uncounted == @incoming.count_from(none)
   claim every source: Source { @quota.held_by(source) == @incoming.count_from(source) }
 
   // Only an expiry forgets a phone's request, and its final response never changes.
@@ -172,8 +177,8 @@ pub fn State.expire(edit self, now: MonotonicTime) {
 
   freed = @incoming.expire(now)
   for at, source in freed {
-    invariant @quota.total + @exempt_count == @incoming.size() + freed.size - at
-    invariant @exempt_count == @incoming.count_from(none) + freed[at..].count(each => each == none)
+    invariant @quota.total + @uncounted == @incoming.size() + freed.size - at
+    invariant @uncounted == @incoming.count_from(none) + freed[at..].count(each => each == none)
     invariant every holder: Source {
       @quota.held_by(holder)
         == @incoming.count_from(holder) + freed[at..].count(each => each == holder)
@@ -181,7 +186,7 @@ pub fn State.expire(edit self, now: MonotonicTime) {
 
     match source {
       some(holder) => @quota.release(holder)
-      none => @exempt_count -= 1
+      none => @uncounted -= 1
     }
   }
 
@@ -195,7 +200,7 @@ pub fn State.next_expiry(self) -> MonotonicTime {
 // How many requests need a task: the phones' that the call logic is working on, and the server's
 // CANCELs.
 pub fn State.in_progress(self) -> Int {
-  @quota.total + @exempt_count - @incoming.lingering_count() + @cancels_in_progress
+  @quota.total + @uncounted - @incoming.lingering_count() + @cancels_in_progress
 }
 
 // How many of the phones' CANCELs are finished, and still in the table.
@@ -205,11 +210,12 @@ spec fn State.has_room(self, source: Source) -> Bool {
   @counted() < @quota.limits.total and @incoming.count_from(source) < @quota.limits.per_source
 }
 
-// A duplicate comes with the response to replay, if one has been sent. `:hung_up` is an INVITE that
-// has been given its 487 although there's no room for it, and doesn't go to the call logic.
-pub type Admission = new | duplicate(Response?) | hung_up | no_room
+// Only a request that's `:new` goes to the call logic. A duplicate comes with the response to
+// replay, if one has been sent. `:ended_without_room` is an overtaken INVITE that has its 487 but
+// no place.
+pub type Admission = new | duplicate(Response?) | ended_without_room | no_room
 
-// Whether this is an INVITE whose hang-up has overtaken it.
+// Whether this is an INVITE whose hang-up has overtaken it: its CANCEL is in the table, with 200.
 fn is_overtaken(incoming: Transactions, id: Id) -> Bool {
   claim result
     == (id.method == "INVITE"
@@ -221,7 +227,7 @@ fn is_overtaken(incoming: Transactions, id: Id) -> Bool {
 
 // Whether this is a CANCEL for a call that's still waiting, which needs no room. Only one id names
 // each call, so any more CANCELs for it are duplicates.
-fn State.is_exempt(self, id: Id) -> Bool {
+fn State.cancels_waiting_call(self, id: Id) -> Bool {
   claim result
     == (id.method == "CANCEL"
       and @incoming.get(Id { ..id, method: "INVITE" }) is some(invite)
@@ -240,17 +246,17 @@ pub fn State.admit(
 ) -> Admission {
   claim match (old @incoming).get(id) {
     some(known) => result == :duplicate(known.response) and @incoming.get(id) == known
-    none if (old self).is_exempt(id) => result is :new
-      and @incoming.get(id) == Transaction { source: none, phone }
+    none if (old self).cancels_waiting_call(id) => result is :new
+      and @incoming.get(id) == Transaction { standing: :cancel_of_waiting_call, phone }
     none if has_memory and (old self).has_room(source) => result is :new
       and @incoming.get(id) == Transaction {
-        source,
+        standing: :counted(source),
         phone,
         response: if is_overtaken(old @incoming, id) { Response { status: 487 } } else { none },
       }
-    none if is_overtaken(old @incoming, id) => result is :hung_up
+    none if is_overtaken(old @incoming, id) => result is :ended_without_room
       and @incoming.get(id)
-        == Transaction { source: none, phone, response: Response { status: 487 } }
+        == Transaction { standing: :invite_without_room, phone, response: Response { status: 487 } }
     none => result is :no_room and @incoming.get(id) is none
   }
 
@@ -283,26 +289,25 @@ pub fn State.admit(
       }
 
   if @incoming.get(id) is some(known) { return :duplicate(known.response) }
-  if @is_exempt(id) {
-    _ = @incoming.begin(id, source: none, phone: phone)
-    @exempt_count += 1
-    return :new
+  is_hung_up = is_overtaken(@incoming, id)
+  standing: Standing = if @cancels_waiting_call(id) {
+    :cancel_of_waiting_call
+  } else if has_memory and @quota.reserve(source) {
+    :counted(source)
+  } else if is_hung_up {
+    :invite_without_room
+  } else {
+    return :no_room
   }
 
-  if not has_memory or not @quota.reserve(source) {
-    if not is_overtaken(@incoming, id) { return :no_room }
-    _ = @incoming.begin(id, source: none, phone: phone)
-    _ = @incoming.record(id, calls.hung_up)
-    @exempt_count += 1
-    return :hung_up
-  }
+  _ = @incoming.begin(id, standing, phone)
+  if standing is not :counted(_) { @uncounted += 1 }
+  if not is_hung_up { return :new }
 
-  _ = @incoming.begin(id, source, phone)
-  if is_overtaken(@incoming, id) {
-    _ = @incoming.record(id, calls.hung_up)
-    add_notices(edit @notices, [:hung_up(id, phone)])
-  }
-
+  // A notice takes a task, so a 487 that found no room is left for the reader to send.
+  _ = @incoming.record(id, calls.request_terminated)
+  if standing is :invite_without_room { return :ended_without_room }
+  add_notices(edit @notices, [:hung_up(id, phone)])
   :new
 }
 
@@ -371,7 +376,7 @@ fn store(
 
 // Ends an INVITE with 487, if it's waiting. A notice sends that, since its call logic may be busy.
 fn hang_up(edit incoming: Transactions, edit notices: Deque<Notice>, invite: Id) {
-  if store(edit incoming, edit notices, invite, calls.hung_up)
+  if store(edit incoming, edit notices, invite, calls.request_terminated)
       and incoming.get(invite)?.phone is some(caller) {
     add_notices(edit notices, [:hung_up(invite, caller)])
   }
@@ -411,7 +416,7 @@ pub fn State.begin_outgoing(edit self, id: Id) -> Bool {
     other == id or @outgoing.get(other) == (old @outgoing).get(other)
   }
 
-  if not @outgoing.begin(id) { return false }
+  if not @outgoing.begin(id, :sent_by_server) { return false }
   if id.method == "CANCEL" { @cancels_in_progress += 1 }
   true
 }

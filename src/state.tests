@@ -147,7 +147,7 @@ test "hang-ups follow a plain model, through expiries and requests that come aga
           model[method] = Entry {}
           hangs_up = is_overtaken
         } else if is_overtaken {
-          expect admission is :hung_up
+          expect admission is :ended_without_room
           model[method] = Entry { status: 487 }
         } else {
           expect admission is :no_room

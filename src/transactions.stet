@@ -7,8 +7,20 @@ import ./calls { Answer }
 import ./message { Id, Response }
 import ./table { BucketCount, HashKey, Table }
 
+// Why a transaction is in the table. Only a counted one has a place under the limits.
+pub type Standing =
+  | counted(addr.Net)       // A phone's request, which has one of this source's places.
+  | cancel_of_waiting_call  // A phone's CANCEL, which came while its INVITE was waiting.
+  | invite_without_room     // A phone's INVITE, which came behind its hang-up and found no room.
+  | sent_by_server
+
+// Whose place it has, if it has one.
+pub fn Standing.source(self) -> addr.Net? {
+  if self is :counted(source) { source } else { none }
+}
+
 pub data Transaction {
-  source: addr.Net?,               // Whose place it holds in the quota, if it holds one.
+  standing: Standing,
   phone: net.Peer? = none,         // Where its responses go, except for replays.
   response: Response? = none,      // The latest one, which may be provisional.
   expires: MonotonicTime? = none,  // It's none until the transaction is finished.
@@ -82,6 +94,7 @@ pub spec fn Transactions.is_in_order(self) -> Bool {
 
 pub spec fn Transactions.size(self) -> Int { size_of(@table) }
 
+// How many have one of this source's places, or with none, how many have no place.
 pub spec fn Transactions.count_from(self, source: addr.Net?) -> Int {
   count_of_source(@table, source)
 }
@@ -106,22 +119,17 @@ pub fn Transactions.next_expiry(self) -> MonotonicTime {
 }
 
 // Returns false, and changes nothing, if there's already a transaction with this id.
-pub fn Transactions.begin(
-  edit self,
-  id: Id,
-  source: addr.Net? = none,
-  phone: net.Peer? = none,
-) -> Bool {
+pub fn Transactions.begin(edit self, id: Id, standing: Standing, phone: net.Peer? = none) -> Bool {
   claim result == ((old self).get(id) is none)
-  claim @get(id) == if result { Transaction { source, phone } } else { (old self).get(id) }
+  claim @get(id) == if result { Transaction { standing, phone } } else { (old self).get(id) }
   claim every other: Id { other == id or @get(other) == (old self).get(other) }
   claim @size() == (old self).size() + Int(result)
   claim every each: addr.Net? {
-    @count_from(each) == (old self).count_from(each) + Int(result and each == source)
+    @count_from(each) == (old self).count_from(each) + Int(result and each == standing.source())
   }
 
   if @get(id) is not none { return false }
-  @table.put(id, Transaction { source, phone })
+  @table.put(id, Transaction { standing, phone })
   true
 }
 
@@ -177,7 +185,7 @@ pub fn Transactions.finish(edit self, id: Id, now: MonotonicTime) {
   if id.method == "CANCEL" { @lingering_cancels += 1 }
 }
 
-// Removes the transactions whose grace period is over, and returns each one's source.
+// Removes the transactions whose grace period is over, and returns whose place each one had.
 pub fn Transactions.expire(edit self, now: MonotonicTime) -> List<addr.Net?> {
   claim keeps_unexpired(old self, self, now)
   claim if @lingering.first() is some(id) { @get(id)?.expires is some(expires) and now < expires }
@@ -194,7 +202,7 @@ pub fn Transactions.expire(edit self, now: MonotonicTime) -> List<addr.Net?> {
 
     oldest = @table.get(id) else panic("whatever lingers is in the table")
     if not oldest.has_expired(now) { break }
-    sources.push(oldest.source)
+    sources.push(oldest.standing.source())
     if id.method == "CANCEL" { @lingering_cancels -= 1 }
     forget(edit @table, id)
     @lingering.pop_front()
@@ -211,7 +219,7 @@ fn forget(edit table: Table<Transaction>, id: Id) {
   claim every source: addr.Net? {
     count_of_source(table, source)
       == count_of_source(old table, source)
-        - Int((old table).get(id) is some(was) and was.source == source)
+        - Int((old table).get(id) is some(was) and was.standing.source() == source)
   }
 
   table.remove(id)
@@ -230,7 +238,7 @@ spec fn count_of_source(table: Table<Transaction>, source: addr.Net?) -> Int {
 
   claim result >= 0
 
-  table.count(transaction => transaction.source == source)
+  table.count(transaction => transaction.standing.source() == source)
 }
 
 pub spec fn Transactions.has_none_overdue(self, now: MonotonicTime) -> Bool {

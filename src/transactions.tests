@@ -19,7 +19,7 @@ test "transactions agree with a plain model" (steps: List<Step>) {
     match step {
       :begin(branch) => {
         is_new = find_row(rows, branch, second) is none
-        expect transactions.begin(branch.id()) == is_new
+        expect transactions.begin(branch.id(), :sent_by_server) == is_new
         if is_new { rows[branch] = Row {} }
       }
       :record(branch, status) => {
@@ -51,7 +51,7 @@ test "transactions agree with a plain model" (steps: List<Step>) {
 test "transactions that finished together expire together, as the grace period ends" {
   start = Clock.monotonic()
   var transactions = Transactions([0; 16], 2, 10s)
-  for branch in Branch.all { expect transactions.begin(branch.id()) }
+  for branch in Branch.all { expect transactions.begin(branch.id(), :sent_by_server) }
   for branch in [Branch.c, Branch.a] { transactions.finish(branch.id(), start) }
 
   _ = transactions.expire(start + 10s - 1us)
