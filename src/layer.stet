@@ -1,6 +1,6 @@
 // The transaction layer, which sits between a UDP socket and the call logic. This file has all that
 // the call logic can use, and its parts in layer/ do the work.
-part layer/receiving, layer/responding, layer/notices, layer/resending
+part layer/receiving, layer/responding, layer/notices, layer/resending, layer/ringing, layer/timing
 
 import codec
 import logging
@@ -56,44 +56,41 @@ pub fn Layer.serve(self, logic: concurrent fn(Exchange) -> Final) {
 // Tells the phone that its request is being worked on, unless it has hung up.
 pub fn Exchange.report_progress(self, response: Provisional) { _ = @respond(response) }
 
-// Sees that a callee isn't left ringing, however the task that rang it ends.
-unique type Ringing { invite: Id, ring: Ring } cleanup Shared.end_ring(invite, ring)
-
 // Sends RING to a phone for this INVITE, as `Layer.request` would, and passes the phone's progress
 // on to the caller. The phone is sent CANCEL unless its answer becomes the INVITE's final response.
 pub fn Exchange.ring(self, callee: net.Peer) -> Outcome {
   require @request.id.method == "INVITE"
 
   // It rings this phone for the caller, with a branch of 16 random bytes, and waits for that id.
-  claim before Layer.transmit_until_answered(_, to, id, datagram, purpose) {
-    to == callee
-      and datagram == Request { id }.encode()
+  claim before Exchange.ring_until_answered(invite, ring) {
+    ring.phone == callee
+      and ring.datagram == Request { id: ring.id }.encode()
       and any Random.bytes(size) returned drawn {
         size == 16
-          and id == Id { branch: codec.hex(drawn), sender: @request.id.sender, method: "RING" }
+          and ring.id == Id { branch: codec.hex(drawn), sender: @request.id.sender, method: "RING" }
       }
-      and purpose is :ring(invite)
+      and not ring.outlasts_shutdown
       and invite.request.id == @request.id
-      and Shared.begin_outgoing(id) returned true
+      and Shared.begin_outgoing(ring.id) returned true
       and Shared.finish_outgoing never called
   }
 
   // Nobody is rung for an INVITE that has ended.
-  claim before Layer.transmit_until_answered { last Shared.is_waiting(@request.id) returned true }
-  claim Layer.transmit_until_answered.calls.size <= 1
-  claim result is :canceled or Layer.transmit_until_answered returned result
+  claim before Exchange.ring_until_answered { last Shared.is_waiting(@request.id) returned true }
+  claim Exchange.ring_until_answered.calls.size <= 1
+  claim result is :canceled or Exchange.ring_until_answered returned result
 
   // Whoever is rung is dealt with once, after the last RING.
   claim if succeeds { Shared.end_ring.calls.size <= 1 }
-  claim after Layer.transmit_until_answered(_, _, id) returned _ {
-    Shared.end_ring(@request.id, Ring { id, callee }) called
+  claim after Exchange.ring_until_answered(_, ring) returned _ {
+    Shared.end_ring(@request.id, Ring { id: ring.id, callee }) called
   }
 
   if tasks.is_canceled() or not Shared.is_waiting(@request.id) { return :canceled }
   id = new_id(@request.id.sender, "RING")
   _outgoing = begin_outgoing(id)
   _ringing = Ringing { invite: @request.id, ring: Ring { id, callee } }
-  @layer.transmit_until_answered(callee, id, Request { id }.encode(), :ring(self))
+  @ring_until_answered(Outbound { phone: callee, id, datagram: Request { id }.encode() })
 }
 
 // Sends a request to a phone, and resends it until its final response comes or its deadline passes.
@@ -116,9 +113,9 @@ pub fn Layer.request(
   }
 
   // It waits for an answer to the id that it sends, which stays in the table as waiting meanwhile.
-  claim before Layer.transmit_until_answered(_, _, id, datagram) {
-    datagram == Request { id, body }.encode()
-      and Shared.begin_outgoing(id) returned true
+  claim before Layer.transmit_until_answered(_, outbound) {
+    outbound.datagram == Request { id: outbound.id, body }.encode()
+      and Shared.begin_outgoing(outbound.id) returned true
       and Shared.finish_outgoing never called
   }
 
@@ -127,5 +124,5 @@ pub fn Layer.request(
 
   id = new_id(sender, method)
   _outgoing = begin_outgoing(id)
-  @transmit_until_answered(phone, id, Request { id, body }.encode(), :plain)
+  @transmit_until_answered(Outbound { phone, id, datagram: Request { id, body }.encode() })
 }

@@ -41,12 +41,15 @@ claim before State.with_random_key(grace, limits) {
   }
 }
 
-claim before Layer.transmit_until_answered(server) {
+claim before Layer.transmit_until_answered(server) { are_from_options(server.timers) }
+claim before Exchange.ring_until_answered(invite) { are_from_options(invite.layer.timers) }
+
+spec fn are_from_options(timers: Timers) -> Bool {
   any cli.read<Options>(_, _, _, _, _) returned options {
-    server.timers.first_interval == options.first_interval
-      and server.timers.ceiling == options.ceiling
-      and server.timers.deadline == options.deadline
-      and server.timers.ring_time == options.ring_time
+    timers.first_interval == options.first_interval
+      and timers.ceiling == options.ceiling
+      and timers.deadline == options.deadline
+      and timers.ring_time == options.ring_time
   }
 }
 
@@ -75,13 +78,14 @@ claim never uses State.take_notice except [Layer.serve]
 claim never uses layer.send_notice except [Layer.serve]
 claim never uses Layer.cancel_ring except [Layer.serve]
 
-// Every datagram leaves through one of four functions, whose claims say what it may be.
+// Every datagram leaves through one of five functions, whose claims say what it may be.
 claim never uses Udp except [Udp.listen, Udp.receive, Udp.receive_now, Udp.reply]
 
 claim never uses Udp.reply except [
   layer.respond,
   Layer.receive_request,
   Layer.transmit_until_answered,
+  Exchange.ring_until_answered,
   layer.send_notice,
 ]
 

@@ -38,16 +38,23 @@ fn send_notice(socket: net.Socket, notice: Notice) {
 
 fn Layer.cancel_ring(self, ring: Ring) {
   claim Layer.transmit_until_answered.calls.size == 1
-  claim before Layer.transmit_until_answered(_, to, id, datagram, purpose) {
-    to == ring.callee
-      and id == Id { ..ring.id, method: "CANCEL" }
-      and datagram == Request { id }.encode()
-      and purpose is :cancel
-      and Shared.begin_outgoing(id) returned true
+  claim before Layer.transmit_until_answered(_, cancel) {
+    cancel.phone == ring.callee
+      and cancel.id == Id { ..ring.id, method: "CANCEL" }
+      and cancel.datagram == Request { id: cancel.id }.encode()
+      and cancel.outlasts_shutdown
+      and Shared.begin_outgoing(cancel.id) returned true
       and Shared.finish_outgoing never called
   }
 
   id = ring.id.with_method("CANCEL")
   _outgoing = begin_outgoing(id)
-  _ = @transmit_until_answered(ring.callee, id, Request { id }.encode(), :cancel)
+
+  // A shutdown mustn't stop a copy, since it may be the only one that the callee gets.
+  _ = @transmit_until_answered(Outbound {
+    phone: ring.callee,
+    id,
+    datagram: Request { id }.encode(),
+    outlasts_shutdown: true,
+  })
 }
