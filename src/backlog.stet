@@ -69,6 +69,7 @@ fn read(socket: net.Socket, edit datagram: List<u8>) -> tasks.Next<net.Peer> {
 
   claim before Clock.monotonic { Udp.receive_now never called }
 
+  // After a cancel, expiries no longer wait for the reader, so a resend could be taken as new.
   if tasks.is_canceled() or (Reading.is_sweeping() and not tasks.yield_now()) { return :done }
   (now, expiry) = (Clock.monotonic(), Shared.next_expiry())
   if expiry <= now { Reading.ask_for_sweep(expiry, now) }

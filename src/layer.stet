@@ -15,6 +15,8 @@ import ./quota
 import ./schedule { Schedule, Timers }
 import ./state { Shared }
 
+// Build one around a listening socket, provide `Shared` and `Counts` as main does, and call
+// `serve`.
 pub data Layer { socket: net.Socket, timers: Timers }
 
 // What the call logic is given for each new request.

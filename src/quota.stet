@@ -1,4 +1,4 @@
-// Limits how many of the phones' requests the table holds, in all and from any one source.
+// Counts the places that the phones' requests have in the table, in all and for each source.
 must only panic explicitly
 
 import addr

@@ -40,7 +40,7 @@ pub type State {
   quota: Quota,
   uncounted: Size = 0,  // How many of the phones' requests have no place in the quota.
   notices: Deque<Notice> = Deque(),
-  cancels_in_progress: Size = 0,  // The server's own, which outlast their INVITEs.
+  cancels_in_progress: Size = 0,  // The server's own, which may outlast their INVITEs.
 }
   // Only a CANCEL or an INVITE that has 487 can be without a place, and the table holds no more
   // other requests than the limits allow.
@@ -236,7 +236,8 @@ fn State.cancels_waiting_call(self, id: Id) -> Bool {
   id.method == "CANCEL" and @is_waiting(id.with_method("INVITE"))
 }
 
-// Decides whether a phone's request goes to the call logic.
+// Decides whether a phone's request goes to the call logic, and files it if it's taken. An INVITE
+// whose hang-up overtook it is filed with its 487.
 pub fn State.admit(
   edit self,
   id: Id,
@@ -424,7 +425,7 @@ pub fn State.begin_outgoing(edit self, id: Id) -> Bool {
 // Wakes the task that's waiting for the answer to this request of the server's.
 pub fn on_answer(id: Id) -> tasks.Notify { answer_arrived.derive_from_text(id.branch) }
 
-// A response is ignored if it's a 100, if it comes after a timeout, or if nobody asked.
+// A response is ignored if it's a 100, if its request ended without an answer, or if nobody asked.
 pub type Receipt = accepted | duplicate | ignored
 
 pub fn State.record_received(edit self, id: Id, response: Response) -> Receipt {

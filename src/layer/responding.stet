@@ -1,7 +1,8 @@
 // Stores the responses to the phones' requests, and sends them.
 part of layer
 
-// How long a response may wait for room in the socket's buffer, and so hold up a shutdown.
+// How long a response or a callee's CANCEL may wait for room in the socket's buffer, and so hold up
+// a shutdown.
 const max_response_wait = 4s
 
 // A datagram that can't be sent is as good as lost, which the protocol already allows for.

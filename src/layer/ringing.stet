@@ -46,7 +46,7 @@ fn Exchange.ring_until_answered(self, ring: Outbound) -> Outcome {
   }
 }
 
-// Waits for the callee's answer, for other progress than the last, or for a hang-up.
+// Waits for the callee's answer, for a change in their progress, or for a hang-up.
 fn Exchange.wait_for_callee(self, ring: Id, last_progress: Response?, time: Duration) {
   _ = tasks.cancel_on_wake(
     state.on_response(@request.id),
