@@ -1,26 +1,66 @@
 # Signaling transaction layer
 
-A UDP server that makes lossy datagrams dependable for a switchboard's call logic. It hands each new
-request to the call logic once, and answers a resend by replaying the stored response. It resends
-its own requests on a doubling timer, until they're answered or their deadline passes. It lets a
-call ring, and its caller hang up.
+This is a UDP server for teams that are building a voice-call switchboard. UDP loses and repeats
+datagrams, and this layer hides that from your call logic. It hands each new request to the call
+logic once, and answers a resend by replaying the stored response. It resends its own requests on a
+doubling timer, until they're answered or their deadline passes. It lets a call ring, and lets its
+caller hang up. It comes with a small sample switchboard, which you replace with your own logic.
 
-## Running it
+What the server decides is proved, such as when to replay, resend or give up. Its reading, sending
+and use of memory are only tested. [The last section](#whats-proved-and-whats-only-tested) says
+exactly where that line falls.
 
-    stet build
-    tmp/main --listen 127.0.0.1:5060 --status 127.0.0.1:5061
+## Making a call
 
-From another terminal, send one request twice. The second is a duplicate, so both print `first`:
+Build the server and start it:
 
-    python3 - <<'END'
-    import socket
-    phone = socket.socket(type=socket.SOCK_DGRAM)
-    for body in [b"first", b"second"]:
-        phone.sendto(b"REQUEST b1 ann PING\n" + body, ("127.0.0.1", 5060))
-        print(phone.recv(2000).decode())
-    END
+    $ stet build
+    $ tmp/main --listen 127.0.0.1:5060 --status 127.0.0.1:5061
+    listening on 127.0.0.1:5060
+    status on 127.0.0.1:5061
 
-Then read the counts, which the status port sends to any TCP client:
+In another terminal, run this script, which plays two phones. bob registers, ann calls him, and he
+picks up. Then ann resends her INVITE, as she would if the answer had been lost.
+
+```sh
+python3 - <<'END'
+import socket
+
+ann, bob = socket.socket(type=socket.SOCK_DGRAM), socket.socket(type=socket.SOCK_DGRAM)
+
+def send(phone, text):
+    phone.sendto(text.encode(), ("127.0.0.1", 5060))
+
+def hear(phone, name):
+    text = phone.recv(2000).decode()
+    print(name, "hears", repr(text))
+    return text
+
+send(bob, "REQUEST r1 bob REGISTER\n")
+hear(bob, "bob")
+
+send(ann, "REQUEST c1 ann INVITE\nbob")
+hear(ann, "ann")
+branch = hear(bob, "bob").split()[1]
+
+send(bob, f"RESPONSE {branch} ann RING 200\nhello")
+hear(ann, "ann")
+
+send(ann, "REQUEST c1 ann INVITE\nbob")
+hear(ann, "ann")
+END
+```
+
+It prints these lines, except that the RING's branch is random:
+
+    bob hears 'RESPONSE r1 bob REGISTER 200\n'
+    ann hears 'RESPONSE c1 ann INVITE 100\n'
+    bob hears 'REQUEST 5f0c2e9ab1d84c7e93a6407bd218fe35 ann RING\n'
+    ann hears 'RESPONSE c1 ann INVITE 200\nhello'
+    ann hears 'RESPONSE c1 ann INVITE 200\nhello'
+
+The last line is a replay, and bob isn't rung again. The status port sends the counts to any TCP
+client, and they show that one duplicate:
 
     $ cat < /dev/tcp/127.0.0.1/5061
     duplicate_requests 1
@@ -30,10 +70,35 @@ Then read the counts, which the status port sends to any TCP client:
     dropped_requests 0
     hangups 0
 
-With port 0 in `--listen` or `--status`, the system picks a port, and the server prints it.
-
 `hangups` counts the CANCELs that were answered 200. The same events are logged to standard error as
 JSON. `LOG_LEVEL=warn` leaves out duplicates, retransmissions and hang-ups.
+
+## The files
+
+| File | What's in it |
+|-|-|
+| src/main.stet | The options, and the claims about the whole program |
+| src/switchboard.stet | The sample call logic |
+| src/layer.stet | All that call logic uses: `Layer`, `Exchange` and `Outcome` |
+| src/layer/ | The layer's work: receiving, responding, resending, ringing and sending notices |
+| src/backlog.stet | Reading the socket, and catching up after a stall |
+| src/state.stet | What each request and response does to the table |
+| src/transactions.stet, table.stet | One direction's transactions, and the keyed hash table under them |
+| src/calls.stet | What each phone is owed when a call ends |
+| src/schedule.stet | The doubling timer |
+| src/quota.stet, memory.stet | The two limits, and the memory check |
+| src/message.stet | The format of a datagram |
+| src/events.stet, status.stet | The counts, the log and the status port |
+| src/tests/ | Simulated tests, in a file for each rule. A module's own tests are beside it |
+| test/ | Scripts that test the built program |
+
+NOTES.md has the rules that must always hold, and the finer ones that this page leaves out.
+
+## Options
+
+`--listen` is the address that phones send to, and `--status` is an optional one for the counts.
+With port 0 in either, the system picks a port, and the server prints it. The server exits with 2
+for a bad option, and with 1 for any other failure.
 
 | Option | Default | What it sets |
 |-|-|-|
@@ -116,8 +181,9 @@ Two requests are never dropped for lack of room, and need no place under either 
     RESPONSE <branch> <sender> <method> <status>\n<body>
 
 The branch, sender and method are each 1 to 64 printable ASCII characters, with no spaces, and a
-response repeats its request's. A body is up to 1,200 bytes. A status from 100 to 199 is
-provisional, and one from 200 to 699 is final.
+response repeats its request's. Those three words are the request's *id,* and case matters in them.
+A body is up to 1,200 bytes. A status from 100 to 199 is provisional, and one from 200 to 699 is
+final.
 
 A phone resends its request until it gets a final response. A copy that arrives more than `--grace`
 after that response was first sent counts as a new request, so a phone has to give up before then.
@@ -141,7 +207,8 @@ once the INVITE has expired. Its body is ignored, and these responses have none:
 In the first case the CANCEL gets through however full the server is. In the other two it counts
 toward both limits, and is dropped with no reply if there's no room. An INVITE that arrives while
 its CANCEL is in the table with 200 gets its 487 however full the server is, and its resends get
-that for `--grace` from then.
+that for `--grace` from then. A CANCEL with the id of one that's still in the table is a duplicate,
+and hangs up nothing, even if the first was refused or was for an earlier call.
 
 **Telling the callee.** A callee whose final response doesn't go to the caller is sent
 `REQUEST <the RING's branch> <caller> CANCEL`. It's resent like any request, until its own
@@ -159,7 +226,7 @@ response, and `exchange.layer.request` sends a request to a phone and returns `:
 |-|-|
 | `PING` | 200, with the request's body |
 | `REGISTER` | 200. The sender can now be called at this address |
-| `INVITE`, with a name as its body | 100, and then that phone's progress, while it's rung. Then its final response, 408 if that timed out, 487 at a hang-up, or 503 at a shutdown. It's 404 for an unknown name, and 400 if the body isn't a name |
+| `INVITE`, with a name as its body | 100, and then that phone's progress, while it's rung. Then its final response, 408 if that timed out, 487 at a hang-up, or 503 at a shutdown. It's 404 for an unknown name, and 400 if the body isn't a name. Whitespace around the name is ignored |
 | `CANCEL` | 200, or 409 if it's too late |
 | Any other | 501 |
 
@@ -195,96 +262,121 @@ and it returns 200 for a CANCEL. This one tries a second phone if the first does
   reports or returns is dropped. Its other waits go on. An INVITE that was hung up before it arrived
   is handed to your logic in that state, or not at all if there's no room for it.
 
-src/layer.stet drives the socket and the clock. Its rules are in state.stet, transactions.stet,
-calls.stet, table.stet, schedule.stet, backlog.stet and quota.stet, and the format is in
-message.stet.
+The call logic's last response has to be final, and its earlier ones provisional. That's checked on
+every call, and if they aren't, the phone gets 500. So it does if `exchange.ring` is called for
+anything but an INVITE.
 
-## What's proved
+## What's proved and what's only tested
 
-The proofs cover what the server decides, from the point where a message reaches the table. For all
-of the rules below, these parts are only tested:
+`stet prove` checks the proofs, and `stet test --scripts` runs the tests.
 
-- Reading a datagram, working out which address it counts toward, and passing it on to the table.
-- The memory check. The proofs take its answer as given, and don't show that memory never runs out.
-- That a send which is begun goes out, correctly encoded, even from a task that's been canceled.
-- That the 487s and CANCELs that are queued are then sent, even at a shutdown.
-- That a wait ends on time, or as soon as its answer or hang-up comes.
+The proofs cover what the server *decides,* from the point where a message reaches the table. They
+also show that no datagram can make the parser panic. The work around those decisions is only
+tested, for every rule below:
 
-Each rule ends with any other gap that it has.
+- It reads each datagram, works out which address that counts toward, and passes it to the table.
+- Its memory check keeps memory from running out. The proofs take that check's answer as given.
+- A send that it begins goes out, correctly encoded, even from a task that's been canceled.
+- The 487s and CANCELs that it queues are sent, even at a shutdown.
+- A wait ends on time, or as soon as its answer or hang-up comes.
 
-- **The options are the ones in force.** `--grace`, the two limits and the four timers each reach
-  the part that they're named for. Their defaults are only tested.
+### Duplicates
+
+These are proved:
+
+- **A duplicate isn't taken as new.** A request that's in the table is never taken as new, and one that
+  isn't is taken whenever the limits and the memory check allow. The call logic is started only for
+  a request that was taken as new.
+- **A phone that resends gets the same answer.** A response is stored before it's sent, and each one
+  that's stored is sent or queued. A duplicate is sent the stored response, and a final response
+  never changes. The server sends no datagrams but these and its own requests.
+- **A resent request finds its entry.** An id's slot is the SipHash of its text under the table's
+  key, and an entry is found again until it's removed.
+- **A request isn't forgotten early.** A phone's request leaves the table only once `--grace` has
+  passed since it was marked as finished.
+- **It then expires.** Before each request is looked up, whatever was due by the time that the
+  server has caught up to is removed. This assumes that the clock never goes backward.
+
+It's only tested that the call logic then runs exactly once, that the stored response is the one
+that it returned, and that a request is marked as finished when its task ends and no sooner. So is
+the rule that different ids have different texts.
+
+### The server's own requests
+
+These are proved:
+
 - **The server backs off.** The first interval is `--first-interval`, and each later one is double
   the previous one or `--ceiling`, whichever is smaller. An interval counts from the end of a send,
   and no copy is sent before it's over.
 - **The server gives up on time.** It begins no retransmission once it has seen the deadline pass or
   the answer come, and never reports a timeout early. The deadline is `--deadline` after the first
   copy. For a RING it becomes `--ring-time`, if that's longer, once the server has noticed a
-  response of 101 to 199. Noticing each of those and passing it on is only tested, and so is cutting
-  off a send that's still waiting on a full buffer at the deadline.
-- **No request is acted on twice.** A request that's in the table is never taken as new. One that
-  isn't is taken as new whenever the limits and the memory check allow. The call logic is started
-  only for a request that was taken as new. That it then runs exactly once is only tested.
-- **A phone that resends gets the same answer.** A response is stored before it's sent, and each one
-  that's stored is sent, or queued if it's a hang-up's 487. A duplicate is sent the stored response,
-  and a final response never changes. The server sends no datagrams but these and its own requests.
-  That the stored response is the one that the call logic returned is only tested.
+  response of 101 to 199.
+- **An answer is the request's own.** A request is answered by the first final response that has its
+  id and comes while it's waiting, from any address. Nothing else can answer it or disturb it.
+
+It's only tested that retransmissions and timeouts really come when they're due, that a callee's
+progress is noticed and passed on, and that these requests linger for `--grace`. The same goes for a
+full socket buffer: a send that's still waiting at the deadline is cut off, and answers are still
+heard.
+
+### Calls
+
+These are proved:
+
 - **A call that's hung up doesn't connect while its CANCEL is in the table.** If that CANCEL was
   answered 200, its INVITE either has 487, which it keeps, or isn't in the table. The layer refuses
   the call logic's 200 only if the INVITE has already ended. Before each copy of a RING, it checks
-  that the INVITE is still waiting. That a refused 200 becomes 409, and that an INVITE waits while
-  its CANCEL is being decided, are only tested. An INVITE that arrives while that CANCEL is in the
-  table is never dropped for lack of room: it's stored with 487, and makes no room for any other.
-- **A waiting call's hang-up is never dropped for lack of room.** A new CANCEL whose INVITE is in
-  the table and still waiting is always taken, and counts toward neither limit. It does take memory.
-  A CANCEL isn't new, and hangs up nothing, if the table still holds one with its branch and sender,
-  such as one that was refused or was for an earlier call.
+  that the INVITE is still waiting.
 - **No phone is left ringing.** When `exchange.ring` returns, either a CANCEL is queued for its
   callee, or their answer is kept. When the INVITE ends, a CANCEL is queued for each callee whose
   answer was kept, except the first whose answer goes to the caller. No other CANCEL is queued, and
-  each has its RING's address, branch and sender. What happens if the logic is stopped in the middle
-  of a ring is only tested.
-- **A resent request finds its entry.** An id's slot is the SipHash of its text under the table's
-  key, whatever is added or removed, and an entry is found again until it's removed. That different
-  ids have different texts is only tested.
-- **The key and the server's branch ids are each 16 random bytes.** The key never changes, and has
-  no effect on whether a request is taken, replayed or dropped. That it's never sent or logged is
-  only tested. Nothing checks whether the time that a reply takes gives the key away.
-- **A request isn't forgotten early.** A phone's request leaves the table only once `--grace` has
-  passed since it was marked as finished. That it's marked when its task ends, and no sooner, is
-  only tested.
-- **It then expires.** Before each request is looked up, whatever was due by the time that the
-  server has caught up to is removed. This assumes that requests finish in the order of their clock
-  readings, as they do if the clock never goes backward. That it catches up promptly is only tested.
-- **Nothing times out or expires until the server has caught up with that time.** That catching up
-  reads everything that waited through a stall, and that it ends in a flood, are only tested.
-- **The table keeps to its limits.** Apart from CANCELs that arrived for a waiting call, and
-  INVITEs that got 487 with no room, it never holds more of the phones' requests than
-  `--max-transactions`, or more than `--max-per-address` for one address. Each one that leaves gives
-  back its place, if it had one. That those two kinds can't pile up without bound rests on the
-  memory check, and so is only tested.
-- **An answer is the request's own.** A request of the server's is answered by the first final
-  response that has its id and comes while it's waiting, from any address. No other request or
-  response can answer it or disturb it. That a RING stops early only at its own hang-up, or when its
-  task is canceled, is only tested.
-- **No datagram can make the parser panic.**
+  each has its RING's address, branch and sender.
 
-## What else is only tested
+It's only tested that a refused 200 becomes 409, that an INVITE waits while its CANCEL is being
+decided, and that a RING stops early only at its own hang-up or when its task is canceled. So is
+what happens if the call logic is stopped in the middle of a ring.
+
+### Limits and room
+
+These are proved:
+
+- **There's always room to hang up.** A new CANCEL whose INVITE is in the table and still waiting is
+  always taken, and counts toward neither limit. An INVITE that arrives while its CANCEL is in the
+  table with 200 is always stored with 487, and makes no room for any other request.
+- **The table keeps to its limits.** Apart from those CANCELs, and those INVITEs that found no room,
+  it never holds more of the phones' requests than `--max-transactions`, or more than
+  `--max-per-address` for one address. Each one that leaves gives back its place, if it had one.
+
+Those two kinds of request still take memory, and it's only tested that they can't pile up without
+bound.
+
+### Stalls
+
+It's proved that **nothing times out or expires until the server has caught up with that time,** for
+as long as it's reading its socket. It's only tested that catching up is prompt, reads everything
+that waited through a stall, and ends in a flood.
+
+### Secrets and options
+
+These are proved:
+
+- **The key and the server's branch ids are each 16 random bytes.** The key never changes, and has
+  no effect on whether a request is taken, replayed or dropped.
+- **The options are the ones in force.** `--grace`, the two limits and the four timers each reach
+  the part that they're named for.
+
+It's only tested that the key is never sent or logged, and that ids crafted for one key are spread
+out under another. So are the options' defaults, the counts, the log and the sample switchboard.
+Nothing checks whether the time that a reply takes gives the key away.
+
+### What the tests try
 
 - A simulation checks at every step that the call logic never runs twice, while several phones lose
   answers and resend over a network that drops, repeats and reorders datagrams.
-- Whole calls under nine kinds of call logic, while pick-ups, hang-ups and shutdowns cross.
-- That retransmissions and timeouts really come when they're due, and that the server's own requests
-  linger for `--grace`.
-- Stalls at any time, around each kind of answer and resend, and timers in a flood.
-- That a full socket buffer doesn't keep the server from hearing an answer.
-- That ids crafted for one key are spread out under another.
-- The counts, the log and the sample switchboard.
-- On the built program: filling the table, running short of memory, hanging up every call in both of
-  those cases, floods of CANCELs and their INVITEs, pausing it, and that expired transactions give
-  their memory back. Also the two memory limits above, and that a server which starts can serve.
-
-## What's checked at run time
-
-The call logic's last response has to be final, and its earlier ones provisional. If they aren't,
-the phone gets 500. So it does if `exchange.ring` is called for anything but an INVITE.
+- Others play whole calls under nine kinds of call logic, while pick-ups, hang-ups and shutdowns
+  cross. They stall the server at any time, around each kind of answer and resend, and flood it.
+- The scripts fill the built program's table and its memory, and hang up every call in both cases.
+  They pause it, and flood it with CANCELs and their INVITEs. They also check that expired
+  transactions give their memory back, that the two memory limits above are enough, and that a
+  server which starts can serve.
