@@ -284,9 +284,9 @@ tested, for every rule below:
 
 These are proved:
 
-- **A duplicate isn't taken as new.** A request that's in the table is never taken as new, and one that
-  isn't is taken whenever the limits and the memory check allow. The call logic is started only for
-  a request that was taken as new.
+- **A duplicate isn't taken as new.** A request that's in the table is never taken as new, and one
+  that isn't is taken whenever the limits and the memory check allow. The call logic is started only
+  for a request that was taken as new.
 - **A phone that resends gets the same answer.** A response is stored before it's sent, and each one
   that's stored is sent or queued. A duplicate is sent the stored response, and a final response
   never changes. The server sends no datagrams but these and its own requests.
