@@ -170,7 +170,8 @@ Two requests are never dropped for lack of room, and need no place under either 
 - **A hang-up that waited through a stall beats the deadline only if the CANCEL's logic doesn't
   wait.** If that logic waits, the call may time out first, and the CANCEL then gets 409.
 - **A flood can put off a timeout or an expiry,** by less than a second. After a stall the server
-  first reads up to 4,096 datagrams, which takes longer than that if the call logic is slow.
+  first reads up to 4,096 datagrams, which takes longer than that if the call logic is slow. A
+  request keeps its place under both limits until it really expires.
 - **Catching up in a flood assumes that the socket holds at most 4,096 datagrams.** If it holds
   more, as it could on port 0 where the system's default size is over 2 MB, an answer or a resend
   that waited behind that many may be treated as late.

@@ -3,6 +3,11 @@ import net
 import tasks
 import ./harness { Phone, cancel_of, check, no_resends, response_to, table_size, with_server }
 
+// A stream that never lets the socket empty is a flood, which may put off an expiry by two sweeps
+// of 4,097 datagrams (src/backlog.stet). With those that are in their grace period, that can pass
+// the default of 10,000. This is still few enough that each place has to be used five times.
+const stream_limit: List<Text> = ["--max-per-address", "20000"]
+
 // The table is never near full, but most of its buckets get used.
 fn serve_a_steady_stream(port: net.Port) {
   _ = tasks.map_index(20, first => {
@@ -71,6 +76,6 @@ fn keep_nothing_of(traffic: Traffic) {
 }
 
 fn main() {
-  with_server(["--grace", "10ms"], memory: "20M", serve_a_steady_stream)
+  with_server(stream_limit + ["--grace", "10ms"], memory: "20M", serve_a_steady_stream)
   for traffic in Traffic.all { keep_nothing_of(traffic) }
 }
